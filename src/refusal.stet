@@ -1,0 +1,9 @@
+// Why a request was refused. The client gets "ERR", the case's name and its explanation.
+pub table Refusal    | explanation: Str {
+  unknown_command    | "there is no such command"
+  bad_arguments      | "the arguments don't fit the command"
+  bad_serial         | "a serial is 1 to 32 letters, digits or - _ . /"
+  bad_pressure       | "a pressure is 0 to 1000 bar, with at most two decimals"
+  already_registered | "that cylinder is already on a whip"
+  panel_full         | "the panel has too many cylinders"
+}
