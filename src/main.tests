@@ -1,17 +1,36 @@
 // These tests run the real main on a simulated network and clock.
 import tasks
-import server/scenarios { write_bytes }
+import server/scenarios { checkpoint, close, start, wait, write_bytes }
 
 with scenarios
 
+const station_tokens = "STATION_TOKENS=left:left-0123456789abcdef,right:right-0123456789abcdef"
+const staff_tokens = "STAFF_TOKENS=ann:ann-0123456789abcdef,bob:bob-0123456789abcdef"
+
+// Runs a scenario in which the stations left and right have signed in, and so have Ann and Bob.
 fn with_server(scenario: fn()) {
-  scenarios.run(main, settings: ["--listen", "127.0.0.1:8090"], scenario)
+  settings: List<Str> = ["--listen", "127.0.0.1:8090", station_tokens, staff_tokens]
+  scenarios.run(main, settings: settings, () => {
+    for station in ["left", "right"] { sign_in("STATION", station) }
+    for person in ["ann", "bob"] { sign_in("STAFF", person) }
+    scenario()
+  })
+}
+
+// Signs in on a new connection that has the client's name.
+fn sign_in(role: Str, name: Str) {
+  expect send(name, "{role} {name}-0123456789abcdef") == "OK {name}"
 }
 
 // Sends a line on the named connection, which stays open, and returns the lines that come back.
 // That takes 100 ms. A refusal is returned without its explanation.
-fn send(connection: Str, line: Str) -> Text {
-  reply = write_bytes(connection, "{line}\n", 1s).bytes().utf8_lossy()
+fn send(connection: Str, line: Str) -> Text { exchange(connection, "{line}\n", 1s) }
+
+// Returns what arrives unasked within `timeout`.
+fn receive(connection: Str, timeout: Duration = 100ms) -> Text { exchange(connection, "", timeout) }
+
+fn exchange(connection: Str, text: Str, timeout: Duration) -> Text {
+  reply = write_bytes(connection, text, timeout).bytes().utf8_lossy()
   reply.lines().map(without_explanation).join("\n")
 }
 
@@ -48,4 +67,54 @@ test "a line that isn't a command closes the connection, and the lines after it 
 
 test "a line that is too long closes the connection" {
   with_server(() => { expect send("left", "A".repeat(257)) == "BYE line_too_long" })
+}
+
+test "a connection that doesn't begin with the right token for its role is closed" {
+  with_server(() => {
+    for (line, reason) in [
+      ("REGISTER A 200 clean 50", "not_signed_in"),
+      ("STATION guess", "bad_token"),
+      ("STAFF left-0123456789abcdef", "bad_token"),
+      ("STATION ann-0123456789abcdef", "bad_token"),
+    ] {
+      reply = write_bytes("stranger", "{line}\nREGISTER A 200 clean 50\n", 1s)
+      expect reply.bytes().starts_with("ERR {reason} ") and reply.is_closed()
+      close("stranger")
+    }
+
+    expect send("ann", "REGISTER A 200 clean 50") == "ERR stations_only"
+    expect send("left", "REGISTER A 200 clean 50") == "OK clean"
+  })
+}
+
+test "the server won't start with a station's token that would also sign in as staff" {
+  settings: List<Str> = ["--listen", "127.0.0.1:8090", station_tokens]
+  scenarios.run(main, autostart: false, settings: settings, () => {
+    since = checkpoint()
+    start(["STAFF_TOKENS=ann:left-0123456789abcdef"])
+    expect since.exit_codes() == [2]
+  })
+}
+
+test "a cylinder is free once its own station unregisters it or disconnects" {
+  with_server(() => {
+    expect send("left", "REGISTER A 200 clean 50") == "OK clean"
+    expect send("right", "UNREGISTER A") == "ERR not_registered"
+    expect send("left", "UNREGISTER A") == "OK"
+    expect send("right", "REGISTER A 200 clean 50") == "OK clean"
+    close("right")
+    wait(10ms)
+    expect send("left", "REGISTER A 200 clean 50") == "OK clean"
+  })
+}
+
+test "a station that sends nothing for a minute is dropped, and staff aren't" {
+  with_server(() => {
+    expect send("left", "REGISTER A 200 clean 50") == "OK clean"
+    wait(50s)
+    expect send("right", "PING") == "OK"
+    expect receive("left", 11s) == "BYE idle"
+    expect send("right", "REGISTER A 200 clean 50") == "OK clean"
+    expect send("ann", "PING") == "OK"
+  })
 }

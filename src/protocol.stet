@@ -1,22 +1,43 @@
 // Parses a line into a request. README.md lists the commands.
 import ./refusal { Refusal }
+import ./sessions { Role }
 import ./units { Bar, Pressure, Serial }
 
-pub type Request = register(serial: Serial, rated: Pressure, is_clean: Bool, pressure: Pressure)
+pub type Request = ping | station(StationRequest)
+
+pub type StationRequest =
+  | register(serial: Serial, rated: Pressure, is_clean: Bool, pressure: Pressure)
+  | unregister(serial: Serial)
+
+// Parses a connection's first line, and returns the role that it asks for and its token.
+pub fn parse_sign_in(line: [u8]) -> (Role, Str) {
+  text = line.utf8() else fail Refusal.not_signed_in
+  match text.words().list() {
+    ["STATION", token] => (:station, token)
+    ["STAFF", token] => (:staff, token)
+    else => fail Refusal.not_signed_in
+  }
+}
 
 pub fn parse(line: [u8]) -> Request {
   text = line.utf8() else fail Refusal.unknown_command
   match text.words().list() {
-    ["REGISTER", serial, rated, mark, pressure] => :register(
-      parse_serial(serial),
-      parse_pressure(rated),
-      parse_mark(mark),
-      parse_pressure(pressure),
+    ["PING"] => :ping
+    ["REGISTER", serial, rated, mark, pressure] => :station(
+      :register(
+        parse_serial(serial),
+        parse_pressure(rated),
+        parse_mark(mark),
+        parse_pressure(pressure),
+      )
     )
-    ["REGISTER", ..] => fail Refusal.bad_arguments
+    ["UNREGISTER", serial] => :station(:unregister(parse_serial(serial)))
+    [word, ..] if is_command(word) => fail Refusal.bad_arguments
     else => fail Refusal.unknown_command
   }
 }
+
+fn is_command(word: Str) -> Bool { word is "PING" | "REGISTER" | "UNREGISTER" }
 
 pub fn refusal_line(reason: Refusal) -> Text { "ERR {reason.name} {reason.explanation}\n" }
 

@@ -1,4 +1,4 @@
-expect parse("REGISTER al-80 207 clean 50.25") == :register("AL-80", 207, true, 50.25)
+expect parse("REGISTER al-80 207 clean 50.25") == :station(:register("AL-80", 207, true, 50.25))
 
 test "a pressure that is malformed or out of range is refused" {
   word = each("-1", "1000.01", "1.234", "NaN", "1,5", "99999999999999999999999")

@@ -1,19 +1,54 @@
-// Handles one connection: it reads each line, passes it to the owner, and sends the reply.
+// Handles one connection: it signs the client in, and passes each request to the panel's owner.
 import net
 import tasks
+import server/auth_throttle
+import server/config
 import server/listener
 import server/mailbox
-import ./owner { Requests }
+import ./owner { Call, Calls }
 import ./protocol
+import ./refusal { Refusal }
+import ./sessions { Session, Sessions }
 
 const max_line_size = 256
+const staff_idle_timeout = 30m
 
 pub const options: listener.Options = listener.Options {
+  idle_timeout: 60s,
+  request_read_timeout: 30s,
   shutdown_timeout: 4s,
   limits: tasks.Limits { cpu: :per_slice(10s), memory: 1 << 20 },
 }
 
-pub fn handle_connection(edit connection: listener.Connection) {
+pub data Tokens { stations: config.Tokens, staff: config.Tokens }
+
+pub fn handle_connection(edit connection: listener.Connection, tokens: Tokens) {
+  connection.mark_idle()
+  first_line = connection.read_line(max_line_size)
+  session = sign_in(connection.socket, first_line, tokens) catch reason {
+    return connection.send(protocol.refusal_line(reason))
+  }
+
+  if session.client.role is :staff { connection.idle_timeout = staff_idle_timeout }
+  connection.send("OK {session.client.name}\n")
+  serve_requests(edit connection, session)
+}
+
+fn sign_in(socket: net.Conn, line: [u8], tokens: Tokens) -> Session {
+  (role, token) = protocol.parse_sign_in(line)
+  known = match role {
+    :station => tokens.stations
+    :staff => tokens.staff
+  }
+
+  match auth_throttle.verify_token_text(socket, token, known) {
+    :valid(name) => Sessions.begin(role, name)
+    :invalid => fail Refusal.bad_token
+    :try_later => fail Refusal.try_later
+  }
+}
+
+fn serve_requests(edit connection: listener.Connection, session: Session) {
   loop {
     connection.mark_idle()  // A shutdown doesn't wait for a connection that is between requests.
     line = connection.read_line(max_line_size)
@@ -25,7 +60,10 @@ pub fn handle_connection(edit connection: listener.Connection) {
       continue
     }
 
-    reply = mailbox.call(Requests, request) catch _ { fail listener.EndReason.draining }
+    reply = mailbox.call(Calls, Call { client: session.client, request }) catch _ {
+      fail listener.EndReason.draining  // A call only fails when the server is stopping.
+    }
+
     connection.send(reply)
   }
 }
