@@ -1,4 +1,4 @@
-// fill-panel --listen HOST:PORT
+// fill-panel --listen HOST:PORT --bank NAME=PERCENT...
 //
 // The interlock server for a dive shop's fill panel. README.md describes its protocol.
 // STATION_TOKENS and STAFF_TOKENS say who may sign in, as name:token pairs with commas between.
@@ -11,9 +11,37 @@ import server/mailbox
 import ./owner
 import ./sessions
 import ./talk
+import ./units { Bank, BankName, OxygenShare, Percent }
+import ./valves
 
-data Options is cli.Cli {
+data Options {
   listen: net.Address,  // where stations and staff connect
+  banks: List<Text>,    // a bank and its percentage of oxygen, such as ean32=32
+}
+
+Options is cli.Cli { banks as "--bank" }
+
+fn parse_bank(text: Str) -> Bank? {
+  (name, percent) = text.cut('=')
+  Bank { name: try BankName.of(name), oxygen: try OxygenShare.of(try Percent.read(try percent)) }
+}
+
+fn parse_banks(texts: [Text]) -> List<Bank> {
+  if texts.is_empty() {
+    fail config.exit_error(2, "name each bank, as in --bank air=21")
+  }
+
+  var banks = List<Bank>()
+  for text in texts {
+    bank = parse_bank(text) else fail config.exit_error(2, "--bank {text} isn't NAME=PERCENT")
+    if banks.any(other => other.name == bank.name) {
+      fail config.exit_error(2, "two banks are named {bank.name}")
+    }
+
+    banks.push(bank)
+  }
+
+  banks
 }
 
 fn read_tokens() -> talk.Tokens {
@@ -28,9 +56,13 @@ fn read_tokens() -> talk.Tokens {
 
 // The exit code is 2 for a bad setting, and 1 for any other failure.
 fn main() {
-  Options { listen: address } = cli.read<Options>("fill-panel")
+  options = cli.read<Options>("fill-panel")
+  address = options.listen
+  banks = parse_banks(options.banks)
   tokens = read_tokens()
-  with owner.Calls = mailbox.new(), sessions.Sessions = sessions.Roster.new() {
+  with owner.Calls = mailbox.new(),
+      sessions.Sessions = sessions.Roster.new(),
+      valves.Valves = valves.LoggedValves {} {
     has_listened = listener.serve(
       address.host,
       address.port,
@@ -38,7 +70,7 @@ fn main() {
       port => Console.line("listening on {address.line_with_port(port)}"),
       connection => talk.handle_connection(edit connection, tokens),
       talk.send_goodbye,
-      background: owner.run,
+      background: () => owner.run(banks),
     )
     if not has_listened { tasks.quit(1) }
   }

@@ -1,15 +1,17 @@
 // These tests run the real main on a simulated network and clock.
+import error
 import tasks
-import server/scenarios { checkpoint, close, start, wait, write_bytes }
+import server/scenarios { checkpoint, close, send_sigterm, start, wait, write_bytes }
 
 with scenarios
 
 const station_tokens = "STATION_TOKENS=left:left-0123456789abcdef,right:right-0123456789abcdef"
 const staff_tokens = "STAFF_TOKENS=ann:ann-0123456789abcdef,bob:bob-0123456789abcdef"
+const arguments = "--listen 127.0.0.1:8090 --bank air=21 --bank ean40=40 --bank oxygen=100"
 
 // Runs a scenario in which the stations left and right have signed in, and so have Ann and Bob.
 fn with_server(scenario: fn()) {
-  settings: List<Str> = ["--listen", "127.0.0.1:8090", station_tokens, staff_tokens]
+  settings = arguments.words().list() + [station_tokens, staff_tokens]
   scenarios.run(main, settings: settings, () => {
     for station in ["left", "right"] { sign_in("STATION", station) }
     for person in ["ann", "bob"] { sign_in("STAFF", person) }
@@ -88,7 +90,7 @@ test "a connection that doesn't begin with the right token for its role is close
 }
 
 test "the server won't start with a station's token that would also sign in as staff" {
-  settings: List<Str> = ["--listen", "127.0.0.1:8090", station_tokens]
+  settings = arguments.words().list() + [station_tokens]
   scenarios.run(main, autostart: false, settings: settings, () => {
     since = checkpoint()
     start(["STAFF_TOKENS=ann:left-0123456789abcdef"])
@@ -116,5 +118,51 @@ test "a station that sends nothing for a minute is dropped, and staff aren't" {
     expect receive("left", 11s) == "BYE idle"
     expect send("right", "REGISTER A 200 clean 50") == "OK clean"
     expect send("ann", "PING") == "OK"
+  })
+}
+
+test "a bank is refused unless it has one name and a percentage" {
+  expect parse_banks(["ean32=32.5"]) == [Bank { name: "ean32", oxygen: 32.5 }]
+  for banks in ["", "air", "air=", "=21", "air=-1", "oxygen=100.1", "a=40.04", "a=21 a=100"] {
+    expect parse_banks(banks.words().map(word => copy word)) fails error.Error { .. }
+  }
+}
+
+test "a valve opens only when that's safe, and each refusal says why" {
+  with_server(() => {
+    expect send("left", "REGISTER A 200 unclean 50") == "OK unclean"
+    expect send("left", "REGISTER B 200 clean 200") == "OK clean"
+    expect send("left", "OPEN A helium") == "ERR unknown_bank"
+    expect send("left", "OPEN C air") == "ERR not_registered"
+    expect send("right", "OPEN A air") == "ERR not_registered"
+    expect send("left", "OPEN A oxygen") == "ERR not_clean"
+    expect send("left", "OPEN B air") == "ERR full"
+    expect send("left", "OPEN A ean40") == "OK"
+    expect send("left", "OPEN A air") == "ERR already_open"
+    expect send("right", "CLOSE A") == "ERR not_registered"
+    expect send("left", "CLOSE A") == "OK"
+    expect send("left", "CLOSE A") == "OK"
+  })
+}
+
+test "a valve closes when its cylinder or its station goes, and at a shutdown" {
+  with_server(() => {
+    since = checkpoint()
+    for (station, serial) in [("left", "A"), ("left", "B"), ("right", "C")] {
+      expect send(station, "REGISTER {serial} 200 clean 50\nOPEN {serial} air") == "OK clean\nOK"
+    }
+
+    expect send("left", "UNREGISTER A") == "OK"
+    expect since.was_logged("closed air onto A: unregistered")
+
+    close("left")
+    wait(10ms)
+    expect since.was_logged("closed air onto B: disconnected")
+    expect not since.was_logged("closed air onto C")
+
+    send_sigterm()
+    expect since.was_logged("closed air onto C: disconnected")
+    expect receive("right") == "BYE shutdown"
+    expect since.exit_codes() == [0]
   })
 }

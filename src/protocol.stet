@@ -8,6 +8,8 @@ pub type Request = ping | station(StationRequest)
 pub type StationRequest =
   | register(serial: Serial, rated: Pressure, is_clean: Bool, pressure: Pressure)
   | unregister(serial: Serial)
+  | open(serial: Serial, bank: Text)
+  | close(serial: Serial)
 
 // Parses a connection's first line, and returns the role that it asks for and its token.
 pub fn parse_sign_in(line: [u8]) -> (Role, Str) {
@@ -32,12 +34,16 @@ pub fn parse(line: [u8]) -> Request {
       )
     )
     ["UNREGISTER", serial] => :station(:unregister(parse_serial(serial)))
+    ["OPEN", serial, bank] => :station(:open(parse_serial(serial), bank))
+    ["CLOSE", serial] => :station(:close(parse_serial(serial)))
     [word, ..] if is_command(word) => fail Refusal.bad_arguments
     else => fail Refusal.unknown_command
   }
 }
 
-fn is_command(word: Str) -> Bool { word is "PING" | "REGISTER" | "UNREGISTER" }
+fn is_command(word: Str) -> Bool {
+  word is "PING" | "REGISTER" | "UNREGISTER" | "OPEN" | "CLOSE"
+}
 
 pub fn refusal_line(reason: Refusal) -> Text { "ERR {reason.name} {reason.explanation}\n" }
 

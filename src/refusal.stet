@@ -11,4 +11,8 @@ pub table Refusal    | explanation: Str {
   already_registered | "that cylinder is already on a whip"
   not_registered     | "that cylinder isn't on one of this station's whips"
   panel_full         | "the panel has too many cylinders"
+  unknown_bank       | "the panel has no such bank"
+  already_open       | "a bank is already open onto that cylinder"
+  not_clean          | "gas over 40% oxygen needs an oxygen-clean cylinder"
+  full               | "that cylinder is at its rated pressure"
 }

@@ -7,6 +7,16 @@ pub type Pressure = Bar where 0 <= it <= 1_000
 // A cylinder's serial number, in capitals, so that one cylinder can't have two spellings.
 pub type Serial = Text where is_name(it) and it.bytes.all(c => c is not 'a'..='z')
 
+pub type Percent = Decimal(1)
+pub type OxygenShare = Percent where 0 <= it <= 100
+pub type BankName = Text where is_name(it)
+pub data Bank { name: BankName, oxygen: OxygenShare }
+
+const max_lean_oxygen: Percent = 40
+
+// Rich gas may only go into an oxygen-clean cylinder.
+pub fn Bank.is_rich(self) -> Bool { @oxygen > max_lean_oxygen }
+
 fn is_name(text: Str) -> Bool {
   1 <= text.size <= 32
     and text.bytes.all(c => c is 'a'..='z' | 'A'..='Z' | '0'..='9' | '-' | '_' | '.' | '/')
