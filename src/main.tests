@@ -166,3 +166,52 @@ test "a valve closes when its cylinder or its station goes, and at a shutdown" {
     expect since.exit_codes() == [0]
   })
 }
+
+// Registers a cylinder rated for 200 bar, and opens a bank onto it.
+fn start_fill(station: Str, serial: Str, bank: Str, pressure: Str = "50") {
+  expect send(station, "REGISTER {serial} 200 clean {pressure}\nOPEN {serial} {bank}")
+    == "OK clean\nOK"
+}
+
+test "a blend takes oxygen, a reading, and then air" {
+  with_server(() => {
+    start_fill("left", "A", "oxygen")
+    wait(3s)
+    expect send("left", "READING A 51") == "OK open"
+    expect send("left", "CLOSE A") == "OK"
+    expect send("left", "OPEN A air") == "ERR needs_reading"
+    expect send("left", "READING A 51.2") == "OK closed"
+    expect send("left", "OPEN A air") == "OK"
+  })
+}
+
+test "a reading that rose too fast closes that valve, and no other" {
+  with_server(() => {
+    start_fill("left", "A", "air")
+    start_fill("left", "B", "air")
+    wait(3s)
+    expect send("right", "READING A 60") == "ERR not_registered"
+    expect send("left", "READING A 52") == "CLOSED A too_fast\nOK closed"
+    expect send("left", "READING B 51") == "OK open"
+  })
+}
+
+test "a reading at the rated pressure closes the valve, which then won't open" {
+  with_server(() => {
+    start_fill("left", "A", "air", "199")
+    wait(3s)
+    expect send("left", "READING A 200") == "CLOSED A full\nOK closed"
+    expect send("left", "READING A 200\nOPEN A air") == "OK closed\nERR full"
+  })
+}
+
+test "a reading that isn't a pressure closes the valve" {
+  with_server(() => {
+    for serial, word in ["-1", "NaN", "1500", "", "50 bar"] {
+      start_fill("left", "{serial}", "air")
+      expect send("left", "READING {serial} {word}")
+        == "CLOSED {serial} bad_reading\nERR bad_pressure"
+      expect send("left", "OPEN {serial} air") == "ERR needs_reading"
+    }
+  })
+}

@@ -10,7 +10,7 @@ import ./valves { Valves }
 
 pub data Call { client: Client, request: Request }
 
-// Each reply is the text to send to the client.
+// Each reply is the text to send to the client, after any notices that came before it.
 pub shared port Calls = mailbox.Mailbox<Call, Text>
 
 pub fn run(banks: List<Bank>) {
@@ -22,24 +22,36 @@ pub fn run(banks: List<Bank>) {
     }
 
     (ticket, call) = received else continue
-    reply = decide(edit panel, call) catch reason { protocol.refusal_line(reason) }
-    Calls.reply(ticket, reply)
+    answer(edit panel, ticket, call, Clock.monotonic())
   }
 
   Calls.close()
 }
 
-fn decide(edit panel: Panel, call: Call) -> Text {
+fn answer(edit panel: Panel, ticket: mailbox.Ticket, call: Call, now: MonotonicTime) {
+  // A late call from a session that has ended would leave cylinders that nobody could remove.
+  if not Sessions.is_live(call.client.id) { return }
+
+  reply = decide(edit panel, call, now) catch reason { protocol.refusal_line(reason) }
+  Calls.reply(ticket, Sessions.take_notices(call.client.id) + reply)
+}
+
+fn decide(edit panel: Panel, call: Call, now: MonotonicTime) -> Text {
   match call.request {
     :ping => "OK\n"
     :station(request) => {
       if call.client.role is not :station { fail Refusal.stations_only }
-      decide_for_station(edit panel, call.client, request)
+      decide_for_station(edit panel, call.client, request, now)
     }
   }
 }
 
-fn decide_for_station(edit panel: Panel, station: Client, request: StationRequest) -> Text {
+fn decide_for_station(
+  edit panel: Panel,
+  station: Client,
+  request: StationRequest,
+  now: MonotonicTime,
+) -> Text {
   match request {
     :register(serial, rated, is_clean, pressure) => {
       panel.register(station, serial, rated, is_clean, pressure)
@@ -50,7 +62,7 @@ fn decide_for_station(edit panel: Panel, station: Client, request: StationReques
       "OK\n"
     }
     :open(serial, bank_name) => {
-      bank = panel.open(station.id, serial, bank_name)
+      bank = panel.open(station.id, serial, bank_name, now)
       Valves.open(serial, bank, station.name)
       "OK\n"
     }
@@ -58,7 +70,21 @@ fn decide_for_station(edit panel: Panel, station: Client, request: StationReques
       if panel.close(station.id, serial) is some(closing) { carry_out(closing) }
       "OK\n"
     }
+    :reading(serial, pressure) => {
+      if panel.report(station.id, serial, pressure, now) is some(closing) { carry_out(closing) }
+      if panel.is_open(serial) { "OK open\n" } else { "OK closed\n" }
+    }
+    :bad_reading(serial) => {
+      if panel.report_gauge_fault(station.id, serial) is some(closing) { carry_out(closing) }
+      fail Refusal.bad_pressure
+    }
   }
 }
 
-fn carry_out(closing: Closing) { Valves.close(closing.serial, closing.bank, closing.reason) }
+fn carry_out(closing: Closing) {
+  Closing { station, serial, bank, reason } = closing
+  Valves.close(serial, bank, reason)
+  if reason.has_notice {
+    Sessions.post_notice(station, "CLOSED {serial} {reason.name}\n")
+  }
+}

@@ -1,16 +1,26 @@
 // The state of the whole panel, and the decisions about it. Nothing here waits or reads the clock.
-import ./cylinder { Cylinder }
+import ./cylinder { Closed, Cylinder }
 import ./refusal { Refusal }
 import ./sessions { Client, SessionId }
-import ./units { Bank, Pressure, Serial }
+import ./units { Bank, FillLimit, Pressure, Serial }
 import ./valves { CloseReason }
 
 const max_cylinders = 1_000  // Far more whips than any shop has.
+const default_limit = 20
 
-pub type Panel { banks: List<Bank>, pub readonly cylinders: Map<Serial, Cylinder> = Map() }
+pub type Panel {
+  banks: List<Bank>,
+  pub readonly limit: FillLimit = default_limit,
+  pub readonly cylinders: Map<Serial, Cylinder> = Map(),
+}
 
 // A valve that the panel has decided to close.
 pub data Closing { station: SessionId, serial: Serial, bank: Bank, reason: CloseReason }
+
+fn Closing.of(station: SessionId, serial: Serial, closed: Closed?) -> Closing? {
+  Closed { bank, reason } = try closed
+  Closing { station, serial, bank, reason }
+}
 
 pub fn Panel.new(banks: List<Bank>) -> Panel { Panel { banks } }
 
@@ -28,9 +38,9 @@ pub fn Panel.register(
 }
 
 pub fn Panel.unregister(edit self, station: SessionId, serial: Serial) -> Closing? {
-  bank = @own_cylinder(station, serial).close()
+  closed = @own_cylinder(station, serial).close(:unregistered)
   @cylinders.swap_remove(serial)
-  Closing { station, serial, bank: try bank, reason: :unregistered }
+  Closing.of(station, serial, closed)
 }
 
 pub fn Panel.remove_station(edit self, station: SessionId) -> List<Closing> {
@@ -44,17 +54,39 @@ pub fn Panel.remove_station(edit self, station: SessionId) -> List<Closing> {
 }
 
 // Returns the bank that is now open.
-pub fn Panel.open(edit self, station: SessionId, serial: Serial, bank_name: Str) -> Bank {
+pub fn Panel.open(
+  edit self,
+  station: SessionId,
+  serial: Serial,
+  bank_name: Str,
+  now: MonotonicTime,
+) -> Bank {
   bank = @banks.first_where(each => each.name == bank_name) else fail Refusal.unknown_bank
-  @own_cylinder(station, serial).open(bank)
+  @own_cylinder(station, serial).open(bank, now)
   bank
 }
 
 // A valve that's closed already isn't an error, since the server may have just closed it.
 pub fn Panel.close(edit self, station: SessionId, serial: Serial) -> Closing? {
-  bank = try @own_cylinder(station, serial).close()
-  Closing { station, serial, bank, reason: :asked }
+  Closing.of(station, serial, @own_cylinder(station, serial).close(:asked))
 }
+
+pub fn Panel.report(
+  edit self,
+  station: SessionId,
+  serial: Serial,
+  pressure: Pressure,
+  now: MonotonicTime,
+) -> Closing? {
+  limit = @limit
+  Closing.of(station, serial, @own_cylinder(station, serial).report(pressure, limit, now))
+}
+
+pub fn Panel.report_gauge_fault(edit self, station: SessionId, serial: Serial) -> Closing? {
+  Closing.of(station, serial, @own_cylinder(station, serial).report_gauge_fault())
+}
+
+pub fn Panel.is_open(self, serial: Serial) -> Bool { @cylinders.get(serial)?.valve is not none }
 
 // A station may only touch the cylinders that it registered.
 fn Panel.own_cylinder(edit self, station: SessionId, serial: Serial) -> edit Cylinder

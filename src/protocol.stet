@@ -10,6 +10,8 @@ pub type StationRequest =
   | unregister(serial: Serial)
   | open(serial: Serial, bank: Text)
   | close(serial: Serial)
+  | reading(serial: Serial, pressure: Pressure)
+  | bad_reading(serial: Serial)  // The owner has to hear of this too, so that it closes the valve.
 
 // Parses a connection's first line, and returns the role that it asks for and its token.
 pub fn parse_sign_in(line: [u8]) -> (Role, Str) {
@@ -36,23 +38,25 @@ pub fn parse(line: [u8]) -> Request {
     ["UNREGISTER", serial] => :station(:unregister(parse_serial(serial)))
     ["OPEN", serial, bank] => :station(:open(parse_serial(serial), bank))
     ["CLOSE", serial] => :station(:close(parse_serial(serial)))
+    ["READING", serial, word] if read_pressure(word) is some(pressure) =>
+      :station(:reading(parse_serial(serial), pressure))
+    ["READING", serial, ..] => :station(:bad_reading(parse_serial(serial)))
     [word, ..] if is_command(word) => fail Refusal.bad_arguments
     else => fail Refusal.unknown_command
   }
 }
 
 fn is_command(word: Str) -> Bool {
-  word is "PING" | "REGISTER" | "UNREGISTER" | "OPEN" | "CLOSE"
+  word is "PING" | "REGISTER" | "UNREGISTER" | "OPEN" | "CLOSE" | "READING"
 }
 
 pub fn refusal_line(reason: Refusal) -> Text { "ERR {reason.name} {reason.explanation}\n" }
 
 fn parse_serial(word: Str) -> Serial { Serial.of(word.upper_ascii()) else fail Refusal.bad_serial }
 
-fn parse_pressure(word: Str) -> Pressure {
-  bar = Bar.read(word) else fail Refusal.bad_pressure
-  Pressure.of(bar) else fail Refusal.bad_pressure
-}
+fn read_pressure(word: Str) -> Pressure? { Pressure.of(try Bar.read(word)) }
+
+fn parse_pressure(word: Str) -> Pressure { read_pressure(word) else fail Refusal.bad_pressure }
 
 fn parse_mark(word: Str) -> Bool {
   match word {

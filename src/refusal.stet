@@ -15,4 +15,5 @@ pub table Refusal    | explanation: Str {
   already_open       | "a bank is already open onto that cylinder"
   not_clean          | "gas over 40% oxygen needs an oxygen-clean cylinder"
   full               | "that cylinder is at its rated pressure"
+  needs_reading      | "send a reading first, since the last one is out of date"
 }

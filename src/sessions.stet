@@ -1,4 +1,5 @@
-// The signed-in connections, as the panel's owner sees them.
+// The signed-in connections, as the panel's owner sees them. Each has an outbox of notices, so the
+// owner never waits for a slow client.
 import tasks
 
 pub type SessionId = distinct Int
@@ -8,11 +9,25 @@ pub type Role = station | staff
 pub data Client { id: SessionId, role: Role, name: Text }
 
 pub const session_ended = tasks.Notify.new()
+const notice_posted = tasks.Notify.new()
 
-pub shared port Sessions = Roster { begin, end, take_ended }
+pub fn notice_key(id: SessionId) -> tasks.Notify { notice_posted.derive(Int(id)) }
+
+pub shared port Sessions = Roster {
+  begin,
+  end,
+  is_live,
+  take_ended,
+  post_notice,
+  has_notices,
+  take_notices,
+}
 
 pub type Roster {
   count: Int = 0,
+  // These need no limit. A notice is for a valve that was opened, and each reply empties the
+  // outbox.
+  outboxes: Map<SessionId, Text> = Map(),
   ended: List<Client> = [],  // Those that the owner hasn't dealt with yet.
 }
 
@@ -23,12 +38,33 @@ pub unique type Session { pub readonly client: Client } cleanup Sessions.end(cli
 
 fn Roster.begin(edit self, role: Role, name: Str) -> Session {
   @count += 1
-  Session { client: Client { id: SessionId(@count), role, name } }
+  id = SessionId(@count)
+  @outboxes[id] = ""
+  Session { client: Client { id, role, name } }
 }
 
 fn Roster.end(edit self, client: Client) {
+  @outboxes.swap_remove(client.id)
   @ended.push(client)
   session_ended.wake_all()
 }
 
+fn Roster.is_live(self, id: SessionId) -> Bool { @outboxes.has(id) }
+
 fn Roster.take_ended(edit self) -> List<Client> { replace(edit @ended, []) }
+
+// A notice for a session that has ended is dropped.
+fn Roster.post_notice(edit self, id: SessionId, line: Str) {
+  edit outbox = @outboxes.get(id) else return
+  outbox.add(line)
+  notice_key(id).wake_all()
+}
+
+fn Roster.has_notices(self, id: SessionId) -> Bool {
+  @outboxes.get(id) is some(outbox) and not outbox.is_empty()
+}
+
+fn Roster.take_notices(edit self, id: SessionId) -> Text {
+  edit outbox = @outboxes.get(id) else return ""
+  replace(edit outbox, "")
+}

@@ -49,9 +49,15 @@ fn sign_in(socket: net.Conn, line: [u8], tokens: Tokens) -> Session {
 }
 
 fn serve_requests(edit connection: listener.Connection, session: Session) {
+  id = session.client.id
   loop {
+    connection.send(Sessions.take_notices(id))
     connection.mark_idle()  // A shutdown doesn't wait for a connection that is between requests.
-    line = connection.read_line(max_line_size)
+    line = connection.read_line_or(
+      max_line_size,
+      sessions.notice_key(id),
+      () => Sessions.has_notices(id),
+    ) else continue
     request = protocol.parse(line) catch reason {
       connection.send(protocol.refusal_line(reason))
 

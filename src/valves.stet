@@ -1,11 +1,15 @@
 // The panel's valves. Only the owner moves them.
 import ./units { Bank, Serial }
 
-// Why a valve was closed.
-pub type CloseReason =
-  | asked         // Its station asked.
-  | unregistered  // Its cylinder was taken off the whip.
-  | disconnected  // Its station's connection ended.
+// Why a valve was closed. Its station gets a notice, unless the station caused that itself.
+pub table CloseReason | has_notice: Bool {
+  asked               | false  // Its station asked.
+  unregistered        | false  // Its cylinder was taken off the whip.
+  disconnected        | false  // Its station's connection ended.
+  too_fast            | true   // A reading rose faster than the limit.
+  full                | true   // A reading reached the rated pressure.
+  bad_reading         | true   // A reading wasn't a pressure, so the gauge may be broken.
+}
 
 pub port Valves {
   open(serial: Serial, bank: Bank, station: Str)

@@ -1,0 +1,43 @@
+import ./sessions { SessionId }
+
+const air = Bank { name: "air", oxygen: 21 }
+
+fn at(time: Duration) -> MonotonicTime { MonotonicTime.distant_past() + time }
+
+// A cylinder that's rated for 200 bar, and isn't clean.
+fn cylinder_at(pressure: Pressure) -> Cylinder {
+  Cylinder(Client { id: SessionId(1), role: :station, name: "left" }, 200, false, pressure)
+}
+
+// The same, with air flowing into it since time 0.
+fn filling_from(pressure: Pressure) -> Cylinder {
+  var cylinder = cylinder_at(pressure)
+  cylinder.open(air, at(0s))
+  cylinder
+}
+
+test "40% oxygen isn't rich, and 40.1% is" {
+  var cylinder = cylinder_at(50)
+  expect cylinder.open(Bank { name: "rich", oxygen: 40.1 }, at(0s)) fails :not_clean
+  cylinder.open(Bank { name: "lean", oxygen: 40 }, at(0s))
+}
+
+test "a rise at exactly the limit is allowed, and one that is a microsecond faster isn't" {
+  var cylinder = filling_from(50)
+  expect cylinder.report(51, 20, at(3s)) is none
+  expect cylinder.report(52, 20, at(6s - 1us))?.reason == :too_fast
+}
+
+test "with no time between two readings, only a rise is too fast" {
+  var cylinder = filling_from(50)
+  expect cylinder.report(50, 20, at(0s)) is none
+  expect cylinder.report(49, 20, at(0s)) is none
+  expect cylinder.report(49.01, 20, at(0s))?.reason == :too_fast
+}
+
+test "the time before a valve opened doesn't excuse a fast rise" {
+  var cylinder = cylinder_at(50)
+  expect cylinder.report(50, 20, at(0s)) is none
+  cylinder.open(air, at(1h))
+  expect cylinder.report(55, 20, at(1h + 1s))?.reason == :too_fast
+}
