@@ -12,7 +12,11 @@ const units_per_bar = 100
 pub data Valve {
   bank: Bank,
   since: MonotonicTime,  // When it opened or had its latest reading, whichever is later.
+  limit: FillLimit,      // The highest limit that has been in force since then.
 }
+
+// When an open valve has to close unless a reading comes first, and why.
+pub data Deadline { at: MonotonicTime, reason: CloseReason }
 
 // A valve that has just been closed.
 pub data Closed { bank: Bank, reason: CloseReason }
@@ -41,7 +45,7 @@ pub fn Cylinder.new(
   Cylinder { station, rated, is_clean, pressure }
 }
 
-pub fn Cylinder.open(edit self, bank: Bank, now: MonotonicTime) {
+pub fn Cylinder.open(edit self, bank: Bank, limit: FillLimit, now: MonotonicTime) {
   // A valve opens whenever that's safe, and never while another is open onto the cylinder.
   spec has_room = old @pressure < old @rated and not old @needs_reading
   claim succeeds == (old @valve is none and (old @is_clean or bank.oxygen <= 40) and has_room)
@@ -53,7 +57,7 @@ pub fn Cylinder.open(edit self, bank: Bank, now: MonotonicTime) {
 
   // Otherwise a station could fill a cylinder in bursts, and never report a reading.
   if @needs_reading { fail Refusal.needs_reading }
-  @valve = Valve { bank, since: now }
+  @valve = Valve { bank, since: now, limit }
 }
 
 pub fn Cylinder.close(edit self, reason: CloseReason) -> Closed? {
@@ -73,12 +77,13 @@ pub fn Cylinder.report(
   claim (@valve is not none)
     == (old @valve is some(valve)
       and pressure < @rated
-      and is_within_limit(old @pressure, pressure, now - valve.since, limit))
+      and rise_between(old @pressure, pressure) <= rise_at_limit(limit, now - valve.since))
   claim @pressure == pressure
+  claim if @valve is some(valve) { valve.since == now and valve.limit == limit }
 
   reason = @broken_rule(pressure, limit, now)
   closed = if reason is some(broken) { @close(broken) } else { none }
-  if edit @valve is some(valve) { valve.since = now }
+  if @valve is some(valve) { @valve = Valve { ..valve, since: now, limit } }
   @pressure = pressure
   @needs_reading = closed is not none
   closed
@@ -90,6 +95,36 @@ pub fn Cylinder.report_gauge_fault(edit self) -> Closed? {
   @close(:bad_reading)
 }
 
+// Gas keeps flowing between readings, so one that shows the rated pressure would come too late.
+pub fn Cylinder.deadline(self, max_silence: Duration) -> Deadline? {
+  claim (result is none) == (@valve is none)
+
+  // Until then, a cylinder that fills within the limit can't pass its rating.
+  claim if result is some(deadline) and @valve is some(valve) {
+    rise_at_limit(valve.limit, deadline.at - valve.since) <= rise_between(@pressure, @rated)
+  }
+
+  valve = try @valve
+  room = (@rated - @pressure).units
+  time_to_fill = room * micros_per_minute / (valve.limit * units_per_bar) * 1us
+  if time_to_fill < max_silence {
+    Deadline { at: valve.since + time_to_fill, reason: :near_rated }
+  } else {
+    Deadline { at: valve.since + max_silence, reason: :silent }
+  }
+}
+
+// Closes the valve if its deadline has come.
+pub fn Cylinder.expire(edit self, max_silence: Duration, now: MonotonicTime) -> Closed? {
+  claim if @valve is some(valve) {
+    now - valve.since < max_silence
+      and rise_at_limit(valve.limit, now - valve.since) < rise_between(@pressure, @rated)
+  }
+
+  deadline = try @deadline(max_silence)
+  if now < deadline.at { none } else { @close(deadline.reason) }
+}
+
 fn Cylinder.broken_rule(
   self,
   pressure: Pressure,
@@ -97,13 +132,18 @@ fn Cylinder.broken_rule(
   now: MonotonicTime,
 ) -> CloseReason? {
   valve = try @valve
+  if pressure >= @rated { return :full }
+
   rise = i128((pressure - @pressure).units)
   elapsed = i128((now - valve.since).micros())
-  if rise * micros_per_minute > elapsed * limit * units_per_bar { return :too_fast }
-  if pressure >= @rated { :full } else { none }
+  if rise * micros_per_minute > elapsed * limit * units_per_bar { :too_fast } else { none }
 }
 
-// Whether going from one pressure to another in that time keeps to a limit in bars per minute.
-pub spec fn is_within_limit(from: Pressure, to: Pressure, time: Duration, limit: Int) -> Bool {
-  (to.units - from.units) * 1m.micros() <= limit * 100 * time.micros()
+// The claims measure a rise in bars times microseconds per minute, so that nothing is rounded.
+pub spec fn rise_between(from: Pressure, to: Pressure) -> Int {
+  (to.units - from.units) * (1m.micros() / 100)
+}
+
+pub spec fn rise_at_limit(bars_per_minute: Int, time: Duration) -> Int {
+  bars_per_minute * time.micros()
 }

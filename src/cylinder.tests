@@ -12,14 +12,14 @@ fn cylinder_at(pressure: Pressure) -> Cylinder {
 // The same, with air flowing into it since time 0.
 fn filling_from(pressure: Pressure) -> Cylinder {
   var cylinder = cylinder_at(pressure)
-  cylinder.open(air, at(0s))
+  cylinder.open(air, 20, at(0s))
   cylinder
 }
 
 test "40% oxygen isn't rich, and 40.1% is" {
   var cylinder = cylinder_at(50)
-  expect cylinder.open(Bank { name: "rich", oxygen: 40.1 }, at(0s)) fails :not_clean
-  cylinder.open(Bank { name: "lean", oxygen: 40 }, at(0s))
+  expect cylinder.open(Bank { name: "rich", oxygen: 40.1 }, 20, at(0s)) fails :not_clean
+  cylinder.open(Bank { name: "lean", oxygen: 40 }, 20, at(0s))
 }
 
 test "a rise at exactly the limit is allowed, and one that is a microsecond faster isn't" {
@@ -38,6 +38,19 @@ test "with no time between two readings, only a rise is too fast" {
 test "the time before a valve opened doesn't excuse a fast rise" {
   var cylinder = cylinder_at(50)
   expect cylinder.report(50, 20, at(0s)) is none
-  cylinder.open(air, at(1h))
+  cylinder.open(air, 20, at(1h))
   expect cylinder.report(55, 20, at(1h + 1s))?.reason == :too_fast
+}
+
+test "a valve closes at the moment when it has had no reading for too long" {
+  var cylinder = filling_from(50)
+  expect cylinder.report(51, 20, at(9s)) is none
+  expect cylinder.expire(10s, at(19s - 1us)) is none
+  expect cylinder.expire(10s, at(19s))?.reason == :silent
+}
+
+test "a valve closes at the moment when a fill at the limit would reach the rating" {
+  var cylinder = filling_from(199)
+  expect cylinder.expire(10s, at(3s - 1us)) is none
+  expect cylinder.expire(10s, at(3s))?.reason == :near_rated
 }

@@ -1,4 +1,4 @@
-// fill-panel --listen HOST:PORT --bank NAME=PERCENT...
+// fill-panel --listen HOST:PORT --bank NAME=PERCENT... [--silence 10s]
 //
 // The interlock server for a dive shop's fill panel. README.md describes its protocol.
 // STATION_TOKENS and STAFF_TOKENS say who may sign in, as name:token pairs with commas between.
@@ -9,14 +9,19 @@ import server/config
 import server/listener
 import server/mailbox
 import ./owner
+import ./panel
 import ./sessions
 import ./talk
 import ./units { Bank, BankName, OxygenShare, Percent }
 import ./valves
 
+// A station that is silent for longer than its idle timeout is dropped anyway.
+type Silence = Duration where 0s < it <= talk.station_idle_timeout
+
 data Options {
-  listen: net.Address,  // where stations and staff connect
-  banks: List<Text>,    // a bank and its percentage of oxygen, such as ean32=32
+  listen: net.Address,     // where stations and staff connect
+  banks: List<Text>,       // a bank and its percentage of oxygen, such as ean32=32
+  silence: Silence = 10s,  // how long an open valve may go without a reading
 }
 
 Options is cli.Cli { banks as "--bank" }
@@ -58,7 +63,7 @@ fn read_tokens() -> talk.Tokens {
 fn main() {
   options = cli.read<Options>("fill-panel")
   address = options.listen
-  banks = parse_banks(options.banks)
+  setup = panel.Setup { banks: parse_banks(options.banks), max_silence: options.silence }
   tokens = read_tokens()
   with owner.Calls = mailbox.new(),
       sessions.Sessions = sessions.Roster.new(),
@@ -70,7 +75,7 @@ fn main() {
       port => Console.line("listening on {address.line_with_port(port)}"),
       connection => talk.handle_connection(edit connection, tokens),
       talk.send_goodbye,
-      background: () => owner.run(banks),
+      background: () => owner.run(setup),
     )
     if not has_listened { tasks.quit(1) }
   }

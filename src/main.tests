@@ -199,7 +199,7 @@ test "a reading that rose too fast closes that valve, and no other" {
 test "a reading at the rated pressure closes the valve, which then won't open" {
   with_server(() => {
     start_fill("left", "A", "air", "199")
-    wait(3s)
+    wait(2s)
     expect send("left", "READING A 200") == "CLOSED A full\nOK closed"
     expect send("left", "READING A 200\nOPEN A air") == "OK closed\nERR full"
   })
@@ -213,5 +213,37 @@ test "a reading that isn't a pressure closes the valve" {
         == "CLOSED {serial} bad_reading\nERR bad_pressure"
       expect send("left", "OPEN {serial} air") == "ERR needs_reading"
     }
+  })
+}
+
+test "a valve with no readings is closed after ten seconds, whatever else its station sends" {
+  with_server(() => {
+    start_fill("left", "A", "air")
+    start_fill("left", "B", "air")
+    wait(9s)
+    expect send("left", "PING\nOPEN A air\nREADING B 51") == "OK\nERR already_open\nOK open"
+    expect receive("left", 500ms) == ""
+    expect receive("left", 500ms) == "CLOSED A silent"
+    expect send("left", "OPEN A air") == "ERR needs_reading"
+    expect send("left", "READING A 51\nREADING B 51") == "OK closed\nOK open"
+  })
+}
+
+test "a valve is closed before a cylinder can pass its rating between two readings" {
+  with_server(() => {
+    start_fill("left", "A", "air", "199")
+    expect receive("left", 2.8s) == ""
+    expect receive("left", 200ms) == "CLOSED A near_rated"
+  })
+}
+
+test "a station that stops reading its replies can't keep a valve open or delay the others" {
+  with_server(() => {
+    since = checkpoint()
+    start_fill("left", "A", "air")
+    _ = write_bytes("left", "OPEN A air\n".repeat(3_000), 0s)
+    expect send("right", "PING") == "OK"
+    wait(10s)
+    expect since.was_logged("closed air onto A: silent")
   })
 }

@@ -1,11 +1,10 @@
 // The one task that owns the panel. It decides requests in the order in which they arrive.
 import tasks
 import server/mailbox
-import ./panel { Closing, Panel }
+import ./panel { Closing, Panel, Setup }
 import ./protocol { Request, StationRequest }
 import ./refusal { Refusal }
 import ./sessions { Client, Sessions }
-import ./units { Bank }
 import ./valves { Valves }
 
 pub data Call { client: Client, request: Request }
@@ -13,19 +12,31 @@ pub data Call { client: Client, request: Request }
 // Each reply is the text to send to the client, after any notices that came before it.
 pub shared port Calls = mailbox.Mailbox<Call, Text>
 
-pub fn run(banks: List<Bank>) {
-  var panel = Panel(banks)
+pub fn run(setup: Setup) {
+  var panel = Panel(setup)
   while not tasks.is_canceled() {
-    received = tasks.cancel_on_wake(sessions.session_ended, () => mailbox.receive(Calls))
+    received = receive_until(panel.next_deadline())
+
+    // What's overdue comes first, so a late reading can't keep a valve open.
+    now = Clock.monotonic()
+    for closing in panel.expire(now) { carry_out(closing) }
     for client in Sessions.take_ended() {
       for closing in panel.remove_station(client.id) { carry_out(closing) }
     }
 
-    (ticket, call) = received else continue
-    answer(edit panel, ticket, call, Clock.monotonic())
+    if received is some((ticket, call)) { answer(edit panel, ticket, call, now) }
   }
 
   Calls.close()
+}
+
+// Returns none if the deadline comes or a session ends first. This has to stay the owner's only
+// wait, or it could miss either.
+fn receive_until(deadline: MonotonicTime?) -> (mailbox.Ticket, Call)? {
+  timeout = if deadline is some(time) { time - Clock.monotonic() } else { forever }
+  tasks.cancel_on_wake(sessions.session_ended, () => {
+    tasks.limit_waits(timeout, () => mailbox.receive(Calls))
+  })
 }
 
 fn answer(edit panel: Panel, ticket: mailbox.Ticket, call: Call, now: MonotonicTime) {

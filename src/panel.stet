@@ -8,8 +8,13 @@ import ./valves { CloseReason }
 const max_cylinders = 1_000  // Far more whips than any shop has.
 const default_limit = 20
 
-pub type Panel {
+pub data Setup {
   banks: List<Bank>,
+  max_silence: Duration,  // How long an open valve may go without a reading.
+}
+
+pub type Panel {
+  setup: Setup,
   pub readonly limit: FillLimit = default_limit,
   pub readonly cylinders: Map<Serial, Cylinder> = Map(),
 }
@@ -22,7 +27,7 @@ fn Closing.of(station: SessionId, serial: Serial, closed: Closed?) -> Closing? {
   Closing { station, serial, bank, reason }
 }
 
-pub fn Panel.new(banks: List<Bank>) -> Panel { Panel { banks } }
+pub fn Panel.new(setup: Setup) -> Panel { Panel { setup } }
 
 pub fn Panel.register(
   edit self,
@@ -61,8 +66,9 @@ pub fn Panel.open(
   bank_name: Str,
   now: MonotonicTime,
 ) -> Bank {
-  bank = @banks.first_where(each => each.name == bank_name) else fail Refusal.unknown_bank
-  @own_cylinder(station, serial).open(bank, now)
+  bank = @setup.banks.first_where(each => each.name == bank_name) else fail Refusal.unknown_bank
+  limit = @limit
+  @own_cylinder(station, serial).open(bank, limit, now)
   bank
 }
 
@@ -84,6 +90,21 @@ pub fn Panel.report(
 
 pub fn Panel.report_gauge_fault(edit self, station: SessionId, serial: Serial) -> Closing? {
   Closing.of(station, serial, @own_cylinder(station, serial).report_gauge_fault())
+}
+
+// Returns the next time at which `expire` will have a valve to close.
+pub fn Panel.next_deadline(self) -> MonotonicTime? {
+  @cylinders.filter_map((_, cylinder) => cylinder.deadline(@setup.max_silence)?.at).min()
+}
+
+pub fn Panel.expire(edit self, now: MonotonicTime) -> List<Closing> {
+  var closings = List<Closing>()
+  for serial, edit cylinder in @cylinders {
+    closed = cylinder.expire(@setup.max_silence, now)
+    if Closing.of(cylinder.station.id, serial, closed) is some(closing) { closings.push(closing) }
+  }
+
+  closings
 }
 
 pub fn Panel.is_open(self, serial: Serial) -> Bool { @cylinders.get(serial)?.valve is not none }

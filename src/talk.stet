@@ -11,10 +11,11 @@ import ./refusal { Refusal }
 import ./sessions { Session, Sessions }
 
 const max_line_size = 256
+pub const station_idle_timeout = 60s
 const staff_idle_timeout = 30m
 
 pub const options: listener.Options = listener.Options {
-  idle_timeout: 60s,
+  idle_timeout: station_idle_timeout,
   request_read_timeout: 30s,
   shutdown_timeout: 4s,
   limits: tasks.Limits { cpu: :per_slice(10s), memory: 1 << 20 },

@@ -6,9 +6,11 @@ pub table CloseReason | has_notice: Bool {
   asked               | false  // Its station asked.
   unregistered        | false  // Its cylinder was taken off the whip.
   disconnected        | false  // Its station's connection ended.
-  too_fast            | true   // A reading rose faster than the limit.
-  full                | true   // A reading reached the rated pressure.
-  bad_reading         | true   // A reading wasn't a pressure, so the gauge may be broken.
+  too_fast            | true  // A reading rose faster than the limit.
+  full                | true  // A reading reached the rated pressure.
+  bad_reading         | true  // A reading wasn't a pressure, so the gauge may be broken.
+  silent              | true  // No reading came in time.
+  near_rated          | true  // With no newer reading, a fill at the limit would now reach the rating.
 }
 
 pub port Valves {
