@@ -95,6 +95,27 @@ pub fn Cylinder.report_gauge_fault(edit self) -> Closed? {
   @close(:bad_reading)
 }
 
+pub fn Cylinder.mark_clean(edit self) { @is_clean = true }
+
+pub fn Cylinder.withdraw_mark(edit self) -> Closed? {
+  // Rich gas is shut off, and any other fill carries on.
+  claim not @is_clean
+  claim if old @valve is some(valve) and valve.bank.oxygen > 40 {
+    @valve is none and result?.bank == valve.bank
+  } else {
+    @valve == old @valve and result is none
+  }
+
+  closed = if @valve is some(valve) and valve.bank.is_rich() { @close(:not_clean) } else { none }
+  @is_clean = false
+  closed
+}
+
+// A lower limit doesn't put off the deadline, since the gas may still be flowing at the old one.
+pub fn Cylinder.allow_for_limit(edit self, limit: FillLimit) {
+  if edit @valve is some(valve) { valve.limit = max(valve.limit, limit) }
+}
+
 // Gas keeps flowing between readings, so one that shows the rated pressure would come too late.
 pub fn Cylinder.deadline(self, max_silence: Duration) -> Deadline? {
   claim (result is none) == (@valve is none)

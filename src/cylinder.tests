@@ -54,3 +54,11 @@ test "a valve closes at the moment when a fill at the limit would reach the rati
   expect cylinder.expire(10s, at(3s - 1us)) is none
   expect cylinder.expire(10s, at(3s))?.reason == :near_rated
 }
+
+test "a higher limit brings the deadline forward, and a lower one doesn't put it off" {
+  var cylinder = filling_from(199)
+  cylinder.allow_for_limit(60)
+  expect cylinder.deadline(10s)?.at == at(1s)
+  cylinder.allow_for_limit(1)
+  expect cylinder.deadline(10s)?.at == at(1s)
+}

@@ -247,3 +247,74 @@ test "a station that stops reading its replies can't keep a valve open or delay 
     expect since.was_logged("closed air onto A: silent")
   })
 }
+
+test "a station can't do what staff do" {
+  with_server(() => {
+    for line in ["VALVES", "CLEAN A", "UNCLEAN A", "LIMIT", "LIMIT 1000"] {
+      expect send("left", line) == "ERR staff_only"
+    }
+  })
+}
+
+test "staff see the open valves, in order of serial" {
+  with_server(() => {
+    expect send("ann", "VALVES") == "OK 0"
+    start_fill("left", "B", "oxygen", "12.5")
+    start_fill("right", "A", "air")
+    expect send("left", "REGISTER C 200 clean 50") == "OK clean"
+    expect send("ann", "VALVES") == "OK 2\nA air right 50.00 200.00\nB oxygen left 12.50 200.00"
+  })
+}
+
+test "a cylinder takes rich gas once staff mark it clean" {
+  with_server(() => {
+    expect send("left", "REGISTER A 200 unclean 50\nOPEN A oxygen") == "OK unclean\nERR not_clean"
+    expect send("ann", "CLEAN a") == "OK"
+    expect send("left", "OPEN A oxygen") == "OK"
+  })
+}
+
+test "withdrawing a mark shuts off rich gas, and lets a lean fill carry on" {
+  with_server(() => {
+    start_fill("left", "A", "oxygen")
+    start_fill("left", "B", "ean40")
+    expect send("ann", "UNCLEAN A\nUNCLEAN B\nVALVES") == "OK\nOK\nOK 1\nB ean40 left 50.00 200.00"
+    expect receive("left") == "CLOSED A not_clean"
+    expect send("left", "READING A 50\nOPEN A oxygen") == "OK closed\nERR not_clean"
+  })
+}
+
+test "a withdrawn mark follows the cylinder to any whip, until staff give it back" {
+  with_server(() => {
+    expect send("ann", "UNCLEAN A") == "OK"
+    expect send("left", "REGISTER a 200 clean 50\nUNREGISTER A") == "OK unclean\nOK"
+    expect send("right", "REGISTER A 200 clean 50\nOPEN A oxygen") == "OK unclean\nERR not_clean"
+    expect send("right", "UNREGISTER A") == "OK"
+    expect send("bob", "CLEAN A") == "OK"
+    start_fill("left", "A", "oxygen")
+  })
+}
+
+test "when a request for oxygen races a withdrawal, the valve ends up closed" {
+  with_server(() => {
+    expect send("left", "REGISTER A 200 clean 50") == "OK clean"
+    (station, staff) = simulate(only: [], () => {
+      tasks.all(() => send("left", "OPEN A oxygen"), () => send("ann", "UNCLEAN A\nVALVES"))
+    })
+
+    expect staff == "OK\nOK 0"
+    expect station is "ERR not_clean" | "OK\nCLOSED A not_clean"
+  })
+}
+
+test "a new limit applies to a fill that is under way" {
+  with_server(() => {
+    start_fill("left", "A", "air")
+    expect send("ann", "LIMIT\nLIMIT 60\nLIMIT") == "OK 20\nOK\nOK 60"
+    wait(3s)
+    expect send("left", "READING A 53") == "OK open"
+    expect send("ann", "LIMIT 4") == "OK"
+    wait(3s)
+    expect send("left", "READING A 53.5") == "CLOSED A too_fast\nOK closed"
+  })
+}

@@ -2,7 +2,7 @@
 import tasks
 import server/mailbox
 import ./panel { Closing, Panel, Setup }
-import ./protocol { Request, StationRequest }
+import ./protocol { Change, Request, StaffRequest, StationRequest }
 import ./refusal { Refusal }
 import ./sessions { Client, Sessions }
 import ./valves { Valves }
@@ -54,6 +54,10 @@ fn decide(edit panel: Panel, call: Call, now: MonotonicTime) -> Text {
       if call.client.role is not :station { fail Refusal.stations_only }
       decide_for_station(edit panel, call.client, request, now)
     }
+    :staff(request) => {
+      if call.client.role is not :staff { fail Refusal.staff_only }
+      decide_for_staff(edit panel, call.client, request)
+    }
   }
 }
 
@@ -64,8 +68,8 @@ fn decide_for_station(
   now: MonotonicTime,
 ) -> Text {
   match request {
-    :register(serial, rated, is_clean, pressure) => {
-      panel.register(station, serial, rated, is_clean, pressure)
+    :register(serial, rated, is_said_clean, pressure) => {
+      is_clean = panel.register(station, serial, rated, is_said_clean, pressure)
       if is_clean { "OK clean\n" } else { "OK unclean\n" }
     }
     :unregister(serial) => {
@@ -88,6 +92,43 @@ fn decide_for_station(
     :bad_reading(serial) => {
       if panel.report_gauge_fault(station.id, serial) is some(closing) { carry_out(closing) }
       fail Refusal.bad_pressure
+    }
+  }
+}
+
+fn decide_for_staff(edit panel: Panel, person: Client, request: StaffRequest) -> Text {
+  match request {
+    :list_valves => list_valves(panel)
+    :show_limit => "OK {panel.limit}\n"
+    :change(change) => {
+      apply(edit panel, person, change)
+      "OK\n"
+    }
+  }
+}
+
+fn list_valves(panel: Panel) -> Text {
+  lines: List<Text> = panel.cylinders.filter_map((serial, cylinder) => {
+    bank = try cylinder.valve?.bank
+    "{serial} {bank.name} {cylinder.station.name} {cylinder.pressure} {cylinder.rated}\n"
+  })
+
+  "OK {lines.size}\n{lines.sorted().join("")}"
+}
+
+fn apply(edit panel: Panel, person: Client, change: Change) {
+  match change {
+    :mark_clean(serial) => {
+      panel.mark_clean(serial)
+      Log.line("staff member {person.name} marked {serial} clean")
+    }
+    :withdraw_mark(serial) => {
+      if panel.withdraw_mark(serial) is some(closing) { carry_out(closing) }
+      Log.line("staff member {person.name} withdrew the clean mark of {serial}")
+    }
+    :set_limit(limit) => {
+      panel.set_limit(limit)
+      Log.line("staff member {person.name} set the limit to {limit} bar/min")
     }
   }
 }

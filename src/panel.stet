@@ -17,6 +17,8 @@ pub type Panel {
   setup: Setup,
   pub readonly limit: FillLimit = default_limit,
   pub readonly cylinders: Map<Serial, Cylinder> = Map(),
+  // Staff have withdrawn these cylinders' clean marks.
+  pub readonly withdrawn: Set<Serial> = Set(),
 }
 
 // A valve that the panel has decided to close.
@@ -29,17 +31,24 @@ fn Closing.of(station: SessionId, serial: Serial, closed: Closed?) -> Closing? {
 
 pub fn Panel.new(setup: Setup) -> Panel { Panel { setup } }
 
+// ## Stations
+
+// Returns whether the cylinder counts as clean. A station can't overrule staff who withdrew its
+// mark.
 pub fn Panel.register(
   edit self,
   station: Client,
   serial: Serial,
   rated: Pressure,
-  is_clean: Bool,
+  is_said_clean: Bool,
   pressure: Pressure,
-) {
+) -> Bool {
   if @cylinders.has(serial) { fail Refusal.already_registered }
   if @cylinders.size >= max_cylinders { fail Refusal.panel_full }
+
+  is_clean = is_said_clean and not @withdrawn.has(serial)
   @cylinders[serial] = Cylinder(station, rated, is_clean, pressure)
+  is_clean
 }
 
 pub fn Panel.unregister(edit self, station: SessionId, serial: Serial) -> Closing? {
@@ -92,6 +101,38 @@ pub fn Panel.report_gauge_fault(edit self, station: SessionId, serial: Serial) -
   Closing.of(station, serial, @own_cylinder(station, serial).report_gauge_fault())
 }
 
+pub fn Panel.is_open(self, serial: Serial) -> Bool { @cylinders.get(serial)?.valve is not none }
+
+// A station may only touch the cylinders that it registered.
+fn Panel.own_cylinder(edit self, station: SessionId, serial: Serial) -> edit Cylinder
+    fails Refusal {
+  edit cylinder = @cylinders.get(serial) else fail Refusal.not_registered
+  if cylinder.station.id != station { fail Refusal.not_registered }
+  cylinder
+}
+
+// ## Staff
+
+// A cylinder needn't be on a whip for either of these.
+pub fn Panel.mark_clean(edit self, serial: Serial) {
+  @withdrawn.swap_remove(serial)
+  if edit @cylinders.get(serial) is some(cylinder) { cylinder.mark_clean() }
+}
+
+pub fn Panel.withdraw_mark(edit self, serial: Serial) -> Closing? {
+  @withdrawn.add(serial)
+  edit cylinder = @cylinders.get(serial) else return none
+  closed = cylinder.withdraw_mark()
+  Closing.of(cylinder.station.id, serial, closed)
+}
+
+pub fn Panel.set_limit(edit self, limit: FillLimit) {
+  @limit = limit
+  for _, edit cylinder in @cylinders { cylinder.allow_for_limit(limit) }
+}
+
+// ## Time
+
 // Returns the next time at which `expire` will have a valve to close.
 pub fn Panel.next_deadline(self) -> MonotonicTime? {
   @cylinders.filter_map((_, cylinder) => cylinder.deadline(@setup.max_silence)?.at).min()
@@ -105,14 +146,4 @@ pub fn Panel.expire(edit self, now: MonotonicTime) -> List<Closing> {
   }
 
   closings
-}
-
-pub fn Panel.is_open(self, serial: Serial) -> Bool { @cylinders.get(serial)?.valve is not none }
-
-// A station may only touch the cylinders that it registered.
-fn Panel.own_cylinder(edit self, station: SessionId, serial: Serial) -> edit Cylinder
-    fails Refusal {
-  edit cylinder = @cylinders.get(serial) else fail Refusal.not_registered
-  if cylinder.station.id != station { fail Refusal.not_registered }
-  cylinder
 }

@@ -1,9 +1,9 @@
 // Parses a line into a request. README.md lists the commands.
 import ./refusal { Refusal }
 import ./sessions { Role }
-import ./units { Bar, Pressure, Serial }
+import ./units { Bar, FillLimit, Pressure, Serial }
 
-pub type Request = ping | station(StationRequest)
+pub type Request = ping | station(StationRequest) | staff(StaffRequest)
 
 pub type StationRequest =
   | register(serial: Serial, rated: Pressure, is_clean: Bool, pressure: Pressure)
@@ -12,6 +12,9 @@ pub type StationRequest =
   | close(serial: Serial)
   | reading(serial: Serial, pressure: Pressure)
   | bad_reading(serial: Serial)  // The owner has to hear of this too, so that it closes the valve.
+
+pub type StaffRequest = list_valves | show_limit | change(Change)
+pub type Change = mark_clean(Serial) | withdraw_mark(Serial) | set_limit(FillLimit)
 
 // Parses a connection's first line, and returns the role that it asks for and its token.
 pub fn parse_sign_in(line: [u8]) -> (Role, Str) {
@@ -41,13 +44,19 @@ pub fn parse(line: [u8]) -> Request {
     ["READING", serial, word] if read_pressure(word) is some(pressure) =>
       :station(:reading(parse_serial(serial), pressure))
     ["READING", serial, ..] => :station(:bad_reading(parse_serial(serial)))
+    ["VALVES"] => :staff(:list_valves)
+    ["CLEAN", serial] => :staff(:change(:mark_clean(parse_serial(serial))))
+    ["UNCLEAN", serial] => :staff(:change(:withdraw_mark(parse_serial(serial))))
+    ["LIMIT"] => :staff(:show_limit)
+    ["LIMIT", limit] => :staff(:change(:set_limit(parse_limit(limit))))
     [word, ..] if is_command(word) => fail Refusal.bad_arguments
     else => fail Refusal.unknown_command
   }
 }
 
 fn is_command(word: Str) -> Bool {
-  word is "PING" | "REGISTER" | "UNREGISTER" | "OPEN" | "CLOSE" | "READING"
+  word is "PING" | "REGISTER" | "UNREGISTER" | "OPEN" | "CLOSE" | "READING" | "VALVES" | "CLEAN"
+    | "UNCLEAN" | "LIMIT"
 }
 
 pub fn refusal_line(reason: Refusal) -> Text { "ERR {reason.name} {reason.explanation}\n" }
@@ -57,6 +66,11 @@ fn parse_serial(word: Str) -> Serial { Serial.of(word.upper_ascii()) else fail R
 fn read_pressure(word: Str) -> Pressure? { Pressure.of(try Bar.read(word)) }
 
 fn parse_pressure(word: Str) -> Pressure { read_pressure(word) else fail Refusal.bad_pressure }
+
+fn parse_limit(word: Str) -> FillLimit {
+  number = word.parse_digits(10) else fail Refusal.bad_limit
+  FillLimit.of(number) else fail Refusal.bad_limit
+}
 
 fn parse_mark(word: Str) -> Bool {
   match word {

@@ -14,3 +14,7 @@ test "a serial that is too long or has an odd character is refused" {
 expect parse("REGISTER A 200 maybe 0") fails :bad_arguments
 expect parse("") fails :unknown_command
 expect parse([0xff]) fails :unknown_command
+
+test "a limit that is malformed or out of range is refused" {
+  expect parse("LIMIT {each("0", "-5", "1001", "2.5", "99999999999999999999999")}") fails :bad_limit
+}

@@ -4,10 +4,12 @@ pub table Refusal    | explanation: Str {
   bad_arguments      | "the arguments don't fit the command"
   bad_serial         | "a serial is 1 to 32 letters, digits or - _ . /"
   bad_pressure       | "a pressure is 0 to 1000 bar, with at most two decimals"
+  bad_limit          | "a limit is a whole number of bars per minute, from 1 to 1000"
   not_signed_in      | "begin with STATION or STAFF and a token"
   bad_token          | "that token isn't known"
   try_later          | "this address has tried too many wrong tokens"
   stations_only      | "only a station may do that"
+  staff_only         | "only staff may do that"
   already_registered | "that cylinder is already on a whip"
   not_registered     | "that cylinder isn't on one of this station's whips"
   panel_full         | "the panel has too many cylinders"

@@ -11,6 +11,7 @@ pub table CloseReason | has_notice: Bool {
   bad_reading         | true  // A reading wasn't a pressure, so the gauge may be broken.
   silent              | true  // No reading came in time.
   near_rated          | true  // With no newer reading, a fill at the limit would now reach the rating.
+  not_clean           | true  // Staff withdrew the clean mark while rich gas was flowing.
 }
 
 pub port Valves {
