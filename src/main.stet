@@ -1,16 +1,16 @@
-// fill-panel --listen HOST:PORT --bank NAME=PERCENT... [--silence 10s]
+// fill-panel --listen HOST:PORT --bank NAME=PERCENT... [--silence 10s] [--data DIR]
 //
 // The interlock server for a dive shop's fill panel. README.md describes its protocol.
 // STATION_TOKENS and STAFF_TOKENS say who may sign in, as name:token pairs with commas between.
 import cli
 import net
+import system
 import tasks
 import server/config
-import server/listener
-import server/mailbox
-import ./owner
-import ./panel
-import ./sessions
+import server/saved_state
+import ./panel { Setup }
+import ./records { database }
+import ./service
 import ./talk
 import ./units { Bank, BankName, OxygenShare, Percent }
 import ./valves
@@ -19,9 +19,10 @@ import ./valves
 type Silence = Duration where 0s < it <= talk.station_idle_timeout
 
 data Options {
-  listen: net.Address,     // where stations and staff connect
-  banks: List<Text>,       // a bank and its percentage of oxygen, such as ean32=32
+  listen: net.Address,  // where stations and staff connect
+  banks: List<Text>,  // a bank and its percentage of oxygen, such as ean32=32
   silence: Silence = 10s,  // how long an open valve may go without a reading
+  data: cli.File?,  // the folder that holds the withdrawn marks and the limit (data by default)
 }
 
 Options is cli.Cli { banks as "--bank" }
@@ -59,24 +60,17 @@ fn read_tokens() -> talk.Tokens {
   talk.Tokens { stations, staff }
 }
 
-// The exit code is 2 for a bad setting, and 1 for any other failure.
+// The exit code is 2 for a bad setting, 3 if the data is in use, 4 if it's damaged, and 1 for any
+// other failure.
 fn main() {
+  system.private_file_modes()
   options = cli.read<Options>("fill-panel")
-  address = options.listen
-  setup = panel.Setup { banks: parse_banks(options.banks), max_silence: options.silence }
+  setup = Setup { banks: parse_banks(options.banks), max_silence: options.silence }
   tokens = read_tokens()
-  with owner.Calls = mailbox.new(),
-      sessions.Sessions = sessions.Roster.new(),
-      valves.Valves = valves.LoggedValves {} {
-    has_listened = listener.serve(
-      address.host,
-      address.port,
-      talk.options,
-      port => Console.line("listening on {address.line_with_port(port)}"),
-      connection => talk.handle_connection(edit connection, tokens),
-      talk.send_goodbye,
-      background: () => owner.run(setup),
-    )
-    if not has_listened { tasks.quit(1) }
+  data: Path = options.data?.path() else "data"
+  with saved_state.Store = database.open_in(data), valves.Valves = valves.LoggedValves {} {
+    database.upkeep().run(() => {
+      if not service.run(options.listen, setup, tokens) { tasks.quit(1) }
+    })
   }
 }

@@ -1,7 +1,9 @@
 // These tests run the real main on a simulated network and clock.
 import error
 import tasks
-import server/scenarios { checkpoint, close, send_sigterm, start, wait, write_bytes }
+import server/scenarios {
+  checkpoint, close, power_loss, send_sigterm, set_disk_fault, start, wait, write_bytes,
+}
 
 with scenarios
 
@@ -316,5 +318,79 @@ test "a new limit applies to a fill that is under way" {
     expect send("ann", "LIMIT 4") == "OK"
     wait(3s)
     expect send("left", "READING A 53.5") == "CLOSED A too_fast\nOK closed"
+  })
+}
+
+fn restart_after_power_loss() {
+  power_loss()
+  start([])
+  for name in ["left", "ann"] { close(name) }
+  sign_in("STATION", "left")
+  sign_in("STAFF", "ann")
+}
+
+test "marks and the limit survive a power failure, and no valve does" {
+  with_server(() => {
+    start_fill("left", "C", "air")
+    expect send("ann", "UNCLEAN A\nUNCLEAN B\nCLEAN B\nLIMIT 4") == "OK\nOK\nOK\nOK"
+
+    restart_after_power_loss()
+    expect send("ann", "LIMIT\nVALVES") == "OK 4\nOK 0"
+    expect send("left", "REGISTER A 200 clean 50") == "OK unclean"
+    expect send("left", "REGISTER B 200 clean 50") == "OK clean"
+  })
+}
+
+test "a slow disk delays the answer to staff, but not the valves" {
+  with_server(() => {
+    start_fill("left", "A", "oxygen")
+    start_fill("right", "B", "oxygen")
+    set_disk_fault(:slow(5s))
+    expect send("ann", "UNCLEAN A") == ""
+    expect send("bob", "UNCLEAN B") == ""
+    expect receive("left") == "CLOSED A not_clean"
+    expect receive("right") == "CLOSED B not_clean"
+    expect send("left", "OPEN A oxygen") == "ERR not_clean"
+    expect receive("ann", 30s) == "OK"
+    expect receive("bob", 30s) == "OK"
+  })
+}
+
+test "a withdrawal that can't be saved still shuts off the gas, and staff are told" {
+  with_server(() => {
+    start_fill("left", "A", "oxygen")
+    set_disk_fault(:full)
+    expect send("ann", "UNCLEAN A") == "ERR not_saved"
+    expect receive("left") == "CLOSED A not_clean"
+
+    set_disk_fault(:ok)
+    expect send("ann", "UNCLEAN A") == "OK"
+    restart_after_power_loss()
+    expect send("left", "REGISTER A 200 clean 50") == "OK unclean"
+  })
+}
+
+test "when two of the staff disagree at once, what's saved is what was in force" {
+  with_server(() => {
+    replies = simulate(only: [], () => {
+      tasks.all(() => send("ann", "CLEAN A\nLIMIT 5"), () => send("bob", "UNCLEAN A\nLIMIT 7"))
+    })
+
+    expect replies == ("OK\nOK", "OK\nOK")
+    before = (send("left", "REGISTER A 200 clean 50"), send("ann", "LIMIT"))
+
+    restart_after_power_loss()
+    expect (send("left", "REGISTER A 200 clean 50"), send("ann", "LIMIT")) == before
+  })
+}
+
+// This runs many times, with a crash, a power loss, a full disk or a failed sync at each step.
+test "whatever fails, a withdrawal that was acknowledged is kept" {
+  with_server(() => {
+    reply = simulate(() => send("ann", "UNCLEAN A"))
+
+    restart_after_power_loss()
+    registered = send("left", "REGISTER A 200 clean 50")
+    expect registered == "OK unclean" or (registered == "OK clean" and reply != "OK")
   })
 }

@@ -1,7 +1,8 @@
 // The one task that owns the panel. It decides requests in the order in which they arrive.
 import tasks
 import server/mailbox
-import ./panel { Closing, Panel, Setup }
+import ./clerk
+import ./panel { Closing, Panel }
 import ./protocol { Change, Request, StaffRequest, StationRequest }
 import ./refusal { Refusal }
 import ./sessions { Client, Sessions }
@@ -12,8 +13,10 @@ pub data Call { client: Client, request: Request }
 // Each reply is the text to send to the client, after any notices that came before it.
 pub shared port Calls = mailbox.Mailbox<Call, Text>
 
-pub fn run(setup: Setup) {
-  var panel = Panel(setup)
+// A change by staff takes effect at once, but isn't acknowledged until it's on disk.
+type Answer = reply(Text) | reply_once_saved(Change)
+
+pub fn run(take panel: Panel) {
   while not tasks.is_canceled() {
     received = receive_until(panel.next_deadline())
 
@@ -43,16 +46,19 @@ fn answer(edit panel: Panel, ticket: mailbox.Ticket, call: Call, now: MonotonicT
   // A late call from a session that has ended would leave cylinders that nobody could remove.
   if not Sessions.is_live(call.client.id) { return }
 
-  reply = decide(edit panel, call, now) catch reason { protocol.refusal_line(reason) }
-  Calls.reply(ticket, Sessions.take_notices(call.client.id) + reply)
+  decided = decide(edit panel, call, now) catch reason { :reply(protocol.refusal_line(reason)) }
+  match decided {
+    :reply(text) => Calls.reply(ticket, Sessions.take_notices(call.client.id) + text)
+    :reply_once_saved(change) => clerk.save_and_reply(change, ticket)
+  }
 }
 
-fn decide(edit panel: Panel, call: Call, now: MonotonicTime) -> Text {
+fn decide(edit panel: Panel, call: Call, now: MonotonicTime) -> Answer {
   match call.request {
-    :ping => "OK\n"
+    :ping => :reply("OK\n")
     :station(request) => {
       if call.client.role is not :station { fail Refusal.stations_only }
-      decide_for_station(edit panel, call.client, request, now)
+      :reply(decide_for_station(edit panel, call.client, request, now))
     }
     :staff(request) => {
       if call.client.role is not :staff { fail Refusal.staff_only }
@@ -96,13 +102,13 @@ fn decide_for_station(
   }
 }
 
-fn decide_for_staff(edit panel: Panel, person: Client, request: StaffRequest) -> Text {
+fn decide_for_staff(edit panel: Panel, person: Client, request: StaffRequest) -> Answer {
   match request {
-    :list_valves => list_valves(panel)
-    :show_limit => "OK {panel.limit}\n"
+    :list_valves => :reply(list_valves(panel))
+    :show_limit => :reply("OK {panel.limit}\n")
     :change(change) => {
       apply(edit panel, person, change)
-      "OK\n"
+      :reply_once_saved(change)
     }
   }
 }

@@ -6,7 +6,6 @@ import ./units { Bank, FillLimit, Pressure, Serial }
 import ./valves { CloseReason }
 
 const max_cylinders = 1_000  // Far more whips than any shop has.
-const default_limit = 20
 
 pub data Setup {
   banks: List<Bank>,
@@ -15,10 +14,10 @@ pub data Setup {
 
 pub type Panel {
   setup: Setup,
-  pub readonly limit: FillLimit = default_limit,
+  pub readonly limit: FillLimit,
   pub readonly cylinders: Map<Serial, Cylinder> = Map(),
   // Staff have withdrawn these cylinders' clean marks.
-  pub readonly withdrawn: Set<Serial> = Set(),
+  pub readonly withdrawn: Set<Serial>,
 }
 
 // A valve that the panel has decided to close.
@@ -29,7 +28,9 @@ fn Closing.of(station: SessionId, serial: Serial, closed: Closed?) -> Closing? {
   Closing { station, serial, bank, reason }
 }
 
-pub fn Panel.new(setup: Setup) -> Panel { Panel { setup } }
+pub fn Panel.new(setup: Setup, limit: FillLimit, withdrawn: Set<Serial>) -> Panel {
+  Panel { setup, limit, withdrawn }
+}
 
 // ## Stations
 

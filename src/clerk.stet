@@ -1,0 +1,37 @@
+// Saves the changes that staff make, in the order in which the owner made them, and then answers
+// them. It's a task of its own so that a slow disk can't hold up a valve.
+import queue
+import server/mailbox
+import ./owner { Calls }
+import ./protocol { Change }
+import ./records
+
+// A change that is already in force, and the call that is waiting to hear that it's saved.
+data Unsaved { change: Change, ticket: mailbox.Ticket }
+
+pub shared port Inbox = queue.Queue<Unsaved> { handle }
+
+// It needs no limit, since a connection waits for each change before it sends the next.
+pub fn new_inbox() -> queue.Queue<Unsaved> { queue.Queue<Unsaved>.new(Size.largest()) }
+
+fn inbox(take request: queue.Request<Unsaved>) -> queue.Response<Unsaved> { Inbox.handle(request) }
+
+// This never waits.
+pub fn save_and_reply(change: Change, ticket: mailbox.Ticket) {
+  if not queue.try_put(inbox, Unsaved { change, ticket }) {
+    panic("the inbox is never full or closed")
+  }
+}
+
+pub fn run() {
+  while queue.pop(inbox) is :ok(unsaved) { Calls.reply(unsaved.ticket, save(unsaved.change)) }
+}
+
+fn save(change: Change) -> Text {
+  records.save(change) catch e {
+    Log.line("can't save a change: {e}")
+    return protocol.refusal_line(:not_saved)
+  }
+
+  "OK\n"
+}

@@ -1,0 +1,43 @@
+// What staff have decided, saved so that a restart can't undo it. The panel reads it once, at
+// startup.
+import server/rules
+import server/saved_state
+import server/store
+import ./protocol { Change }
+import ./units { FillLimit, Serial }
+
+const default_limit = 20
+
+// This row's key says it all: staff have withdrawn that cylinder's clean mark.
+data Withdrawal {}
+
+pub type Records {
+  pub readonly limit: FillLimit = default_limit,
+  withdrawals: store.Table<Serial, Withdrawal> = store.Table(),
+}
+
+pub Records is store.Tables
+
+pub Records is saved_state.Stored {
+  fn rules(_before: Records, _after: Records, edit _tx: saved_state.Tx) {}
+}
+
+pub const database = saved_state.Database<Records>.new()
+
+pub fn Records.withdrawn(self) -> Set<Serial> { Set.of(@withdrawals.all().to_map().keys()) }
+
+fn Records.apply(edit self, change: Change) {
+  match change {
+    :mark_clean(serial) => @withdrawals.remove(serial)
+    :withdraw_mark(serial) => @withdrawals.put(serial, Withdrawal {})
+    :set_limit(limit) => @limit = limit
+  }
+}
+
+// Returns once the change is on disk. If this fails, the change may still have been saved.
+pub fn save(change: Change) {
+  database.change(rules.no_caller(), (records, tx) => {
+    tx.allow_when_full()
+    records.apply(change)
+  })
+}

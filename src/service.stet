@@ -1,0 +1,34 @@
+// Runs the server's tasks together: the listener, the panel's owner and the clerk.
+import net
+import tasks
+import server/listener
+import server/mailbox
+import ./clerk
+import ./owner
+import ./panel { Panel, Setup }
+import ./records { database }
+import ./sessions
+import ./talk
+
+// Serves until SIGTERM. Returns false if it couldn't listen.
+pub fn run(address: net.Address, setup: Setup, tokens: talk.Tokens) -> Bool {
+  with owner.Calls = mailbox.new(),
+      sessions.Sessions = sessions.Roster.new(),
+      clerk.Inbox = clerk.new_inbox() {
+    listener.serve(
+      address.host,
+      address.port,
+      talk.options,
+      port => Console.line("listening on {address.line_with_port(port)}"),
+      connection => talk.handle_connection(edit connection, tokens),
+      talk.send_goodbye,
+      background: () => tasks.cancel_when(() => owner.run(restore_panel(setup)), clerk.run),
+    )
+  }
+}
+
+// Every valve starts closed, and the stations register their cylinders again.
+fn restore_panel(setup: Setup) -> Panel {
+  saved = database.state()
+  Panel(setup, saved.limit, saved.withdrawn())
+}
