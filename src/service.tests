@@ -1,0 +1,191 @@
+// Scripted stations and staff use the whole service over simulated sockets. At every step, the
+// valves that really moved are checked against what staff have been told.
+import fake_net
+import settings
+import sim
+import system { FakeDisk, FakeEnv }
+import test_peers { Client, PeerEvent, Step, with_peers }
+import server/config
+import server/saved_state
+import ./units { Bank, Serial }
+import ./valves { CloseReason, Valves }
+
+const port = 9000
+const banks: List<Bank> = [Bank { name: "air", oxygen: 21 }, Bank { name: "oxygen", oxygen: 100 }]
+
+// The shop floor, which knows nothing of the panel's state.
+shared type Shop {
+  flows: List<(Text, Bank)> = [],      // The open valves.
+  unclean: Set<Text> = Set.of(["C"]),  // No station or staff member ever says that C is clean.
+  history: List<Text> = [],
+}
+
+Shop is Valves {
+  fn open(edit self, serial: Serial, bank: Bank, _station: Str) {
+    @flows.push((serial, bank))
+    @history.push("{serial} {bank.name}")
+  }
+
+  fn close(edit self, serial: Serial, bank: Bank, reason: CloseReason) {
+    at = @flows.find((serial, bank)) else panic("that valve wasn't open")
+    _ = @flows.remove(at)
+    @history.push("{serial} {reason.name}")
+  }
+}
+
+fn Shop.set_unclean(edit self, serial: Str, is_unclean: Bool) {
+  if is_unclean { @unclean.add(serial) } else { @unclean.swap_remove(serial) }
+}
+
+fn is_safe() -> Bool {
+  Valves.flows.all(((serial, bank)) => {
+    (bank.oxygen <= 40 or not Valves.unclean.has(serial))
+      and Valves.flows.count(((other, _)) => other == serial) == 1
+  })
+}
+
+fn environment() -> FakeEnv {
+  var env = FakeEnv.new()
+  env.vars["LISTEN"] = "127.0.0.1:{port}"
+  env.vars["STATION_TOKENS"] = "left:left-0123456789abcdef,right:right-0123456789abcdef"
+  env.vars["STAFF_TOKENS"] = "ann:ann-0123456789abcdef"
+  env
+}
+
+with fake_net, Valves = Shop {}, Env = environment()
+with Fs, Disk, FileInfo, FileControl = FakeDisk.new()
+
+fn serve() -> Bool {
+  address = settings.address("LISTEN") else panic("LISTEN is set")
+  tokens = talk.Tokens {
+    stations: config.tokens_from_env("STATION_TOKENS"),
+    staff: config.tokens_from_env("STAFF_TOKENS"),
+  }
+
+  with saved_state.Store = database.open_in("data") {
+    run(address, Setup { banks, max_silence: 2s }, tokens)
+  }
+}
+
+fn say(after_ms: Int, line: Str) -> Step { test_peers.send(after_ms, "{line}\n") }
+
+fn sign_in(role: Str, name: Str) -> List<Step> {
+  [Step { after_ms: 100, action: :dial(port) }, say(0, "{role} {name}-0123456789abcdef")]
+}
+
+fn station(name: Str, steps: List<Step>) -> Client {
+  Client { name, steps: sign_in("STATION", name) + steps }
+}
+
+// Something that Ann does, some time after the answer to what she did before.
+data Verdict { after_ms: Int, serial: Text, is_clean: Bool }
+
+// A cylinder counts as unclean from when Ann hears OK to UNCLEAN until she sends CLEAN.
+fn play_staff(
+  event: PeerEvent,
+  edit received: List<u8>,
+  edit verdicts: Deque<Verdict>,
+) -> List<Step> {
+  if event.kind is :timer and verdicts.first() is some(verdict) {
+    if not verdict.is_clean { return [say(0, "UNCLEAN {verdict.serial}")] }
+    Valves.set_unclean(verdict.serial, false)
+    return [say(0, "CLEAN {verdict.serial}")]
+  }
+
+  reply = test_peers.read_line(edit received) else return []
+  if reply != "OK ann" and verdicts.pop_front() is some(verdict) {
+    if reply == "OK" and not verdict.is_clean { Valves.set_unclean(verdict.serial, true) }
+  }
+
+  next = verdicts.first() else return []
+  [Step { after_ms: next.after_ms, action: :wake }]
+}
+
+// Runs the shop for 20 seconds, and returns whether every script was played to its end.
+fn run_shop(stations: List<Client>, verdicts: List<Verdict>) -> Bool {
+  var to_do = Deque<Verdict>()
+  for verdict in verdicts { to_do.push_back(verdict) }
+
+  clients = stations + [Client { name: "ann", steps: sign_in("STAFF", "ann") }]
+  outcome = always(
+    is_safe,
+    () => with_peers(
+      20s,
+      [],
+      clients,
+      (event, received) => if event.peer == "ann" {
+        play_staff(event, edit received, edit to_do)
+      } else {
+        []
+      },
+      () => serve() catch _ { false },
+    ),
+  )
+
+  outcome.unfinished_steps.is_empty() and to_do.is_empty()
+}
+
+test "a busy morning moves just the right valves" {
+  left = station("left", [
+    say(0, "REGISTER A 200 clean 50\nOPEN A oxygen"),
+    say(900, "READING A 50.3"),
+    say(600, "READING A 50.3\nOPEN A oxygen\nOPEN A air"),
+    say(1_000, "READING A 52"),
+    say(1_000, "READING A 52\nOPEN A oxygen"),
+    Step { after_ms: 500, action: :reset },
+  ])
+  right = station("right", [
+    say(200, "REGISTER C 200 unclean 50\nOPEN C oxygen\nOPEN C air"),
+    say(100, "REGISTER A 200 clean 50\nOPEN A air"),
+  ])
+  verdicts = [
+    Verdict { after_ms: 1_200, serial: "A", is_clean: false },
+    Verdict { after_ms: 1_800, serial: "A", is_clean: true },
+  ]
+
+  expect run_shop([left, right], verdicts)
+  expect Valves.history == [
+    "A oxygen", "C air", "A not_clean", "A air", "C silent", "A too_fast", "A oxygen",
+    "A disconnected",
+  ]
+}
+
+// Most steps try to start a fill, so that withdrawals often find gas flowing.
+fn random_station(name: Str) -> Client {
+  var steps = List<Step>()
+  for _ in 0..20 {
+    serial = sim.one_of(["A", "B", "C"])
+    delay = sim.one_of([0, 1, 50, 200])
+    mark = if serial == "C" { "unclean" } else { "clean" }
+    fill = "REGISTER {serial} 200 {mark} 50\nREADING {serial} 50\nOPEN {serial}"
+    match Sim.below(10) {
+      0 => steps.push(say(delay, "CLOSE {serial}"))
+      1 => steps.push(say(delay, "UNREGISTER {serial}"))
+      2 => steps.push(say(delay, "READING {serial} {sim.one_of(["50", "90", "200", "?"])}"))
+      3 => steps.append(sign_in("STATION", name))
+      4 | 5 => steps.push(say(delay, "{fill} air"))
+      else => steps.push(say(delay, "{fill} oxygen"))
+    }
+  }
+
+  station(name, steps)
+}
+
+fn random_verdict() -> Verdict {
+  Verdict {
+    after_ms: sim.one_of([0, 1, 50, 200]),
+    serial: sim.one_of(["A", "B"]),
+    is_clean: Sim.below(2) == 0,
+  }
+}
+
+test "whatever stations and staff do, no rich gas reaches an unclean cylinder and no valve is left open" {
+  simulate(() => {
+    _ = run_shop(
+      [random_station("left"), random_station("right")],
+      List.filled_by(20, _ => random_verdict()),
+    )
+  })
+
+  expect Valves.flows.is_empty()
+}
