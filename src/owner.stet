@@ -93,7 +93,7 @@ fn decide_for_station(
     }
     :reading(serial, pressure) => {
       if panel.report(station.id, serial, pressure, now) is some(closing) { carry_out(closing) }
-      if panel.is_open(serial) { "OK open\n" } else { "OK closed\n" }
+      if panel.bank_onto(serial) is none { "OK closed\n" } else { "OK open\n" }
     }
     :bad_reading(serial) => {
       if panel.report_gauge_fault(station.id, serial) is some(closing) { carry_out(closing) }

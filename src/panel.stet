@@ -1,5 +1,7 @@
 // The state of the whole panel, and the decisions about it. Nothing here waits or reads the clock.
-import ./cylinder { Closed, Cylinder }
+must only panic explicitly
+
+import ./cylinder { Closed, Cylinder, rise_at_limit, rise_between }
 import ./refusal { Refusal }
 import ./sessions { Client, SessionId }
 import ./units { Bank, FillLimit, Pressure, Serial }
@@ -19,6 +21,18 @@ pub type Panel {
   // Staff have withdrawn these cylinders' clean marks.
   pub readonly withdrawn: Set<Serial>,
 }
+  // A cylinder whose mark was withdrawn isn't clean, whatever its station says.
+  claim every serial, cylinder in @cylinders { not (@withdrawn.has(serial) and cylinder.is_clean) }
+
+  // Each open valve's deadline allows for the limit that is in force.
+  claim every _, cylinder in @cylinders {
+    if cylinder.valve is some(valve) { valve.limit >= @limit }
+  }
+
+  // Only staff can give a withdrawn mark back.
+  claim every method except [mark_clean] {
+    every serial in old @withdrawn { @withdrawn.has(serial) }
+  }
 
 // A valve that the panel has decided to close.
 pub data Closing { station: SessionId, serial: Serial, bank: Bank, reason: CloseReason }
@@ -53,12 +67,14 @@ pub fn Panel.register(
 }
 
 pub fn Panel.unregister(edit self, station: SessionId, serial: Serial) -> Closing? {
-  closed = @own_cylinder(station, serial).close(:unregistered)
+  closed = own_cylinder(edit @cylinders, station, serial).close(:unregistered)
   @cylinders.swap_remove(serial)
   Closing.of(station, serial, closed)
 }
 
 pub fn Panel.remove_station(edit self, station: SessionId) -> List<Closing> {
+  claim every _, cylinder in @cylinders { cylinder.station.id != station }
+
   closings = @cylinders.filter_map((serial, cylinder) => {
     if cylinder.station.id != station { return none }
     Closing { station, serial, bank: try cylinder.valve?.bank, reason: :disconnected }
@@ -77,14 +93,13 @@ pub fn Panel.open(
   now: MonotonicTime,
 ) -> Bank {
   bank = @setup.banks.first_where(each => each.name == bank_name) else fail Refusal.unknown_bank
-  limit = @limit
-  @own_cylinder(station, serial).open(bank, limit, now)
+  own_cylinder(edit @cylinders, station, serial).open(bank, @limit, now)
   bank
 }
 
 // A valve that's closed already isn't an error, since the server may have just closed it.
 pub fn Panel.close(edit self, station: SessionId, serial: Serial) -> Closing? {
-  Closing.of(station, serial, @own_cylinder(station, serial).close(:asked))
+  Closing.of(station, serial, own_cylinder(edit @cylinders, station, serial).close(:asked))
 }
 
 pub fn Panel.report(
@@ -94,20 +109,35 @@ pub fn Panel.report(
   pressure: Pressure,
   now: MonotonicTime,
 ) -> Closing? {
-  limit = @limit
-  Closing.of(station, serial, @own_cylinder(station, serial).report(pressure, limit, now))
+  // If the valve is still open, the reading was under the rating and rose within the panel's limit.
+  claim if succeeds and @bank_onto(serial) is not none {
+    (old @cylinders).get(serial) is some(was)
+      and was.valve is some(valve)
+      and pressure < was.rated
+      and rise_between(was.pressure, pressure) <= rise_at_limit(@limit, now - valve.since)
+  }
+
+  Closing.of(
+    station,
+    serial,
+    own_cylinder(edit @cylinders, station, serial).report(pressure, @limit, now),
+  )
 }
 
 pub fn Panel.report_gauge_fault(edit self, station: SessionId, serial: Serial) -> Closing? {
-  Closing.of(station, serial, @own_cylinder(station, serial).report_gauge_fault())
+  Closing.of(station, serial, own_cylinder(edit @cylinders, station, serial).report_gauge_fault())
 }
 
-pub fn Panel.is_open(self, serial: Serial) -> Bool { @cylinders.get(serial)?.valve is not none }
+// Returns the bank that is open onto a cylinder, if one is.
+pub fn Panel.bank_onto(self, serial: Serial) -> Bank? { @cylinders.get(serial)?.valve?.bank }
 
 // A station may only touch the cylinders that it registered.
-fn Panel.own_cylinder(edit self, station: SessionId, serial: Serial) -> edit Cylinder
-    fails Refusal {
-  edit cylinder = @cylinders.get(serial) else fail Refusal.not_registered
+fn own_cylinder(
+  edit cylinders: Map<Serial, Cylinder>,
+  station: SessionId,
+  serial: Serial,
+) -> edit Cylinder fails Refusal {
+  edit cylinder = cylinders.get(serial) else fail Refusal.not_registered
   if cylinder.station.id != station { fail Refusal.not_registered }
   cylinder
 }
@@ -121,6 +151,14 @@ pub fn Panel.mark_clean(edit self, serial: Serial) {
 }
 
 pub fn Panel.withdraw_mark(edit self, serial: Serial) -> Closing? {
+  claim @withdrawn.has(serial)
+
+  // No rich gas is flowing into the cylinder afterward, and if any was, the caller is told.
+  claim if @bank_onto(serial) is some(bank) { bank.oxygen <= 40 }
+  claim if (old self).bank_onto(serial) is some(bank) and bank.oxygen > 40 {
+    result is some(closing) and closing.serial == serial and closing.bank == bank
+  }
+
   @withdrawn.add(serial)
   edit cylinder = @cylinders.get(serial) else return none
   closed = cylinder.withdraw_mark()
@@ -140,6 +178,14 @@ pub fn Panel.next_deadline(self) -> MonotonicTime? {
 }
 
 pub fn Panel.expire(edit self, now: MonotonicTime) -> List<Closing> {
+  // Every valve that is still open has had a reading in time, and can't have reached the rating.
+  claim every _, each in @cylinders {
+    if each.valve is some(valve) {
+      now - valve.since < @setup.max_silence
+        and rise_at_limit(valve.limit, now - valve.since) < rise_between(each.pressure, each.rated)
+    }
+  }
+
   var closings = List<Closing>()
   for serial, edit cylinder in @cylinders {
     closed = cylinder.expire(@setup.max_silence, now)
