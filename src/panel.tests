@@ -1,0 +1,51 @@
+import ./units { Bar }
+
+const left = Client { id: SessionId(1), role: :station, name: "left" }
+
+fn new_panel() -> Panel {
+  Panel(Setup { banks: [Bank { name: "air", oxygen: 21 }], max_silence: 10s }, 20, Set())
+}
+
+test "a full panel takes another cylinder only once one comes off" {
+  var panel = new_panel()
+  for number in 0..1_000 { _ = panel.register(left, "{number}", 200, true, 50) }
+
+  expect panel.register(left, "A", 200, true, 50) fails :panel_full
+  _ = panel.unregister(left.id, "7")
+  expect panel.register(left, "A", 200, true, 50)
+}
+
+type Pause = Int where 0 <= it <= 12_000  // In milliseconds.
+type Step = pause(Pause) | read_and_open | set_limit(FillLimit)
+
+// The cylinder really fills, as fast as the limit allowed when its station last read the gauge.
+// Its pressure is counted in 60,000ths of a bar, which a limit of 1 adds each millisecond.
+test "however the readings are spaced, a fill at the limit stops by the rated pressure" (
+  steps: List<Step>,
+) {
+  var panel = new_panel(), now = MonotonicTime.distant_past(), real = 195 * 60_000, speed = 0
+  _ = panel.register(left, "A", 200, true, 195)
+  steps_from_open: List<Step> = [:read_and_open] + steps
+  for step in steps_from_open {
+    match step {
+      :pause(ms) => {
+        end = now + ms * 1ms
+        if panel.next_deadline() is some(deadline) {
+          real += speed * (min(deadline, end) - now).ms()
+        }
+
+        now = end
+      }
+      :read_and_open => {
+        gauge = Pressure.of(Bar.units(real.ceil_div(600))) else panic("it's at most 200 bar")
+        _ = panel.report(left.id, "A", gauge, now)
+        _ = panel.open(left.id, "A", "air", now) catch _ {}
+        speed = panel.limit
+      }
+      :set_limit(limit) => panel.set_limit(limit)
+    }
+
+    _ = panel.expire(now)
+    expect real <= 200 * 60_000
+  }
+}
