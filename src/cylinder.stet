@@ -49,7 +49,8 @@ pub fn Cylinder.open(edit self, bank: Bank, limit: FillLimit, now: MonotonicTime
   // A valve opens whenever that's safe, and never while another is open onto the cylinder.
   spec has_room = old @pressure < old @rated and not old @needs_reading
   claim succeeds == (old @valve is none and (old @is_clean or bank.oxygen <= 40) and has_room)
-  claim if succeeds { @valve?.bank == bank } else { identical(self, old self) }
+  claim if succeeds { @valve == Valve { bank, since: now, limit } }
+  claim if fails { identical(self, old self) }
 
   if @valve is not none { fail Refusal.already_open }
   if bank.is_rich() and not @is_clean { fail Refusal.not_clean }
@@ -113,6 +114,10 @@ pub fn Cylinder.withdraw_mark(edit self) -> Closed? {
 
 // A lower limit doesn't put off the deadline, since the gas may still be flowing at the old one.
 pub fn Cylinder.allow_for_limit(edit self, limit: FillLimit) {
+  claim if old @valve is some(was) {
+    @valve is some(valve) and valve.since == was.since and valve.limit >= max(was.limit, limit)
+  }
+
   if edit @valve is some(valve) { valve.limit = max(valve.limit, limit) }
 }
 

@@ -146,6 +146,8 @@ fn own_cylinder(
 
 // A cylinder needn't be on a whip for either of these.
 pub fn Panel.mark_clean(edit self, serial: Serial) {
+  claim every other in old @withdrawn { @withdrawn.has(other) == (other != serial) }
+
   @withdrawn.swap_remove(serial)
   if edit @cylinders.get(serial) is some(cylinder) { cylinder.mark_clean() }
 }
