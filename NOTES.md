@@ -1,14 +1,28 @@
 # Notes
 
 ## Open questions about the spec
-- **What moves the valves?** The spec names no hardware. The server is the authority on which valves are open: it logs each movement, and tells a station when it closes one. A station has to take a lost connection to mean that its valves are closed.
-- **Whose word makes a cylinder oxygen-clean?** A station's, when it registers the cylinder, unless staff have withdrawn the mark. Only staff can undo a withdrawal.
-- **How can a cylinder never pass its rating, when readings come only now and then?** The server doesn't wait for a reading that shows it. It closes the valve at the moment when a fill at the limit would reach the rating.
+- **What moves the valves?** The spec names no hardware. The server is the authority on which valves are open: it logs each movement, and tells a station when it closes one. A station has to take a lost connection to mean that its valves are closed, and a driver has to close them if the server dies.
+- **Whose word makes a cylinder oxygen-clean?** A station's, each time it registers the cylinder, unless staff have withdrawn the mark. Only staff can undo a withdrawal. So a station can correct its own `unclean` by registering again. It's also believed if it says `unclean` of a cylinder that staff marked clean earlier, until they mark it again. Should only staff be able to make a cylinder clean?
+- **How can a cylinder never pass its rating, when readings come only now and then?** The server doesn't wait for a reading that shows it. It closes the valve at the moment when a fill at the limit would reach the rating. So a fill stops a little short: by up to a third of a bar, with a reading each second and a limit of 20.
+- **Over what time is the fill rate measured?** From one reading to the next, by when they reach the server, with no smoothing, since the spec closes the valve "at that reading". A coarse gauge, or readings that the network bunches together, can close a valve on a fill that's within the limit.
+- **Are the defaults right?** The spec gives no numbers. The limit starts at 20 bar a minute for every gas, which is fast for pure oxygen, and a valve may go 10 seconds without a reading.
 
 ## Rules that must always hold
 1. Gas richer than 40% oxygen never flows into a cylinder that isn't marked oxygen-clean.
-2. By the time staff are told that a clean mark is withdrawn, any rich-gas valve onto that cylinder is closed.
+2. By the time staff are told that a clean mark is withdrawn, any rich-gas valve onto that cylinder is closed, and a restart won't bring the mark back.
 3. A reading that has risen faster than the limit closes the cylinder's valve.
 4. No cylinder is open to two banks at once.
 5. No cylinder is filled past its rated pressure.
 6. No valve stays open for a station that has gone silent or gone away.
+
+## Other rules
+- A cylinder is on one whip at a time, and only the connection that registered it may use it. After a broken link, it's free once the old connection ends or times out.
+- After a valve closes or a reading is unreadable, the cylinder needs a new reading before a valve opens onto it.
+- The first reading after a valve opens is timed from the opening. A reading with no valve open is just recorded.
+- Only a reading for that cylinder keeps its valve open. Other requests, such as `PING`, don't.
+- A reading that is both too fast and at the rating closes the valve as `full`.
+- A new limit applies from each fill's next reading. A higher one also brings `near_rated` forward at once, and a lower one doesn't put it off.
+- Staff can give or withdraw the mark of a cylinder that isn't on a whip.
+- A change by staff takes effect before it's saved. After `ERR not_saved` it's still in force, but a restart may undo it.
+- The panel holds 1,000 cylinders at most.
+- After a restart no valve is open, and stations register their cylinders again.
