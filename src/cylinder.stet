@@ -36,6 +36,24 @@ pub type Cylinder {
   // No gas flows into a cylinder that has read its rated pressure.
   claim if @valve is not none { @pressure < @rated }
 
+  // Its rating and its station never change.
+  claim every method { @rated == old @rated and @station == old @station }
+
+  // However a valve closes, gas may have flowed since the latest reading.
+  claim every method {
+    if old @valve is not none and @valve is none { @needs_reading }
+  }
+
+  // Only a reading changes the pressure, or brings it up to date.
+  claim every method except [report] {
+    @pressure == old @pressure and (@needs_reading or not old @needs_reading)
+  }
+
+  // Only an opening or a reading restarts a valve's clock.
+  claim every method except [open, report] {
+    if @valve is some(valve) { old @valve is some(was) and valve.since == was.since }
+  }
+
 pub fn Cylinder.new(
   station: Client,
   rated: Pressure,
@@ -82,6 +100,9 @@ pub fn Cylinder.report(
   claim @pressure == pressure
   claim if @valve is some(valve) { valve.since == now and valve.limit == limit }
 
+  // The reading is up to date, unless it closed the valve, since gas flowed on after it was taken.
+  claim @needs_reading == (old @valve is not none and @valve is none)
+
   reason = @broken_rule(pressure, limit, now)
   closed = if reason is some(broken) { @close(broken) } else { none }
   if @valve is some(valve) { @valve = Valve { ..valve, since: now, limit } }
@@ -92,6 +113,8 @@ pub fn Cylinder.report(
 
 // Records that a reading couldn't be understood.
 pub fn Cylinder.report_gauge_fault(edit self) -> Closed? {
+  claim @valve is none and @needs_reading
+
   @needs_reading = true
   @close(:bad_reading)
 }

@@ -42,6 +42,14 @@ test "the time before a valve opened doesn't excuse a fast rise" {
   expect cylinder.report(55, 20, at(1h + 1s))?.reason == :too_fast
 }
 
+test "a reading that closes a valve isn't enough to open it again, and the next one is" {
+  var cylinder = filling_from(50)
+  expect cylinder.report(60, 20, at(1s))?.reason == :too_fast
+  expect cylinder.open(air, 20, at(1s)) fails :needs_reading
+  expect cylinder.report(60, 20, at(2s)) is none
+  cylinder.open(air, 20, at(2s))
+}
+
 test "a valve closes at the moment when it has had no reading for too long" {
   var cylinder = filling_from(50)
   expect cylinder.report(51, 20, at(9s)) is none

@@ -218,6 +218,14 @@ test "a reading that isn't a pressure closes the valve" {
   })
 }
 
+test "a reading that isn't a pressure keeps a closed valve closed until a good one comes" {
+  with_server(() => {
+    expect send("left", "REGISTER A 200 clean 50\nREADING A ?") == "OK clean\nERR bad_pressure"
+    expect send("left", "OPEN A air") == "ERR needs_reading"
+    expect send("left", "READING A 50\nOPEN A air") == "OK closed\nOK"
+  })
+}
+
 test "a valve with no readings is closed after ten seconds, whatever else its station sends" {
   with_server(() => {
     start_fill("left", "A", "air")
