@@ -39,6 +39,11 @@ pub type Cylinder {
   // Its rating and its station never change.
   claim every method { @rated == old @rated and @station == old @station }
 
+  // Only a new mark makes it clean.
+  claim every method except [mark_clean] {
+    if @is_clean { old @is_clean }
+  }
+
   // However a valve closes, gas may have flowed since the latest reading.
   claim every method {
     if old @valve is not none and @valve is none { @needs_reading }

@@ -17,6 +17,10 @@ pub shared port Calls = mailbox.Mailbox<Call, Text>
 type Answer = reply(Text) | reply_once_saved(Change)
 
 pub fn run(take panel: Panel) {
+  claim never uses Panel.register except [decide]
+  claim never uses Panel.mark_clean except [decide]
+  claim never uses Panel.set_limit except [decide]
+
   while not tasks.is_canceled() {
     received = receive_until(panel.next_deadline())
 
@@ -54,6 +58,18 @@ fn answer(edit panel: Panel, ticket: mailbox.Ticket, call: Call, now: MonotonicT
 }
 
 fn decide(edit panel: Panel, call: Call, now: MonotonicTime) -> Answer {
+  // A cylinder is clean only on the word of its station or of the staff, about that cylinder.
+  claim before Panel.register(_, station, serial, rated, is_said_clean, pressure) {
+    station == call.client
+      and station.role is :station
+      and call.request == :station(:register(serial, rated, is_said_clean, pressure))
+  }
+
+  claim before Panel.mark_clean(_, serial) { is_staff_change(call, :mark_clean(serial)) }
+
+  // Only staff set the limit.
+  claim before Panel.set_limit(_, limit) { is_staff_change(call, :set_limit(limit)) }
+
   match call.request {
     :ping => :reply("OK\n")
     :station(request) => {
@@ -65,6 +81,10 @@ fn decide(edit panel: Panel, call: Call, now: MonotonicTime) -> Answer {
       decide_for_staff(edit panel, call.client, request)
     }
   }
+}
+
+spec fn is_staff_change(call: Call, change: Change) -> Bool {
+  call.client.role is :staff and call.request == :staff(:change(change))
 }
 
 fn decide_for_station(

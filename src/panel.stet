@@ -34,6 +34,27 @@ pub type Panel {
     every serial in old @withdrawn { @withdrawn.has(serial) }
   }
 
+  // Only registering a cylinder or marking it can make it clean.
+  claim every method except [register, mark_clean] {
+    every serial: Serial {
+      if @is_clean(serial) { (old self).is_clean(serial) }
+    }
+  }
+
+  // Only staff change the limit, and nobody changes the banks or the time allowed for a reading.
+  claim every method except [set_limit] { @limit == old @limit }
+  claim every method { identical(@setup, old @setup) }
+
+spec fn Panel.is_clean(self, serial: Serial) -> Bool {
+  @cylinders.get(serial) is some(cylinder) and cylinder.is_clean
+}
+
+spec fn Panel.differs_only_in(self, before: Panel, serial: Serial) -> Bool {
+  every other: Serial {
+    other == serial or identical(@cylinders.get(other), before.cylinders.get(other))
+  }
+}
+
 // A valve that the panel has decided to close.
 pub data Closing { station: SessionId, serial: Serial, bank: Bank, reason: CloseReason }
 
@@ -43,6 +64,9 @@ fn Closing.of(station: SessionId, serial: Serial, closed: Closed?) -> Closing? {
 }
 
 pub fn Panel.new(setup: Setup, limit: FillLimit, withdrawn: Set<Serial>) -> Panel {
+  claim result.cylinders.is_empty() and identical(result.setup, setup)
+  claim result.limit == limit and identical(result.withdrawn, withdrawn)
+
   Panel { setup, limit, withdrawn }
 }
 
@@ -58,6 +82,19 @@ pub fn Panel.register(
   is_said_clean: Bool,
   pressure: Pressure,
 ) -> Bool {
+  claim succeeds == (not (old @cylinders).has(serial) and (old @cylinders).size < 1_000)
+  claim if fails { identical(self, old self) }
+  claim @differs_only_in(old self, serial)
+
+  // The cylinder is as its station describes it. It's clean only if the station says so.
+  claim if succeeds {
+    @cylinders.get(serial) is some(cylinder)
+      and cylinder.is_clean == (is_said_clean and not @withdrawn.has(serial))
+      and result == cylinder.is_clean
+      and (cylinder.station, cylinder.rated, cylinder.pressure) == (station, rated, pressure)
+      and cylinder.valve is none
+  }
+
   if @cylinders.has(serial) { fail Refusal.already_registered }
   if @cylinders.size >= max_cylinders { fail Refusal.panel_full }
 
@@ -147,6 +184,8 @@ fn own_cylinder(
 // A cylinder needn't be on a whip for either of these.
 pub fn Panel.mark_clean(edit self, serial: Serial) {
   claim every other in old @withdrawn { @withdrawn.has(other) == (other != serial) }
+  claim @is_clean(serial) == (old @cylinders).has(serial)
+  claim @differs_only_in(old self, serial)
 
   @withdrawn.swap_remove(serial)
   if edit @cylinders.get(serial) is some(cylinder) { cylinder.mark_clean() }
@@ -154,6 +193,7 @@ pub fn Panel.mark_clean(edit self, serial: Serial) {
 
 pub fn Panel.withdraw_mark(edit self, serial: Serial) -> Closing? {
   claim @withdrawn.has(serial)
+  claim @differs_only_in(old self, serial)
 
   // No rich gas is flowing into the cylinder afterward, and if any was, the caller is told.
   claim if @bank_onto(serial) is some(bank) { bank.oxygen <= 40 }
@@ -168,6 +208,8 @@ pub fn Panel.withdraw_mark(edit self, serial: Serial) -> Closing? {
 }
 
 pub fn Panel.set_limit(edit self, limit: FillLimit) {
+  claim @limit == limit
+
   @limit = limit
   for _, edit cylinder in @cylinders { cylinder.allow_for_limit(limit) }
 }

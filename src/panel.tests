@@ -15,6 +15,16 @@ test "a full panel takes another cylinder only once one comes off" {
   expect panel.register(left, "A", 200, true, 50)
 }
 
+test "a cylinder that its station calls unclean is unclean, whatever its pressures" (
+  rated: Pressure,
+  pressure: Pressure,
+) {
+  var panel = new_panel()
+  expect not panel.register(left, "A", rated, false, pressure)
+  panel.mark_clean("B")
+  expect not panel.cylinders["A"].is_clean
+}
+
 type Pause = Int where 0 <= it <= 12_000  // In milliseconds.
 type Step = pause(Pause) | read_and_open | set_limit(FillLimit)
 

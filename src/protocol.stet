@@ -27,6 +27,15 @@ pub fn parse_sign_in(line: [u8]) -> (Role, Str) {
 }
 
 pub fn parse(line: [u8]) -> Request {
+  // No line calls a cylinder clean unless it has the word for that.
+  claim if succeeds and result is :station(:register(_, _, is_clean, _)) {
+    line.word_list().size == 5 and is_clean == (line.word_list()[3] == "clean")
+  }
+
+  claim if succeeds and result is :staff(:change(:mark_clean(_))) {
+    line.word_list().size == 2 and line.word_list()[0] == "CLEAN"
+  }
+
   text = line.utf8() else fail Refusal.unknown_command
   match text.words().list() {
     ["PING"] => :ping
