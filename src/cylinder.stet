@@ -158,6 +158,14 @@ pub fn Cylinder.deadline(self, max_silence: Duration) -> Deadline? {
     rise_at_limit(valve.limit, deadline.at - valve.since) <= rise_between(@pressure, @rated)
   }
 
+  // It's no later than the time allowed for a reading, and as late as those two rules allow.
+  claim if result is some(deadline) and @valve is some(valve) {
+    silent_at = valve.since + max_silence
+    rise_by_next_tick = rise_at_limit(valve.limit, deadline.at - valve.since) + valve.limit
+    deadline.at <= silent_at
+      and (deadline.at == silent_at or rise_by_next_tick > rise_between(@pressure, @rated))
+  }
+
   valve = try @valve
   room = (@rated - @pressure).units
   time_to_fill = room * micros_per_minute / (valve.limit * units_per_bar) * 1us
@@ -174,6 +182,9 @@ pub fn Cylinder.expire(edit self, max_silence: Duration, now: MonotonicTime) -> 
     now - valve.since < max_silence
       and rise_at_limit(valve.limit, now - valve.since) < rise_between(@pressure, @rated)
   }
+
+  // No fill is cut short before its deadline.
+  claim if (old self).deadline(max_silence) is some(due) and now < due.at { self == old self }
 
   deadline = try @deadline(max_silence)
   if now < deadline.at { none } else { @close(deadline.reason) }

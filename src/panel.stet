@@ -1,7 +1,7 @@
 // The state of the whole panel, and the decisions about it. Nothing here waits or reads the clock.
 must only panic explicitly
 
-import ./cylinder { Closed, Cylinder, rise_at_limit, rise_between }
+import ./cylinder { Closed, Cylinder, Valve, rise_at_limit, rise_between }
 import ./refusal { Refusal }
 import ./sessions { Client, SessionId }
 import ./units { Bank, FillLimit, Pressure, Serial }
@@ -58,6 +58,23 @@ spec fn Panel.differs_only_in(self, before: Panel, serial: Serial) -> Bool {
 // A valve that the panel has decided to close.
 pub data Closing { station: SessionId, serial: Serial, bank: Bank, reason: CloseReason }
 
+// The claims count valves. This is 1 if that bank is open onto that cylinder, and otherwise 0.
+pub spec fn Panel.count_open(self, serial: Serial, bank: Bank) -> Int {
+  if @bank_onto(serial) == bank { 1 } else { 0 }
+}
+
+// The list has each valve that has closed since `before`, just once, and no valve has opened.
+pub spec fn Panel.has_closed_just(self, before: Panel, closings: [Closing]) -> Bool {
+  every serial: Serial, bank: Bank {
+    before.count_open(serial, bank) - @count_open(serial, bank)
+      == closings.count(closing => closing.serial == serial and closing.bank == bank)
+  }
+}
+
+spec fn listed(closing: Closing?) -> [Closing] {
+  if closing is some(one) { [one] } else { [] }
+}
+
 fn Closing.of(station: SessionId, serial: Serial, closed: Closed?) -> Closing? {
   Closed { bank, reason } = try closed
   Closing { station, serial, bank, reason }
@@ -104,6 +121,9 @@ pub fn Panel.register(
 }
 
 pub fn Panel.unregister(edit self, station: SessionId, serial: Serial) -> Closing? {
+  claim @has_closed_just(old self, if succeeds { listed(result) } else { [] })
+  claim if succeeds { not @cylinders.has(serial) }
+
   closed = own_cylinder(edit @cylinders, station, serial).close(:unregistered)
   @cylinders.swap_remove(serial)
   Closing.of(station, serial, closed)
@@ -111,6 +131,11 @@ pub fn Panel.unregister(edit self, station: SessionId, serial: Serial) -> Closin
 
 pub fn Panel.remove_station(edit self, station: SessionId) -> List<Closing> {
   claim every _, cylinder in @cylinders { cylinder.station.id != station }
+  claim every serial, was in old @cylinders {
+    was.station.id == station or @cylinders.get(serial) == was
+  }
+
+  claim @has_closed_just(old self, result)
 
   closings = @cylinders.filter_map((serial, cylinder) => {
     if cylinder.station.id != station { return none }
@@ -129,6 +154,15 @@ pub fn Panel.open(
   bank_name: Str,
   now: MonotonicTime,
 ) -> Bank {
+  claim if fails { identical(self, old self) }
+  claim @differs_only_in(old self, serial)
+  claim if succeeds {
+    result.name == bank_name
+      and @setup.banks.has(result)
+      and (old self).bank_onto(serial) is none
+      and @cylinders.get(serial)?.valve == Valve { bank: result, since: now, limit: @limit }
+  }
+
   bank = @setup.banks.first_where(each => each.name == bank_name) else fail Refusal.unknown_bank
   own_cylinder(edit @cylinders, station, serial).open(bank, @limit, now)
   bank
@@ -136,6 +170,9 @@ pub fn Panel.open(
 
 // A valve that's closed already isn't an error, since the server may have just closed it.
 pub fn Panel.close(edit self, station: SessionId, serial: Serial) -> Closing? {
+  claim @has_closed_just(old self, if succeeds { listed(result) } else { [] })
+  claim if succeeds { @bank_onto(serial) is none }
+
   Closing.of(station, serial, own_cylinder(edit @cylinders, station, serial).close(:asked))
 }
 
@@ -146,6 +183,14 @@ pub fn Panel.report(
   pressure: Pressure,
   now: MonotonicTime,
 ) -> Closing? {
+  claim @has_closed_just(old self, if succeeds { listed(result) } else { [] })
+
+  // A reading is recorded for its own cylinder, and does nothing for any other.
+  claim @differs_only_in(old self, serial)
+  claim if fails { identical(self, old self) }
+  claim if succeeds { @cylinders.get(serial)?.pressure == pressure }
+  claim if succeeds and @cylinders.get(serial)?.valve is some(valve) { valve.since == now }
+
   // If the valve is still open, the reading was under the rating and rose within the panel's limit.
   claim if succeeds and @bank_onto(serial) is not none {
     (old @cylinders).get(serial) is some(was)
@@ -162,6 +207,9 @@ pub fn Panel.report(
 }
 
 pub fn Panel.report_gauge_fault(edit self, station: SessionId, serial: Serial) -> Closing? {
+  claim @has_closed_just(old self, if succeeds { listed(result) } else { [] })
+  claim if succeeds { @bank_onto(serial) is none }
+
   Closing.of(station, serial, own_cylinder(edit @cylinders, station, serial).report_gauge_fault())
 }
 
@@ -193,6 +241,7 @@ pub fn Panel.mark_clean(edit self, serial: Serial) {
 
 pub fn Panel.withdraw_mark(edit self, serial: Serial) -> Closing? {
   claim @withdrawn.has(serial)
+  claim @has_closed_just(old self, listed(result))
   claim @differs_only_in(old self, serial)
 
   // No rich gas is flowing into the cylinder afterward, and if any was, the caller is told.
@@ -218,6 +267,15 @@ pub fn Panel.set_limit(edit self, limit: FillLimit) {
 
 // Returns the next time at which `expire` will have a valve to close.
 pub fn Panel.next_deadline(self) -> MonotonicTime? {
+  // No valve is due sooner, and one is due then.
+  claim every _, each in @cylinders {
+    if each.deadline(@setup.max_silence) is some(due) { result is some(next) and next <= due.at }
+  }
+
+  claim if result is some(next) {
+    any _, each in @cylinders { each.deadline(@setup.max_silence)?.at == next }
+  }
+
   @cylinders.filter_map((_, cylinder) => cylinder.deadline(@setup.max_silence)?.at).min()
 }
 
@@ -228,6 +286,14 @@ pub fn Panel.expire(edit self, now: MonotonicTime) -> List<Closing> {
       now - valve.since < @setup.max_silence
         and rise_at_limit(valve.limit, now - valve.since) < rise_between(each.pressure, each.rated)
     }
+  }
+
+  claim @has_closed_just(old self, result)
+
+  // It leaves the other cylinders alone.
+  claim every serial, was in old @cylinders {
+    (was.deadline(@setup.max_silence) is some(due) and due.at <= now)
+      or @cylinders.get(serial) == was
   }
 
   var closings = List<Closing>()

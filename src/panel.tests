@@ -25,6 +25,22 @@ test "a cylinder that its station calls unclean is unclean, whatever its pressur
   expect not panel.cylinders["A"].is_clean
 }
 
+test "the next deadline is the earliest, and every valve that is due closes together" {
+  var panel = new_panel()
+  start = MonotonicTime.distant_past()
+  fills: List<(Serial, Pressure)> = [("A", 50), ("B", 199), ("C", 198), ("D", 199)]
+  for (serial, pressure) in fills {
+    _ = panel.register(left, serial, 200, true, pressure)
+    _ = panel.open(left.id, serial, "air", start)
+  }
+
+  expect panel.next_deadline() == start + 3s
+  expect panel.expire(start + 3s).map(closing => closing.serial) == ["B", "D"]
+  expect panel.next_deadline() == start + 6s
+  expect panel.remove_station(left.id).map(closing => closing.serial) == ["A", "C"]
+  expect panel.next_deadline() is none
+}
+
 type Pause = Int where 0 <= it <= 12_000  // In milliseconds.
 type Step = pause(Pause) | read_and_open | set_limit(FillLimit)
 
