@@ -20,21 +20,42 @@ pub fn run(take panel: Panel) {
   claim never uses Panel.register except [decide]
   claim never uses Panel.mark_clean except [decide]
   claim never uses Panel.set_limit except [decide]
+  claim never uses decide except [answer]
+
+  // Each wait is given the panel's next deadline. However it ends, the owner then catches up.
+  claim before receive_until(deadline) { last Panel.next_deadline returned deadline }
+  claim before receive_until(_) {
+    after receive_until returned _ { catch_up called }
+  }
+
+  // It does that by the time after the wait, and answers a request by that same time.
+  claim before catch_up(_, now) {
+    last Clock.monotonic returned now and after receive_until returned _ { Clock.monotonic called }
+  }
+
+  claim before answer(_, _, _, now) { last Clock.monotonic returned now }
 
   while not tasks.is_canceled() {
     received = receive_until(panel.next_deadline())
-
-    // What's overdue comes first, so a late reading can't keep a valve open.
     now = Clock.monotonic()
-    for closing in panel.expire(now) { carry_out(closing) }
-    for client in Sessions.take_ended() {
-      for closing in panel.remove_station(client.id) { carry_out(closing) }
-    }
-
+    catch_up(edit panel, now)
     if received is some((ticket, call)) { answer(edit panel, ticket, call, now) }
   }
 
   Calls.close()
+}
+
+// Closes the valves that are overdue, and those of the sessions that have ended.
+fn catch_up(edit panel: Panel, now: MonotonicTime) {
+  claim panel.has_nothing_overdue(now)
+  claim last Sessions.take_ended returned ended and every client in ended {
+    every _, cylinder in panel.cylinders { cylinder.station.id != client.id }
+  }
+
+  for closing in panel.expire(now) { carry_out(closing) }
+  for client in Sessions.take_ended() {
+    for closing in panel.remove_station(client.id) { carry_out(closing) }
+  }
 }
 
 // Returns none if the deadline comes or a session ends first. This has to stay the owner's only
@@ -47,7 +68,14 @@ fn receive_until(deadline: MonotonicTime?) -> (mailbox.Ticket, Call)? {
 }
 
 fn answer(edit panel: Panel, ticket: mailbox.Ticket, call: Call, now: MonotonicTime) {
+  // What's overdue comes first, so a late reading can't keep a valve open.
+  proved require panel.has_nothing_overdue(now)
+
   // A late call from a session that has ended would leave cylinders that nobody could remove.
+  claim before decide(_, asked, time) {
+    asked == call and time == now and last Sessions.is_live(call.client.id) returned true
+  }
+
   if not Sessions.is_live(call.client.id) { return }
 
   decided = decide(edit panel, call, now) catch reason { :reply(protocol.refusal_line(reason)) }

@@ -131,8 +131,9 @@ pub fn Panel.unregister(edit self, station: SessionId, serial: Serial) -> Closin
 
 pub fn Panel.remove_station(edit self, station: SessionId) -> List<Closing> {
   claim every _, cylinder in @cylinders { cylinder.station.id != station }
-  claim every serial, was in old @cylinders {
-    was.station.id == station or @cylinders.get(serial) == was
+  claim every serial: Serial {
+    was = (old @cylinders).get(serial)
+    @cylinders.get(serial) == if was?.station.id == station { none } else { was }
   }
 
   claim @has_closed_just(old self, result)
@@ -141,6 +142,12 @@ pub fn Panel.remove_station(edit self, station: SessionId) -> List<Closing> {
     if cylinder.station.id != station { return none }
     Closing { station, serial, bank: try cylinder.valve?.bank, reason: :disconnected }
   })
+
+  // The count is far quicker to prove here, before the map changes.
+  prove every serial: Serial, bank: Bank {
+    closings.count(closing => closing.serial == serial and closing.bank == bank)
+      == if @cylinders.get(serial)?.station.id == station { @count_open(serial, bank) } else { 0 }
+  }
 
   @cylinders.retain((_, cylinder) => cylinder.station.id != station)
   closings
@@ -279,15 +286,18 @@ pub fn Panel.next_deadline(self) -> MonotonicTime? {
   @cylinders.filter_map((_, cylinder) => cylinder.deadline(@setup.max_silence)?.at).min()
 }
 
-pub fn Panel.expire(edit self, now: MonotonicTime) -> List<Closing> {
-  // Every valve that is still open has had a reading in time, and can't have reached the rating.
-  claim every _, each in @cylinders {
+// Every open valve has had a reading in time, and its cylinder can't have reached the rating.
+pub spec fn Panel.has_nothing_overdue(self, now: MonotonicTime) -> Bool {
+  every _, each in @cylinders {
     if each.valve is some(valve) {
       now - valve.since < @setup.max_silence
         and rise_at_limit(valve.limit, now - valve.since) < rise_between(each.pressure, each.rated)
     }
   }
+}
 
+pub fn Panel.expire(edit self, now: MonotonicTime) -> List<Closing> {
+  claim @has_nothing_overdue(now)
   claim @has_closed_just(old self, result)
 
   // It leaves the other cylinders alone.
