@@ -8,12 +8,16 @@ import system
 import tasks
 import server/config
 import server/saved_state
+import ./owner
 import ./panel { Setup }
 import ./records { database }
 import ./service
 import ./talk
 import ./units { Bank, BankName, OxygenShare, Percent }
 import ./valves
+
+// Only the owner moves a valve, so its claims cover every movement.
+claim never uses valves.Valves except [owner.run]
 
 // A station that is silent for longer than its idle timeout is dropped anyway.
 type Silence = Duration where 0s < it <= talk.station_idle_timeout

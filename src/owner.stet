@@ -6,6 +6,7 @@ import ./panel { Closing, Panel }
 import ./protocol { Change, Request, StaffRequest, StationRequest }
 import ./refusal { Refusal }
 import ./sessions { Client, Sessions }
+import ./units { Bank, Serial }
 import ./valves { Valves }
 
 pub data Call { client: Client, request: Request }
@@ -16,7 +17,32 @@ pub shared port Calls = mailbox.Mailbox<Call, Text>
 // A change by staff takes effect at once, but isn't acknowledged until it's on disk.
 type Answer = reply(Text) | reply_once_saved(Change)
 
+// How many more times a valve has been opened than closed, by the calls that a claim can see.
+spec fn net_openings(serial: Serial, bank: Bank) -> Int {
+  Valves.open(serial, bank).calls.size - Valves.close(serial, bank).calls.size
+}
+
+spec fn valves_match(panel: Panel) -> Bool {
+  every serial: Serial, bank: Bank { net_openings(serial, bank) == panel.count_open(serial, bank) }
+}
+
+spec fn valves_followed(before: Panel, after: Panel) -> Bool {
+  every serial: Serial, bank: Bank {
+    net_openings(serial, bank) == after.count_open(serial, bank) - before.count_open(serial, bank)
+  }
+}
+
 pub fn run(take panel: Panel) {
+  proved require panel.cylinders.is_empty()
+
+  // Whenever the owner waits, the valves that it has opened and not closed are just the panel's.
+  claim before Panel.next_deadline(current) { valves_match(current) }
+
+  // It never opens a valve onto a cylinder until it has closed the last one.
+  claim before Valves.open(serial, _, _) {
+    every bank: Bank { net_openings(serial, bank) == 0 }
+  }
+
   claim never uses Panel.register except [decide]
   claim never uses Panel.mark_clean except [decide]
   claim never uses Panel.set_limit except [decide]
@@ -36,6 +62,8 @@ pub fn run(take panel: Panel) {
   claim before answer(_, _, _, now) { last Clock.monotonic returned now }
 
   while not tasks.is_canceled() {
+    invariant valves_match(panel)
+
     received = receive_until(panel.next_deadline())
     now = Clock.monotonic()
     catch_up(edit panel, now)
@@ -48,13 +76,16 @@ pub fn run(take panel: Panel) {
 // Closes the valves that are overdue, and those of the sessions that have ended.
 fn catch_up(edit panel: Panel, now: MonotonicTime) {
   claim panel.has_nothing_overdue(now)
+  claim valves_followed(old panel, panel)
   claim last Sessions.take_ended returned ended and every client in ended {
     every _, cylinder in panel.cylinders { cylinder.station.id != client.id }
   }
 
-  for closing in panel.expire(now) { carry_out(closing) }
+  carry_out_all(panel.expire(now))
   for client in Sessions.take_ended() {
-    for closing in panel.remove_station(client.id) { carry_out(closing) }
+    invariant valves_followed(old panel, panel)
+
+    carry_out_all(panel.remove_station(client.id))
   }
 }
 
@@ -75,6 +106,8 @@ fn answer(edit panel: Panel, ticket: mailbox.Ticket, call: Call, now: MonotonicT
   claim before decide(_, asked, time) {
     asked == call and time == now and last Sessions.is_live(call.client.id) returned true
   }
+
+  claim valves_followed(old panel, panel)
 
   if not Sessions.is_live(call.client.id) { return }
 
@@ -97,6 +130,10 @@ fn decide(edit panel: Panel, call: Call, now: MonotonicTime) -> Answer {
 
   // Only staff set the limit.
   claim before Panel.set_limit(_, limit) { is_staff_change(call, :set_limit(limit)) }
+
+  // A valve opens only as the panel decides.
+  claim before Valves.open(serial, bank, _) { last Panel.open(serial: serial) returned bank }
+  claim valves_followed(old panel, panel)
 
   match call.request {
     :ping => :reply("OK\n")
@@ -121,6 +158,8 @@ fn decide_for_station(
   request: StationRequest,
   now: MonotonicTime,
 ) -> Text {
+  claim valves_followed(old panel, panel)
+
   match request {
     :register(serial, rated, is_said_clean, pressure) => {
       is_clean = panel.register(station, serial, rated, is_said_clean, pressure)
@@ -171,6 +210,8 @@ fn list_valves(panel: Panel) -> Text {
 }
 
 fn apply(edit panel: Panel, person: Client, change: Change) {
+  claim valves_followed(old panel, panel)
+
   match change {
     :mark_clean(serial) => {
       panel.mark_clean(serial)
@@ -184,6 +225,22 @@ fn apply(edit panel: Panel, person: Client, change: Change) {
       panel.set_limit(limit)
       Log.line("staff member {person.name} set the limit to {limit} bar/min")
     }
+  }
+}
+
+fn carry_out_all(closings: [Closing]) {
+  claim every serial: Serial, bank: Bank {
+    net_openings(serial, bank)
+      == -closings.count(closing => closing.serial == serial and closing.bank == bank)
+  }
+
+  for at, closing in closings {
+    invariant every serial: Serial, bank: Bank {
+      net_openings(serial, bank)
+        == -closings[..at].count(each => each.serial == serial and each.bank == bank)
+    }
+
+    carry_out(closing)
   }
 }
 

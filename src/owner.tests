@@ -2,7 +2,6 @@
 import sim
 import ./panel { Setup }
 import ./sessions { Roster }
-import ./units { Bank, Serial }
 import ./valves { CloseReason }
 
 shared type ClosedValves { history: List<Text> = [] }

@@ -240,6 +240,7 @@ fn own_cylinder(
 pub fn Panel.mark_clean(edit self, serial: Serial) {
   claim every other in old @withdrawn { @withdrawn.has(other) == (other != serial) }
   claim @is_clean(serial) == (old @cylinders).has(serial)
+  claim @has_closed_just(old self, [])
   claim @differs_only_in(old self, serial)
 
   @withdrawn.swap_remove(serial)
@@ -265,6 +266,7 @@ pub fn Panel.withdraw_mark(edit self, serial: Serial) -> Closing? {
 
 pub fn Panel.set_limit(edit self, limit: FillLimit) {
   claim @limit == limit
+  claim @has_closed_just(old self, [])
 
   @limit = limit
   for _, edit cylinder in @cylinders { cylinder.allow_for_limit(limit) }
