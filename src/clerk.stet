@@ -24,10 +24,20 @@ pub fn save_and_reply(change: Change, ticket: mailbox.Ticket) {
 }
 
 pub fn run() {
+  // Each reply is the outcome of saving the change that its ticket came with.
+  claim before Calls.reply(ticket, reply) {
+    last queue.pop<Unsaved> returned :ok(unsaved)
+      and unsaved.ticket == ticket
+      and last save(unsaved.change) returned outcome
+      and outcome == reply
+  }
+
   while queue.pop(inbox) is :ok(unsaved) { Calls.reply(unsaved.ticket, save(unsaved.change)) }
 }
 
 fn save(change: Change) -> Text {
+  claim (result == "OK\n") == (records.save(change) returned _)
+
   records.save(change) catch e {
     Log.line("can't save a change: {e}")
     return protocol.refusal_line(:not_saved)

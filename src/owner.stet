@@ -43,10 +43,12 @@ pub fn run(take panel: Panel) {
     every bank: Bank { net_openings(serial, bank) == 0 }
   }
 
-  claim never uses Panel.register except [decide]
-  claim never uses Panel.mark_clean except [decide]
-  claim never uses Panel.set_limit except [decide]
-  claim never uses decide except [answer]
+  // No rich gas is flowing into a cylinder by the time its withdrawal goes to the clerk.
+  claim before clerk.save_and_reply(change, _) {
+    if change is :withdraw_mark(serial) {
+      every bank: Bank { bank.oxygen <= 40 or net_openings(serial, bank) == 0 }
+    }
+  }
 
   // Each wait is given the panel's next deadline. However it ends, the owner then catches up.
   claim before receive_until(deadline) { last Panel.next_deadline returned deadline }
@@ -60,6 +62,12 @@ pub fn run(take panel: Panel) {
   }
 
   claim before answer(_, _, _, now) { last Clock.monotonic returned now }
+
+  // Nothing gets around the claims of `answer` and `decide`.
+  claim never uses decide except [answer]
+  claim never uses Panel.register except [decide]
+  claim never uses Panel.mark_clean except [decide]
+  claim never uses Panel.set_limit except [decide]
 
   while not tasks.is_canceled() {
     invariant valves_match(panel)
@@ -107,6 +115,20 @@ fn answer(edit panel: Panel, ticket: mailbox.Ticket, call: Call, now: MonotonicT
     asked == call and time == now and last Sessions.is_live(call.client.id) returned true
   }
 
+  // Only the clerk answers a change by staff, and a withdrawal has shut off rich gas by then.
+  claim before Calls.reply(_, _) { not decide returned :reply_once_saved(_) }
+  claim before clerk.save_and_reply(change, waiting) {
+    waiting == ticket and last decide returned :reply_once_saved(decided) and decided == change
+  }
+
+  claim before clerk.save_and_reply(change, _) {
+    if change is :withdraw_mark(serial) {
+      every bank: Bank {
+        bank.oxygen <= 40 or (old panel).count_open(serial, bank) + net_openings(serial, bank) == 0
+      }
+    }
+  }
+
   claim valves_followed(old panel, panel)
 
   if not Sessions.is_live(call.client.id) { return }
@@ -130,6 +152,16 @@ fn decide(edit panel: Panel, call: Call, now: MonotonicTime) -> Answer {
 
   // Only staff set the limit.
   claim before Panel.set_limit(_, limit) { is_staff_change(call, :set_limit(limit)) }
+
+  // Every change by staff goes to the clerk, and the owner doesn't acknowledge it.
+  claim every change: Change {
+    if is_staff_change(call, change) { succeeds and result == :reply_once_saved(change) }
+  }
+
+  // A withdrawal is in force by then.
+  claim if succeeds and result is :reply_once_saved(:withdraw_mark(serial)) {
+    panel.withdrawn.has(serial) and if panel.bank_onto(serial) is some(bank) { bank.oxygen <= 40 }
+  }
 
   // A valve opens only as the panel decides.
   claim before Valves.open(serial, bank, _) { last Panel.open(serial: serial) returned bank }

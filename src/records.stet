@@ -24,9 +24,21 @@ pub Records is saved_state.Stored {
 
 pub const database = saved_state.Database<Records>.new()
 
-pub fn Records.withdrawn(self) -> Set<Serial> { Set.of(@withdrawals.all().to_map().keys()) }
+pub fn Records.withdrawn(self) -> Set<Serial> {
+  claim every serial: Serial { result.has(serial) == @withdrawals.has(serial) }
+
+  Set.of(@withdrawals.all().to_map().keys())
+}
 
 fn Records.apply(edit self, change: Change) {
+  claim every serial: Serial {
+    @withdrawals.has(serial)
+      == (change == :withdraw_mark(serial)
+        or ((old @withdrawals).has(serial) and change != :mark_clean(serial)))
+  }
+
+  claim @limit == if change is :set_limit(limit) { limit } else { old @limit }
+
   match change {
     :mark_clean(serial) => @withdrawals.remove(serial)
     :withdraw_mark(serial) => @withdrawals.put(serial, Withdrawal {})
