@@ -1,4 +1,5 @@
 // The one task that owns the panel. It decides requests in the order in which they arrive.
+import cost
 import tasks
 import server/mailbox
 import ./clerk
@@ -68,6 +69,8 @@ pub fn run(take panel: Panel) {
   claim never uses Panel.register except [decide]
   claim never uses Panel.mark_clean except [decide]
   claim never uses Panel.set_limit except [decide]
+  claim never uses Panel.open except [decide]
+  claim never uses Panel.report except [decide]
 
   while not tasks.is_canceled() {
     invariant valves_match(panel)
@@ -83,6 +86,7 @@ pub fn run(take panel: Panel) {
 
 // Closes the valves that are overdue, and those of the sessions that have ended.
 fn catch_up(edit panel: Panel, now: MonotonicTime) {
+  claim cost.wait_time() <= 0s
   claim panel.has_nothing_overdue(now)
   claim valves_followed(old panel, panel)
   claim last Sessions.take_ended returned ended and every client in ended {
@@ -131,6 +135,9 @@ fn answer(edit panel: Panel, ticket: mailbox.Ticket, call: Call, now: MonotonicT
 
   claim valves_followed(old panel, panel)
 
+  // A wait here, for a disk or a client, would hold up every valve.
+  claim cost.wait_time() <= 0s
+
   if not Sessions.is_live(call.client.id) { return }
 
   decided = decide(edit panel, call, now) catch reason { :reply(protocol.refusal_line(reason)) }
@@ -149,6 +156,25 @@ fn decide(edit panel: Panel, call: Call, now: MonotonicTime) -> Answer {
   }
 
   claim before Panel.mark_clean(_, serial) { is_staff_change(call, :mark_clean(serial)) }
+
+  // Every reading goes to the panel, as it was sent, and nothing else counts as one.
+  claim if call.client.role is :station and call.request is :station(:reading(serial, pressure)) {
+    Panel.report(_, call.client.id, serial, pressure, now) called
+  }
+
+  claim before Panel.report(_, station, serial, pressure, time) {
+    station == call.client.id
+      and call.request == :station(:reading(serial, pressure))
+      and time == now
+  }
+
+  claim before Panel.open(_, station, serial, bank_name, time) {
+    station == call.client.id
+      and call.request is :station(:open(asked, name))
+      and asked == serial
+      and name == bank_name
+      and time == now
+  }
 
   // Only staff set the limit.
   claim before Panel.set_limit(_, limit) { is_staff_change(call, :set_limit(limit)) }
