@@ -1,5 +1,5 @@
 // Scripted stations and staff use the whole service over simulated sockets. At every step, the
-// valves that really moved are checked against what staff have been told.
+// valves that really moved are checked against what they have sent and been told.
 import fake_net
 import settings
 import sim
@@ -7,27 +7,37 @@ import system { FakeDisk, FakeEnv }
 import test_peers { Client, PeerEvent, Step, with_peers }
 import server/config
 import server/saved_state
+import ./gauges { Gauge, Gauges }
 import ./units { Bank, Serial }
 import ./valves { CloseReason, Valves }
 
 const port = 9000
 const banks: List<Bank> = [Bank { name: "air", oxygen: 21 }, Bank { name: "oxygen", oxygen: 100 }]
 
+const rated_bars = 200.0           // Of every cylinder.
+const bars_per_second = 20.0 / 60  // The default limit.
+const max_silence = 2s
+const max_lateness = 10ms  // How long after a deadline the simulator may wake the owner.
+
+data Flow { serial: Text, bank: Bank, station: Text, opened: MonotonicTime }
+
 // The shop floor, which knows nothing of the panel's state.
 shared type Shop {
-  flows: List<(Text, Bank)> = [],      // The open valves.
+  flows: List<Flow> = [],  // The open valves.
+  gauges: Gauges = Gauges(),
   unclean: Set<Text> = Set.of(["C"]),  // No station or staff member ever says that C is clean.
   history: List<Text> = [],
 }
 
 Shop is Valves {
-  fn open(edit self, serial: Serial, bank: Bank, _station: Str) {
-    @flows.push((serial, bank))
+  fn open(edit self, serial: Serial, bank: Bank, station: Str) {
+    @flows.push(Flow { serial, bank, station, opened: Clock.monotonic() })
     @history.push("{serial} {bank.name}")
   }
 
   fn close(edit self, serial: Serial, bank: Bank, reason: CloseReason) {
-    at = @flows.find((serial, bank)) else panic("that valve wasn't open")
+    at = @flows.find_where(flow => flow.serial == serial and flow.bank == bank)
+      else panic("that valve wasn't open")
     _ = @flows.remove(at)
     @history.push("{serial} {reason.name}")
   }
@@ -37,11 +47,43 @@ fn Shop.set_unclean(edit self, serial: Str, is_unclean: Bool) {
   if is_unclean { @unclean.add(serial) } else { @unclean.swap_remove(serial) }
 }
 
+fn Shop.note_step(edit self, station: Str, step: Step) {
+  match step.action {
+    :send(bytes) => for line in bytes.utf8_lossy().lines() {
+      @gauges.note_sent(station, line, Clock.monotonic())
+    }
+    else => @gauges.note_hang_up(station)
+  }
+}
+
+fn Shop.note_heard(edit self, station: Str, line: Str) {
+  @gauges.note_heard(station, line, Clock.monotonic())
+}
+
 fn is_safe() -> Bool {
-  Valves.flows.all(((serial, bank)) => {
-    (bank.oxygen <= 40 or not Valves.unclean.has(serial))
-      and Valves.flows.count(((other, _)) => other == serial) == 1
+  Valves.flows.all(flow => {
+    (flow.bank.oxygen <= 40 or not Valves.unclean.has(flow.serial))
+      and Valves.flows.count(other => other.serial == flow.serial) == 1
+      and keeps_to_its_gauge(flow)
   })
+}
+
+fn keeps_to_its_gauge(flow: Flow) -> Bool {
+  gauge = Valves.gauges.known(flow.station, flow.serial) else return true
+  bars = gauge.latest.bars else return false
+  unwatched = Clock.monotonic() - max(flow.opened, gauge.latest.answered) - max_lateness
+  unwatched <= max_silence
+    and bars < rated_bars
+    and bars + unwatched.float_seconds() * bars_per_second <= rated_bars
+    and not rose_too_fast(flow, gauge)
+}
+
+// Whether the latest reading came during this flow, and was too fast however the network timed it.
+fn rose_too_fast(flow: Flow, gauge: Gauge) -> Bool {
+  previous = gauge.previous else return false
+  (some(from), some(to)) = (previous.bars, gauge.latest.bars) else return false
+  longest = gauge.latest.answered - max(flow.opened, previous.sent)
+  gauge.latest.sent > flow.opened and to - from > longest.float_seconds() * bars_per_second + 1e-9
 }
 
 fn environment() -> FakeEnv {
@@ -63,7 +105,7 @@ fn serve() -> Bool {
   }
 
   with saved_state.Store = database.open_in("data") {
-    run(address, Setup { banks, max_silence: 2s }, tokens)
+    run(address, Setup { banks, max_silence }, tokens)
   }
 }
 
@@ -75,6 +117,23 @@ fn sign_in(role: Str, name: Str) -> List<Step> {
 
 fn station(name: Str, steps: List<Step>) -> Client {
   Client { name, steps: sign_in("STATION", name) + steps }
+}
+
+// Takes a station's steps one at a time, so that the shop knows when each line was sent.
+fn play_station(event: PeerEvent, edit received: List<u8>, edit script: Deque<Step>) -> List<Step> {
+  while test_peers.read_line(edit received) is some(line) {
+    Valves.note_heard(event.peer, line.utf8_lossy())
+  }
+
+  if event.kind is not :timer { return [] }
+  step = script.pop_front() else return []
+  if step.action is :dial(_) { received.clear() }
+  Valves.note_step(event.peer, step)
+  [Step { ..step, after_ms: 0 }] + wake_for(script.first())
+}
+
+fn wake_for(next: Step?) -> List<Step> {
+  if next is some(step) { [Step { after_ms: step.after_ms, action: :wake }] } else { [] }
 }
 
 // Something that Ann does, some time after the answer to what she did before.
@@ -106,7 +165,13 @@ fn run_shop(stations: List<Client>, verdicts: List<Verdict>) -> Bool {
   var to_do = Deque<Verdict>()
   for verdict in verdicts { to_do.push_back(verdict) }
 
-  clients = stations + [Client { name: "ann", steps: sign_in("STAFF", "ann") }]
+  var scripts = Map<Text, Deque<Step>>()
+  var clients: List<Client> = [Client { name: "ann", steps: sign_in("STAFF", "ann") }]
+  for each in stations {
+    for step in each.steps { scripts.get_or_insert(each.name, Deque()).push_back(step) }
+    clients.push(Client { name: each.name, steps: wake_for(each.steps.first()) })
+  }
+
   outcome = always(
     is_safe,
     () => with_peers(
@@ -116,13 +181,15 @@ fn run_shop(stations: List<Client>, verdicts: List<Verdict>) -> Bool {
       (event, received) => if event.peer == "ann" {
         play_staff(event, edit received, edit to_do)
       } else {
-        []
+        play_station(event, edit received, edit scripts[event.peer])
       },
       () => serve() catch _ { false },
     ),
   )
 
-  outcome.unfinished_steps.is_empty() and to_do.is_empty()
+  outcome.unfinished_steps.is_empty()
+    and to_do.is_empty()
+    and scripts.all((_, script) => script.is_empty())
 }
 
 test "a busy morning moves just the right valves" {
@@ -185,6 +252,29 @@ test "whatever stations and staff do, no rich gas reaches an unclean cylinder an
       [random_station("left"), random_station("right")],
       List.filled_by(20, _ => random_verdict()),
     )
+  })
+
+  expect Valves.flows.is_empty()
+}
+
+// One fill, whose readings are near the limit, the rating or the time allowed, on either side.
+fn random_fill(name: Str, serial: Str) -> Client {
+  var hundredths = sim.one_of([5_000, 19_900, 19_970])
+  var steps: List<Step> = [say(0, "REGISTER {serial} 200 clean {F64(hundredths) / 100}")]
+  for _ in 0..4 {
+    delay = sim.one_of([300, 900, 1_950, 2_050])
+    at_limit = delay / 30
+    hundredths += sim.one_of([0, at_limit - 2, at_limit + 2])
+    steps.push(say(20, "OPEN {serial} air"))
+    steps.push(say(delay - 20, "READING {serial} {F64(hundredths) / 100}"))
+  }
+
+  station(name, steps)
+}
+
+test "however cylinders fill, no valve stays open past the limit, the rating or a silence" {
+  simulate(() => {
+    _ = run_shop([random_fill("left", "A"), random_fill("right", "B")], [])
   })
 
   expect Valves.flows.is_empty()
