@@ -193,6 +193,7 @@ test "a reading that rose too fast closes that valve, and no other" {
     start_fill("left", "B", "air")
     wait(3s)
     expect send("right", "READING A 60") == "ERR not_registered"
+    expect send("right", "READING A ?") == "ERR not_registered"
     expect send("left", "READING A 52") == "CLOSED A too_fast\nOK closed"
     expect send("left", "READING B 51") == "OK open"
   })

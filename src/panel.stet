@@ -49,6 +49,10 @@ spec fn Panel.is_clean(self, serial: Serial) -> Bool {
   @cylinders.get(serial) is some(cylinder) and cylinder.is_clean
 }
 
+spec fn Panel.is_on_whip_of(self, station: SessionId, serial: Serial) -> Bool {
+  @cylinders.get(serial)?.station.id == station
+}
+
 spec fn Panel.differs_only_in(self, before: Panel, serial: Serial) -> Bool {
   every other: Serial {
     other == serial or identical(@cylinders.get(other), before.cylinders.get(other))
@@ -121,6 +125,7 @@ pub fn Panel.register(
 }
 
 pub fn Panel.unregister(edit self, station: SessionId, serial: Serial) -> Closing? {
+  claim succeeds == (old self).is_on_whip_of(station, serial)
   claim @has_closed_just(old self, if succeeds { listed(result) } else { [] })
   claim if succeeds { not @cylinders.has(serial) }
 
@@ -161,6 +166,15 @@ pub fn Panel.open(
   bank_name: Str,
   now: MonotonicTime,
 ) -> Bank {
+  // A station gets any bank that is safe for its own cylinder, and nothing for another's.
+  claim succeeds
+    == ((old self).is_on_whip_of(station, serial)
+      and (old @cylinders).get(serial) is some(was)
+      and @setup.banks.first_where(each => each.name == bank_name) is some(named)
+      and was.valve is none
+      and (was.is_clean or named.oxygen <= 40)
+      and was.pressure < was.rated
+      and not was.needs_reading)
   claim if fails { identical(self, old self) }
   claim @differs_only_in(old self, serial)
   claim if succeeds {
@@ -177,6 +191,7 @@ pub fn Panel.open(
 
 // A valve that's closed already isn't an error, since the server may have just closed it.
 pub fn Panel.close(edit self, station: SessionId, serial: Serial) -> Closing? {
+  claim succeeds == (old self).is_on_whip_of(station, serial)
   claim @has_closed_just(old self, if succeeds { listed(result) } else { [] })
   claim if succeeds { @bank_onto(serial) is none }
 
@@ -190,6 +205,7 @@ pub fn Panel.report(
   pressure: Pressure,
   now: MonotonicTime,
 ) -> Closing? {
+  claim succeeds == (old self).is_on_whip_of(station, serial)
   claim @has_closed_just(old self, if succeeds { listed(result) } else { [] })
 
   // A reading is recorded for its own cylinder, and does nothing for any other.
@@ -214,6 +230,7 @@ pub fn Panel.report(
 }
 
 pub fn Panel.report_gauge_fault(edit self, station: SessionId, serial: Serial) -> Closing? {
+  claim succeeds == (old self).is_on_whip_of(station, serial)
   claim @has_closed_just(old self, if succeeds { listed(result) } else { [] })
   claim if succeeds { @bank_onto(serial) is none }
 
