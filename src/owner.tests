@@ -39,6 +39,32 @@ test "a reading that comes just as its valve falls due is too late" {
   }))
 }
 
+// Moves the clock on without firing a timer, as when the process has been held up.
+shared type StallingClock { stalled: Duration = 0s }
+
+StallingClock is Clock {
+  forward now, monotonic_micros
+
+  fn monotonic(self) -> MonotonicTime { Clock.monotonic() + @stalled }
+}
+
+fn StallingClock.stall(edit self, time: Duration) { @stalled += time }
+
+test "after a stall, overdue valves close before a waiting reading is taken"
+    with Clock = StallingClock {} {
+  with_owner(() => {
+    left = Sessions.begin(:station, "left")
+    for serial in ["A", "B"] {
+      expect ask(left.client, "REGISTER {serial} 200 clean 50") == "OK clean\n"
+      expect ask(left.client, "OPEN {serial} air") == "OK\n"
+    }
+
+    Clock.stall(11s)
+    expect ask(left.client, "READING A 50") == "CLOSED A silent\nCLOSED B silent\nOK closed\n"
+    expect Valves.history == ["A silent", "B silent"]
+  })
+}
+
 test "a request from a session that has ended is ignored" {
   with_owner(() => {
     gone = copy Sessions.begin(:station, "left").client
