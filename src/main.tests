@@ -130,6 +130,10 @@ test "a bank is refused unless it has one name and a percentage" {
   }
 }
 
+test "a bank has just the oxygen that it was given" (oxygen: OxygenShare) {
+  expect parse_banks(["mix={oxygen}"]) == [Bank { name: "mix", oxygen }]
+}
+
 test "a valve opens only when that's safe, and each refusal says why" {
   with_server(() => {
     expect send("left", "REGISTER A 200 unclean 50") == "OK unclean"
@@ -237,6 +241,16 @@ test "a valve with no readings is closed after ten seconds, whatever else its st
     expect receive("left", 500ms) == "CLOSED A silent"
     expect send("left", "OPEN A air") == "ERR needs_reading"
     expect send("left", "READING A 51\nREADING B 51") == "OK closed\nOK open"
+  })
+}
+
+test "--silence sets how long a valve may go without a reading" {
+  settings = "{arguments} --silence 2s".words().list() + [station_tokens, staff_tokens]
+  scenarios.run(main, settings: settings, () => {
+    sign_in("STATION", "left")
+    start_fill("left", "A", "air")
+    expect receive("left", 1.8s) == ""
+    expect receive("left", 200ms) == "CLOSED A silent"
   })
 }
 

@@ -1,5 +1,16 @@
 expect parse("REGISTER al-80 207 clean 50.25") == :station(:register("AL-80", 207, true, 50.25))
 
+test "every pressure and limit is read just as it was written" (
+  rated: Pressure,
+  pressure: Pressure,
+  limit: FillLimit,
+) {
+  expect parse("REGISTER a {rated} unclean {pressure}")
+    == :station(:register("A", rated, false, pressure))
+  expect parse("READING a {pressure}") == :station(:reading("A", pressure))
+  expect parse("LIMIT {limit}") == :staff(:change(:set_limit(limit)))
+}
+
 test "a pressure that is malformed or out of range is refused" {
   word = each("-1", "1000.01", "1.234", "NaN", "1,5", "99999999999999999999999")
   expect parse("REGISTER A 200 clean {word}") fails :bad_pressure

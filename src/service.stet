@@ -3,10 +3,11 @@ import net
 import tasks
 import server/listener
 import server/mailbox
+import server/saved_state
 import ./clerk
 import ./owner
 import ./panel { Panel, Setup }
-import ./records { database }
+import ./records { Records, database }
 import ./sessions
 import ./talk
 
@@ -29,6 +30,11 @@ pub fn run(address: net.Address, setup: Setup, tokens: talk.Tokens) -> Bool {
 
 // Every valve starts closed, and the stations register their cylinders again.
 fn restore_panel(setup: Setup) -> Panel {
+  // The limit and the withdrawn marks are just those that were saved.
+  claim last saved_state.Database<Records>.state returned saved
+    and result.limit == saved.limit
+    and result.withdrawn == saved.withdrawn()
+
   saved = database.state()
   Panel(setup, saved.limit, saved.withdrawn())
 }
