@@ -91,6 +91,24 @@ test "a connection that doesn't begin with the right token for its role is close
   })
 }
 
+test "neither a refusal nor the log gives away anything about a token" {
+  with_server(() => {
+    since = checkpoint()
+    sign_in_again = write_bytes("left", "STATION left-0123456789abcdef\n", 1s)
+    expect sign_in_again.bytes() == "ERR unknown_command there is no such command\n"
+
+    // A wild guess, a near miss and a token for the other role all get the same bytes.
+    for token in ["guess", "ann-0123456789abcdeX", "left-0123456789abcdef"] {
+      reply = write_bytes("stranger", "STAFF {token}\n", 1s)
+      expect reply.bytes() == "ERR bad_token that token isn't known\n"
+      close("stranger")
+    }
+
+    expect send("stranger", "STAFF ann-0123456789abcdef") == "OK ann"
+    expect not since.was_logged("0123456789")
+  })
+}
+
 test "the server won't start with a station's token that would also sign in as staff" {
   settings = arguments.words().list() + [station_tokens]
   scenarios.run(main, autostart: false, settings: settings, () => {
