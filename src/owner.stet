@@ -37,7 +37,9 @@ pub fn run(take panel: Panel) {
   proved require panel.cylinders.is_empty()
 
   // Whenever the owner waits, the valves that it has opened and not closed are just the panel's.
-  claim before Panel.next_deadline(current) { valves_match(current) }
+  claim before receive_until(_) {
+    last Panel.next_deadline(current) returned _ and valves_match(current)
+  }
 
   // It never opens a valve onto a cylinder until it has closed the last one.
   claim before Valves.open(serial, _, _) {
@@ -51,8 +53,13 @@ pub fn run(take panel: Panel) {
     }
   }
 
-  // Each wait is given the panel's next deadline. However it ends, the owner then catches up.
-  claim before receive_until(deadline) { last Panel.next_deadline returned deadline }
+  // Each wait is given a fresh deadline. However it ends, the owner then catches up.
+  claim before receive_until(deadline) {
+    last Panel.next_deadline returned deadline
+      and after catch_up returned _ { Panel.next_deadline called }
+      and after answer returned _ { Panel.next_deadline called }
+  }
+
   claim before receive_until(_) {
     after receive_until returned _ { catch_up called }
   }

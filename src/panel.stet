@@ -214,12 +214,13 @@ pub fn Panel.report(
   claim if succeeds { @cylinders.get(serial)?.pressure == pressure }
   claim if succeeds and @cylinders.get(serial)?.valve is some(valve) { valve.since == now }
 
-  // If the valve is still open, the reading was under the rating and rose within the panel's limit.
-  claim if succeeds and @bank_onto(serial) is not none {
-    (old @cylinders).get(serial) is some(was)
-      and was.valve is some(valve)
-      and pressure < was.rated
-      and rise_between(was.pressure, pressure) <= rise_at_limit(@limit, now - valve.since)
+  // The valve stays open exactly when the reading is under the rating and within the panel's limit.
+  claim if succeeds {
+    (@bank_onto(serial) is not none)
+      == ((old @cylinders).get(serial) is some(was)
+        and was.valve is some(valve)
+        and pressure < was.rated
+        and rise_between(was.pressure, pressure) <= rise_at_limit(@limit, now - valve.since))
   }
 
   Closing.of(
