@@ -299,14 +299,7 @@ fn carry_out_all(closings: [Closing]) {
       == -closings.count(closing => closing.serial == serial and closing.bank == bank)
   }
 
-  for at, closing in closings {
-    invariant every serial: Serial, bank: Bank {
-      net_openings(serial, bank)
-        == -closings[..at].count(each => each.serial == serial and each.bank == bank)
-    }
-
-    carry_out(closing)
-  }
+  for closing in closings { carry_out(closing) }
 }
 
 fn carry_out(closing: Closing) {
