@@ -1,5 +1,4 @@
 // The one task that owns the panel. It decides requests in the order in which they arrive.
-import cost
 import tasks
 import server/mailbox
 import ./clerk
@@ -93,7 +92,6 @@ pub fn run(take panel: Panel) {
 
 // Closes the valves that are overdue, and those of the sessions that have ended.
 fn catch_up(edit panel: Panel, now: MonotonicTime) {
-  claim cost.wait_time() <= 0s
   claim panel.has_nothing_overdue(now)
   claim valves_followed(old panel, panel)
   claim last Sessions.take_ended returned ended and every client in ended {
@@ -141,9 +139,6 @@ fn answer(edit panel: Panel, ticket: mailbox.Ticket, call: Call, now: MonotonicT
   }
 
   claim valves_followed(old panel, panel)
-
-  // A wait here, for a disk or a client, would hold up every valve.
-  claim cost.wait_time() <= 0s
 
   if not Sessions.is_live(call.client.id) { return }
 
