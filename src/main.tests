@@ -280,6 +280,32 @@ test "a valve is closed before a cylinder can pass its rating between two readin
   })
 }
 
+// At the limit, this cylinder reaches its rating 6 seconds after the valve opens.
+test "a reading that the network held up doesn't take a fill past the rating" {
+  with_server(() => {
+    start_fill("left", "A", "air", "198")
+    wait(3.9s)
+    expect send("left", "READING A 198.33") == "OK open"  // It was taken 3 seconds ago.
+    expect receive("left", 1.8s) == ""
+    expect receive("left", 200ms) == "CLOSED A near_rated"
+  })
+}
+
+test "a reading that was on its way as the valve closed doesn't open it onto a full cylinder" {
+  with_server(() => {
+    start_fill("left", "A", "air", "199")
+    expect receive("left", 3s) == "CLOSED A near_rated"
+
+    // It was taken 0.3 seconds into the fill.
+    expect send("left", "READING A 199.1") == "OK closed"
+    expect send("left", "OPEN A air") == "ERR needs_reading"
+
+    // The next one was taken with the valve closed, so it shows how much room there is.
+    expect send("left", "READING A 199.9") == "OK closed"
+    expect send("left", "OPEN A air") == "OK"
+  })
+}
+
 test "a station that stops reading its replies can't keep a valve open or delay the others" {
   with_server(() => {
     since = checkpoint()
