@@ -1,3 +1,4 @@
+import random
 import ./units { Bar }
 
 const left = Client { id: SessionId(1), role: :station, name: "left" }
@@ -73,5 +74,75 @@ test "however the readings are spaced, a fill at the limit stops by the rated pr
 
     _ = panel.expire(now)
     expect real <= 200 * 60_000
+  }
+}
+
+type Move = wait | read_gauge | deliver | open | close | withdraw_mark | set_limit
+
+// A cylinder that really fills at the limit, and whose readings take any time to reach the panel.
+type Fill {
+  panel: Panel,
+  now: MonotonicTime = MonotonicTime.distant_past(),
+  real: Int,  // In 60,000,000ths of a bar, which a limit of 1 adds each microsecond.
+  speed: Int = 0,  // In bars per minute.
+  on_its_way: Pressure? = none,  // A reading that the panel hasn't had yet.
+}
+
+const real_per_bar = 60_000_000
+
+fn Fill.wait(edit self, time: Duration) {
+  end = @now + time
+  if @panel.next_deadline() is some(deadline) {
+    stop = max(@now, min(deadline, end))
+    @real += @speed * (stop - @now).micros()
+    _ = @panel.expire(stop)
+  }
+
+  @now = end
+}
+
+fn Fill.deliver(edit self) {
+  gauge = @on_its_way.take() else return
+  _ = @panel.report(left.id, "A", gauge, @now)
+  @speed = @panel.limit
+}
+
+// The station has the reply to each reading before it sends anything else.
+fn Fill.make(edit self, move: Move, edit rng: random.Rng) {
+  if move is :read_gauge | :open | :close { @deliver() }
+  match move {
+    :wait => @wait(rng.below(4_000_000) * 1us)
+    :read_gauge => @on_its_way = Pressure.of(Bar.units(@real.ceil_div(real_per_bar / 100)))
+    :deliver => @deliver()
+    :open => {
+      _ = @panel.open(left.id, "A", "oxygen", @now) catch _ { return }
+      @speed = @panel.limit
+    }
+    :close => _ = @panel.close(left.id, "A")
+    :withdraw_mark => {
+      _ = @panel.withdraw_mark("A")
+      @panel.mark_clean("A")
+    }
+    :set_limit => {
+      @panel.set_limit(10 + rng.below(30))
+      @speed = max(@speed, @panel.limit)
+    }
+  }
+
+  _ = @panel.expire(@now)
+}
+
+test "however late its readings arrive, a fill at the limit stops by the rated pressure" (
+  seed: u64,
+) {
+  var rng = random.new(seed)
+  for _ in 0..20 {
+    setup = Setup { banks: [Bank { name: "oxygen", oxygen: 100 }], max_silence: 10s }
+    var fill = Fill { panel: Panel(setup, 20, Set()), real: 196 * real_per_bar }
+    _ = fill.panel.register(left, "A", 200, true, 196)
+    for _ in 0..200 {
+      fill.make(Move.all[rng.below(Move.all.size)], edit rng)
+      expect fill.real <= 200 * real_per_bar
+    }
   }
 }
