@@ -3,8 +3,7 @@
 ## Open questions about the spec
 - **What moves the valves?** The spec names no hardware. The server is the authority on which valves are open: it logs each movement, and tells a station when it closes one. A station has to take a lost connection to mean that its valves are closed, and a driver has to close them if the server dies.
 - **Whose word makes a cylinder oxygen-clean?** A station's, each time it registers the cylinder, unless staff have withdrawn the mark. Only staff can undo a withdrawal. So a station can correct its own `unclean` by registering again. It's also believed if it says `unclean` of a cylinder that staff marked clean earlier, until they mark it again. Should only staff be able to make a cylinder clean?
-- **How can a cylinder never pass its rating, when readings come only now and then?** The server doesn't wait for a reading that shows it. It closes the valve at the moment when a fill at the limit would reach the rating. So a fill stops a little short: by up to a third of a bar, with a reading each second and a limit of 20.
-- **Should a reading say when it was taken?** The protocol has no timestamps, so a reading counts from when it arrives. If the network holds one up for 3 seconds, a fill at a limit of 20 can pass the rating by a bar, which breaks rule 5. Ruling that out needs timestamps from the stations, or a margin under the rating, and the spec gives neither.
+- **How can a cylinder never pass its rating, when readings come only now and then, and may be late?** The server closes the valve at the moment when a fill at the limit could have reached the rating, taking each reading to be as old as it can be. So a slower fill stops short: by up to two thirds of a bar, with a reading each second and a limit of 20. This needs a station to wait for each reply before it reads that gauge again. Timestamps in the protocol would lift that need and halve the shortfall. Are they wanted?
 - **Over what time is the fill rate measured?** From one reading to the next, by when they reach the server, with no smoothing, since the spec closes the valve "at that reading". A coarse gauge, or readings that the network bunches together, can close a valve on a fill that's within the limit.
 - **Are the defaults right?** The spec gives no numbers. The limit starts at 20 bar a minute for every gas, which is fast for pure oxygen, and a valve may go 10 seconds without a reading.
 
@@ -18,7 +17,7 @@
 
 ## Other rules
 - A cylinder is on one whip at a time, and only the connection that registered it may use it. After a broken link, it's free once the old connection ends or times out.
-- After a valve closes or a reading is unreadable, the cylinder needs a new reading before a valve opens onto it. The reading that closed the valve doesn't count.
+- After a valve closes or a reading is unreadable, the cylinder needs a new reading before a valve opens onto it. The reading that closed the valve doesn't count. After `silent`, `near_rated` or `not_clean`, a cylinder near its rating may need two, since the first may have been on its way already.
 - The first reading after a valve opens is timed from the opening. A reading with no valve open is just recorded.
 - Only a reading for that cylinder keeps its valve open. Other requests, such as `PING`, don't.
 - A reading that is both too fast and at the rating closes the valve as `full`.

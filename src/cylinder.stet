@@ -1,4 +1,7 @@
 // One cylinder on a whip, and the rules for its valve. Other modules can't write its fields.
+//
+// A reading doesn't say when it was taken, and the network may have held it up. All that's known is
+// that the station took it after the reply to its last request about the cylinder.
 must only panic explicitly
 
 import ./refusal { Refusal }
@@ -8,6 +11,11 @@ import ./valves { CloseReason }
 
 const micros_per_minute = 60_000_000
 const units_per_bar = 100
+
+// A rise in pressure, in bars times microseconds per minute, so that nothing is rounded.
+pub type Rise = Int where 0 <= it <= max_rise
+
+const max_rise = 1_000 * micros_per_minute  // No cylinder has room for more.
 
 pub data Valve {
   bank: Bank,
@@ -29,12 +37,17 @@ pub type Cylinder {
   pub readonly valve: Valve? = none,  // The one valve that is open onto it, if any is.
   // A valve has closed since the latest reading, or the gauge has failed.
   pub readonly needs_reading: Bool = false,
+  // How much gas the latest reading may have missed on its way here. While the cylinder needs a
+  // reading, it's how much the next one may miss.
+  pub readonly unseen: Rise = 0,
 }
   // Gas richer than 40% never flows into a cylinder that isn't clean.
   claim if @valve is some(open) { @is_clean or open.bank.oxygen <= 40 }
 
   // No gas flows into a cylinder that has read its rated pressure.
-  claim if @valve is not none { @pressure < @rated }
+  claim if @valve is not none {
+    @pressure < @rated and @unseen <= rise_between(@pressure, @rated)
+  }
 
   // Its rating and its station never change.
   claim every method { @rated == old @rated and @station == old @station }
@@ -59,6 +72,24 @@ pub type Cylinder {
     if @valve is some(valve) { old @valve is some(was) and valve.since == was.since }
   }
 
+  // Only a reading or the valve's closing changes what may have gone unseen.
+  claim every method except [report] {
+    @unseen == old @unseen or (old @valve is not none and @valve is none)
+  }
+
+// The room that the cylinder is sure to have left, if it fills within the limit.
+pub spec fn Cylinder.sure_room(self, now: MonotonicTime) -> Int {
+  flow = if @valve is some(valve) { rise_at_limit(valve.limit, now - valve.since) } else { 0 }
+  rise_between(@pressure, @rated) - @unseen - flow
+}
+
+// If the valve has closed since `before`, the next reading may miss all that flowed since the last.
+spec fn Cylinder.allows_for_flow(self, before: Cylinder, now: MonotonicTime) -> Bool {
+  if before.valve is some(was) and @valve is none {
+    @unseen == rise_at_limit(was.limit, now - was.since).clamp(0, rise_between(0, 1_000))
+  }
+}
+
 pub fn Cylinder.new(
   station: Client,
   rated: Pressure,
@@ -70,7 +101,7 @@ pub fn Cylinder.new(
 
 pub fn Cylinder.open(edit self, bank: Bank, limit: FillLimit, now: MonotonicTime) {
   // A valve opens whenever that's safe, and never while another is open onto the cylinder.
-  spec has_room = old @pressure < old @rated and not old @needs_reading
+  spec has_room = (old self).sure_room(now) > 0 and not old @needs_reading
   claim succeeds == (old @valve is none and (old @is_clean or bank.oxygen <= 40) and has_room)
   claim if succeeds { @valve == Valve { bank, since: now, limit } }
   claim if fails { identical(self, old self) }
@@ -81,13 +112,31 @@ pub fn Cylinder.open(edit self, bank: Bank, limit: FillLimit, now: MonotonicTime
 
   // Otherwise a station could fill a cylinder in bursts, and never report a reading.
   if @needs_reading { fail Refusal.needs_reading }
+
+  // The reading may be from before the valve closed, and the cylinder full by now.
+  if @unseen >= rise(@pressure, @rated) { fail Refusal.needs_reading }
   @valve = Valve { bank, since: now, limit }
 }
 
+// Closes the valve in answer to its station, which will take its next reading afterward.
 pub fn Cylinder.close(edit self, reason: CloseReason) -> Closed? {
   valve = try @valve.take()
   @needs_reading = true
+  @unseen = 0
   Closed { bank: valve.bank, reason }
+}
+
+// Closes the valve unasked, so the next reading may be on its way already.
+fn Cylinder.cut_off(edit self, reason: CloseReason, now: MonotonicTime) -> Closed? {
+  flow = (try @valve).most_flow(now)
+  closed = @close(reason)
+  @unseen = flow
+  closed
+}
+
+// The most that a fill within the limit can have added since the valve's clock started.
+fn Valve.most_flow(self, now: MonotonicTime) -> Rise {
+  Int((i128(@limit) * (now - @since).micros()).clamp(0, max_rise))
 }
 
 // Records a reading, and closes the valve if the reading breaks a rule.
@@ -108,9 +157,29 @@ pub fn Cylinder.report(
   // The reading is up to date, unless it closed the valve, since gas flowed on after it was taken.
   claim @needs_reading == (old @valve is not none and @valve is none)
 
+  // A reading adds to the sure room only what it would show if it were as old as it can be.
+  claim if old @valve is some(was) and @valve is not none {
+    shown = rise_between(pressure, @rated)
+    if_earliest = shown - rise_at_limit(was.limit, now - was.since)
+    @sure_room(now) == max((old self).sure_room(now), if_earliest).clamp(0, shown)
+  }
+
+  // The first reading after a valve closes may have been taken before, but the second wasn't.
+  claim if old @valve is none {
+    @unseen == if old @needs_reading { old @unseen } else { 0 }
+  }
+
   reason = @broken_rule(pressure, limit, now)
   closed = if reason is some(broken) { @close(broken) } else { none }
-  if @valve is some(valve) { @valve = Valve { ..valve, since: now, limit } }
+  if @valve is some(valve) {
+    // A rise beyond what the last reading may have missed is flow that this one didn't miss.
+    seen = max(rise(@pressure, pressure) - @unseen, 0)
+    @unseen = (valve.most_flow(now) - seen).clamp(0, rise(pressure, @rated))
+    @valve = Valve { ..valve, since: now, limit }
+  } else if not @needs_reading {
+    @unseen = 0
+  }
+
   @pressure = pressure
   @needs_reading = closed is not none
   closed
@@ -126,16 +195,18 @@ pub fn Cylinder.report_gauge_fault(edit self) -> Closed? {
 
 pub fn Cylinder.mark_clean(edit self) { @is_clean = true }
 
-pub fn Cylinder.withdraw_mark(edit self) -> Closed? {
+pub fn Cylinder.withdraw_mark(edit self, now: MonotonicTime) -> Closed? {
   // Rich gas is shut off, and any other fill carries on.
   claim not @is_clean
+  claim @allows_for_flow(old self, now)
   claim if old @valve is some(valve) and valve.bank.oxygen > 40 {
     @valve is none and result?.bank == valve.bank
   } else {
     @valve == old @valve and result is none
   }
 
-  closed = if @valve is some(valve) and valve.bank.is_rich() { @close(:not_clean) } else { none }
+  is_rich = @valve is some(valve) and valve.bank.is_rich()
+  closed = if is_rich { @cut_off(:not_clean, now) } else { none }
   @is_clean = false
   closed
 }
@@ -154,21 +225,17 @@ pub fn Cylinder.deadline(self, max_silence: Duration) -> Deadline? {
   claim (result is none) == (@valve is none)
 
   // Until then, a cylinder that fills within the limit can't pass its rating.
-  claim if result is some(deadline) and @valve is some(valve) {
-    rise_at_limit(valve.limit, deadline.at - valve.since) <= rise_between(@pressure, @rated)
-  }
+  claim if result is some(deadline) { @sure_room(deadline.at) >= 0 }
 
   // It's no later than the time allowed for a reading, and as late as those two rules allow.
   claim if result is some(deadline) and @valve is some(valve) {
     silent_at = valve.since + max_silence
-    rise_by_next_tick = rise_at_limit(valve.limit, deadline.at - valve.since) + valve.limit
     deadline.at <= silent_at
-      and (deadline.at == silent_at or rise_by_next_tick > rise_between(@pressure, @rated))
+      and (deadline.at == silent_at or @sure_room(deadline.at) < rise_at_limit(valve.limit, 1us))
   }
 
   valve = try @valve
-  room = (@rated - @pressure).units
-  time_to_fill = room * micros_per_minute / (valve.limit * units_per_bar) * 1us
+  time_to_fill = (rise(@pressure, @rated) - @unseen) / valve.limit * 1us
   if time_to_fill < max_silence {
     Deadline { at: valve.since + time_to_fill, reason: :near_rated }
   } else {
@@ -178,16 +245,14 @@ pub fn Cylinder.deadline(self, max_silence: Duration) -> Deadline? {
 
 // Closes the valve if its deadline has come.
 pub fn Cylinder.expire(edit self, max_silence: Duration, now: MonotonicTime) -> Closed? {
-  claim if @valve is some(valve) {
-    now - valve.since < max_silence
-      and rise_at_limit(valve.limit, now - valve.since) < rise_between(@pressure, @rated)
-  }
+  claim if @valve is some(valve) { now - valve.since < max_silence and @sure_room(now) > 0 }
+  claim @allows_for_flow(old self, now)
 
   // No fill is cut short before its deadline.
   claim if (old self).deadline(max_silence) is some(due) and now < due.at { self == old self }
 
   deadline = try @deadline(max_silence)
-  if now < deadline.at { none } else { @close(deadline.reason) }
+  if now < deadline.at { none } else { @cut_off(deadline.reason, now) }
 }
 
 fn Cylinder.broken_rule(
@@ -199,12 +264,16 @@ fn Cylinder.broken_rule(
   valve = try @valve
   if pressure >= @rated { return :full }
 
-  rise = i128((pressure - @pressure).units)
   elapsed = i128((now - valve.since).micros())
-  if rise * micros_per_minute > elapsed * limit * units_per_bar { :too_fast } else { none }
+  if rise(@pressure, pressure) > elapsed * limit { :too_fast } else { none }
 }
 
-// The claims measure a rise in bars times microseconds per minute, so that nothing is rounded.
+// This is in the units of a Rise, and is negative for a fall.
+fn rise(from: Pressure, to: Pressure) -> Int {
+  (to - from).units * (micros_per_minute / units_per_bar)
+}
+
+// The claims have their own arithmetic, in the same units.
 pub spec fn rise_between(from: Pressure, to: Pressure) -> Int {
   (to.units - from.units) * (1m.micros() / 100)
 }

@@ -63,6 +63,18 @@ test "a valve closes at the moment when a fill at the limit would reach the rati
   expect cylinder.expire(10s, at(3s))?.reason == :near_rated
 }
 
+test "a fill at the limit gets all the way to the rating, and a slower one stops short" {
+  var fast = filling_from(198), slow = filling_from(198)
+  expect fast.report(199, 20, at(3s)) is none
+  expect fast.deadline(10s)?.at == at(6s)
+
+  // The first may be a late reading of a fill at the limit, but the second can't be.
+  expect slow.report(198.5, 20, at(3s)) is none
+  expect slow.deadline(10s)?.at == at(6s)
+  expect slow.report(198.6, 20, at(4.5s)) is none
+  expect slow.deadline(10s)?.at == at(7.2s)
+}
+
 test "a higher limit brings the deadline forward, and a lower one doesn't put it off" {
   var cylinder = filling_from(199)
   cylinder.allow_for_limit(60)

@@ -178,6 +178,10 @@ fn decide(edit panel: Panel, call: Call, now: MonotonicTime) -> Answer {
       and time == now
   }
 
+  claim before Panel.withdraw_mark(_, serial, time) {
+    is_staff_change(call, :withdraw_mark(serial)) and time == now
+  }
+
   // Only staff set the limit.
   claim before Panel.set_limit(_, limit) { is_staff_change(call, :set_limit(limit)) }
 
@@ -203,7 +207,7 @@ fn decide(edit panel: Panel, call: Call, now: MonotonicTime) -> Answer {
     }
     :staff(request) => {
       if call.client.role is not :staff { fail Refusal.staff_only }
-      decide_for_staff(edit panel, call.client, request)
+      decide_for_staff(edit panel, call.client, request, now)
     }
   }
 }
@@ -249,12 +253,17 @@ fn decide_for_station(
   }
 }
 
-fn decide_for_staff(edit panel: Panel, person: Client, request: StaffRequest) -> Answer {
+fn decide_for_staff(
+  edit panel: Panel,
+  person: Client,
+  request: StaffRequest,
+  now: MonotonicTime,
+) -> Answer {
   match request {
     :list_valves => :reply(list_valves(panel))
     :show_limit => :reply("OK {panel.limit}\n")
     :change(change) => {
-      apply(edit panel, person, change)
+      apply(edit panel, person, change, now)
       :reply_once_saved(change)
     }
   }
@@ -269,7 +278,7 @@ fn list_valves(panel: Panel) -> Text {
   "OK {lines.size}\n{lines.sorted().join("")}"
 }
 
-fn apply(edit panel: Panel, person: Client, change: Change) {
+fn apply(edit panel: Panel, person: Client, change: Change, now: MonotonicTime) {
   claim valves_followed(old panel, panel)
 
   match change {
@@ -278,7 +287,7 @@ fn apply(edit panel: Panel, person: Client, change: Change) {
       Log.line("staff member {person.name} marked {serial} clean")
     }
     :withdraw_mark(serial) => {
-      if panel.withdraw_mark(serial) is some(closing) { carry_out(closing) }
+      if panel.withdraw_mark(serial, now) is some(closing) { carry_out(closing) }
       Log.line("staff member {person.name} withdrew the clean mark of {serial}")
     }
     :set_limit(limit) => {

@@ -173,7 +173,7 @@ pub fn Panel.open(
       and @setup.banks.first_where(each => each.name == bank_name) is some(named)
       and was.valve is none
       and (was.is_clean or named.oxygen <= 40)
-      and was.pressure < was.rated
+      and was.sure_room(now) > 0
       and not was.needs_reading)
   claim if fails { identical(self, old self) }
   claim @differs_only_in(old self, serial)
@@ -265,7 +265,7 @@ pub fn Panel.mark_clean(edit self, serial: Serial) {
   if edit @cylinders.get(serial) is some(cylinder) { cylinder.mark_clean() }
 }
 
-pub fn Panel.withdraw_mark(edit self, serial: Serial) -> Closing? {
+pub fn Panel.withdraw_mark(edit self, serial: Serial, now: MonotonicTime) -> Closing? {
   claim @withdrawn.has(serial)
   claim @has_closed_just(old self, listed(result))
   claim @differs_only_in(old self, serial)
@@ -278,7 +278,7 @@ pub fn Panel.withdraw_mark(edit self, serial: Serial) -> Closing? {
 
   @withdrawn.add(serial)
   edit cylinder = @cylinders.get(serial) else return none
-  closed = cylinder.withdraw_mark()
+  closed = cylinder.withdraw_mark(now)
   Closing.of(cylinder.station.id, serial, closed)
 }
 
@@ -310,8 +310,7 @@ pub fn Panel.next_deadline(self) -> MonotonicTime? {
 pub spec fn Panel.has_nothing_overdue(self, now: MonotonicTime) -> Bool {
   every _, each in @cylinders {
     if each.valve is some(valve) {
-      now - valve.since < @setup.max_silence
-        and rise_at_limit(valve.limit, now - valve.since) < rise_between(each.pressure, each.rated)
+      now - valve.since < @setup.max_silence and each.sure_room(now) > 0
     }
   }
 }

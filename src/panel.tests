@@ -120,7 +120,7 @@ fn Fill.make(edit self, move: Move, edit rng: random.Rng) {
     }
     :close => _ = @panel.close(left.id, "A")
     :withdraw_mark => {
-      _ = @panel.withdraw_mark("A")
+      _ = @panel.withdraw_mark("A", @now)
       @panel.mark_clean("A")
     }
     :set_limit => {

@@ -6,12 +6,12 @@ pub table CloseReason | has_notice: Bool {
   asked               | false  // Its station asked.
   unregistered        | false  // Its cylinder was taken off the whip.
   disconnected        | false  // Its station's connection ended.
-  too_fast            | true  // A reading rose faster than the limit.
-  full                | true  // A reading reached the rated pressure.
-  bad_reading         | true  // A reading wasn't a pressure, so the gauge may be broken.
-  silent              | true  // No reading came in time.
-  near_rated          | true  // With no newer reading, a fill at the limit would now reach the rating.
-  not_clean           | true  // Staff withdrew the clean mark while rich gas was flowing.
+  too_fast            | true   // A reading rose faster than the limit.
+  full                | true   // A reading reached the rated pressure.
+  bad_reading         | true   // A reading wasn't a pressure, so the gauge may be broken.
+  silent              | true   // No reading came in time.
+  near_rated          | true   // A fill at the limit could now have reached the rating.
+  not_clean           | true   // Staff withdrew the clean mark while rich gas was flowing.
 }
 
 pub port Valves {
