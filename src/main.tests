@@ -118,6 +118,15 @@ test "the server won't start with a station's token that would also sign in as s
   })
 }
 
+test "the server won't start with a station whose name is two words" {
+  settings = arguments.words().list() + [staff_tokens]
+  scenarios.run(main, autostart: false, settings: settings, () => {
+    since = checkpoint()
+    start(["STATION_TOKENS=whip 2:left-0123456789abcdef"])
+    expect since.exit_codes() == [2]
+  })
+}
+
 test "a cylinder is free once its own station unregisters it or disconnects" {
   with_server(() => {
     expect send("left", "REGISTER A 200 clean 50") == "OK clean"
