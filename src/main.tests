@@ -344,6 +344,27 @@ test "staff see the open valves, in order of serial" {
   })
 }
 
+test "whatever a station is called, staff see its pressures in their columns, or nothing starts" {
+  character = Char(u8(each(1..128)))
+  if character == ':' { return }  // That ends the name.
+
+  name = "whip{character}2"
+  settings = arguments.words().list() + [staff_tokens]
+  scenarios.run(main, autostart: false, settings: settings, () => {
+    since = checkpoint()
+    start(["STATION_TOKENS={name}:left-0123456789abcdef"])
+    if since.exit_codes() == [2] {
+      expect not name.bytes.all(byte => byte.is_letter() or byte.is_digit())
+      return
+    }
+
+    _ = send("left", "STATION left-0123456789abcdef")
+    start_fill("left", "A", "air")
+    sign_in("STAFF", "ann")
+    expect send("ann", "VALVES").words().list() == ["OK", "1", "A", "air", name, "50.00", "200.00"]
+  })
+}
+
 test "a cylinder takes rich gas once staff mark it clean" {
   with_server(() => {
     expect send("left", "REGISTER A 200 unclean 50\nOPEN A oxygen") == "OK unclean\nERR not_clean"
