@@ -61,6 +61,11 @@ fn read_tokens() -> talk.Tokens {
     fail config.exit_error(2, "a token is in both STATION_TOKENS and STAFF_TOKENS")
   }
 
+  // A station's name is one column of the reply to VALVES.
+  if stations.names().any(name => name.words().count() != 1) {
+    fail config.exit_error(2, "a name in STATION_TOKENS has a space in it")
+  }
+
   talk.Tokens { stations, staff }
 }
 
