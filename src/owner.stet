@@ -70,6 +70,15 @@ pub fn run(take panel: Panel) {
 
   claim before answer(_, _, _, now) { last Clock.monotonic returned now }
 
+  // It answers each call that it receives, as it was received, before it waits again.
+  claim before answer(_, ticket, call, _) {
+    last receive_until returned received and received == (ticket, call)
+  }
+
+  claim before receive_until(_) {
+    after receive_until returned some(_) { answer called }
+  }
+
   // Nothing gets around the claims of `answer` and `decide`.
   claim never uses decide except [answer]
   claim never uses Panel.register except [decide]
@@ -124,6 +133,9 @@ fn answer(edit panel: Panel, ticket: mailbox.Ticket, call: Call, now: MonotonicT
     asked == call and time == now and last Sessions.is_live(call.client.id) returned true
   }
 
+  // Any other call is decided.
+  claim decide called or Sessions.is_live(call.client.id) returned false
+
   // Only the clerk answers a change by staff, and a withdrawal has shut off rich gas by then.
   claim before Calls.reply(_, _) { not decide returned :reply_once_saved(_) }
   claim before clerk.save_and_reply(change, waiting) {
@@ -168,6 +180,15 @@ fn decide(edit panel: Panel, call: Call, now: MonotonicTime) -> Answer {
     station == call.client.id
       and call.request == :station(:reading(serial, pressure))
       and time == now
+  }
+
+  // A station that asks to close its valve, or whose gauge has failed, is never ignored.
+  claim if call.client.role is :station and call.request is :station(:close(serial)) {
+    Panel.close(_, call.client.id, serial) called
+  }
+
+  claim if call.client.role is :station and call.request is :station(:bad_reading(serial)) {
+    Panel.report_gauge_fault(_, call.client.id, serial) called
   }
 
   claim before Panel.open(_, station, serial, bank_name, time) {
@@ -307,6 +328,10 @@ fn carry_out_all(closings: [Closing]) {
 }
 
 fn carry_out(closing: Closing) {
+  // A station is sent a notice of each closing that it didn't bring about itself.
+  claim closing.reason is :asked | :unregistered | :disconnected
+    or Sessions.post_notice(closing.station) called
+
   Closing { station, serial, bank, reason } = closing
   Valves.close(serial, bank, reason)
   if reason.has_notice {

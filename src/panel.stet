@@ -276,6 +276,11 @@ pub fn Panel.withdraw_mark(edit self, serial: Serial, now: MonotonicTime) -> Clo
     result is some(closing) and closing.serial == serial and closing.bank == bank
   }
 
+  // Any other fill carries on.
+  claim if (old self).bank_onto(serial) is some(bank) and bank.oxygen <= 40 {
+    @bank_onto(serial) == bank
+  }
+
   @withdrawn.add(serial)
   edit cylinder = @cylinders.get(serial) else return none
   closed = cylinder.withdraw_mark(now)

@@ -48,6 +48,11 @@ fn Records.apply(edit self, change: Change) {
 
 // Returns once the change is on disk. If this fails, the change may still have been saved.
 pub fn save(change: Change) {
+  // A withdrawal has to be saved even when the disk is nearly full or memory is short.
+  claim before Records.apply(_, applied) {
+    applied == change and saved_state.Tx.allow_when_full called
+  }
+
   database.change(rules.no_caller(), (records, tx) => {
     tx.allow_when_full()
     records.apply(change)
