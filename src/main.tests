@@ -200,6 +200,24 @@ test "a valve closes when its cylinder or its station goes, and at a shutdown" {
   })
 }
 
+test "a shutdown closes the valves of stations that are mid-line or have stopped reading" {
+  with_server(() => {
+    since = checkpoint()
+    start_fill("left", "A", "air")
+    start_fill("right", "B", "air")
+    _ = write_bytes("left", "READING A 5", 0s)
+    _ = write_bytes("right", "OPEN B air\n".repeat(3_000), 0s)
+    wait(100ms)
+
+    send_sigterm()
+    for serial in ["A", "B"] {
+      expect since.was_logged("closed air onto {serial}: disconnected")
+    }
+
+    expect since.exit_codes() == [0]
+  })
+}
+
 // Registers a cylinder rated for 200 bar, and opens a bank onto it.
 fn start_fill(station: Str, serial: Str, bank: Str, pressure: Str = "50") {
   expect send(station, "REGISTER {serial} 200 clean {pressure}\nOPEN {serial} {bank}")
