@@ -1,10 +1,12 @@
 # Notes
 
 ## Open questions about the spec
-- **What moves the valves?** The spec names no hardware. The server is the authority on which valves are open: it logs each movement, and tells a station when it closes one. A station has to take a lost connection to mean that its valves are closed, and a driver has to close them if the server dies.
-- **Whose word makes a cylinder oxygen-clean?** A station's, each time it registers the cylinder, unless staff have withdrawn the mark. Only staff can undo a withdrawal. So a station can correct its own `unclean` by registering again. It's also believed if it says `unclean` of a cylinder that staff marked clean earlier, until they mark it again. Should only staff be able to make a cylinder clean?
+- **What moves the valves?** The spec names no hardware. The server is the authority on which valves are open: it logs each movement, and tells a station when it closes one. A station has to take a lost connection to mean that its valves are closed, and a driver has to close them if the server dies. SIGHUP and a second Ctrl-C end it that way too, with no valve closed.
+- **Whose word makes a cylinder oxygen-clean?** A station's, each time it registers the cylinder, unless staff have withdrawn the mark. Only staff can undo a withdrawal. So a station can correct its own `unclean` by registering again. It's also believed if it says `unclean` of a cylinder that staff marked clean earlier, until they mark it again. Should only staff be able to make a cylinder clean, and should their mark outlast a station's `unclean`?
 - **How can a cylinder never pass its rating, when readings come only now and then, and may be late?** The server closes the valve at the moment when a fill at the limit could have reached the rating, taking each reading to be as old as it can be. So a slower fill stops short: by up to two thirds of a bar, with a reading each second and a limit of 20. This needs a station to wait for each reply before it reads that gauge again. Timestamps in the protocol would lift that need and halve the shortfall. Are they wanted?
 - **Over what time is the fill rate measured?** From one reading to the next, by when they reach the server, with no smoothing, since the spec closes the valve "at that reading". A coarse gauge, or readings that the network bunches together, can close a valve on a fill that's within the limit.
+- **What should follow a fill that was too fast?** One more reading lets the station open the valve again at once. And a station that closes the valve before each reading is never checked against the limit. Either way it can fill in bursts at any speed, and so pass the rating. Should the valve stay shut until the rise is back within the limit, or until staff release it?
+- **How old may the reading be that a valve opens on?** Any age, if no valve has closed since. A cylinder that has warmed up or been swapped meanwhile can pass its rating before its first reading. Should `OPEN` need a reading within `--silence`?
 - **Are the defaults right?** The spec gives no numbers. The limit starts at 20 bar a minute for every gas, which is fast for pure oxygen, and a valve may go 10 seconds without a reading.
 
 ## Rules that must always hold
@@ -22,7 +24,8 @@
 - Only a reading for that cylinder keeps its valve open. Other requests, such as `PING`, don't.
 - A reading that is both too fast and at the rating closes the valve as `full`.
 - A new limit applies from each fill's next reading. A higher one also brings `near_rated` forward at once, and a lower one doesn't put it off.
-- Staff can give or withdraw the mark of a cylinder that isn't on a whip.
+- Staff can withdraw the mark of a cylinder that isn't on a whip, or undo that.
 - A change by staff takes effect before it's saved. After `ERR not_saved` it's still in force, but a restart may undo it.
-- The panel holds 1,000 cylinders at most.
+- While a change is being saved, that connection's next request waits, even if it's an `UNCLEAN`. Other staff don't wait, so one may give a mark back before another hears that it was withdrawn.
+- The panel holds 1,000 cylinders at most, and one station may take them all.
 - After a restart no valve is open, and stations register their cylinders again.
