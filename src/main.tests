@@ -248,6 +248,71 @@ test "a reading that rose too fast closes that valve, and no other" {
   })
 }
 
+test "a station can't get around the limit by filling in bursts" {
+  with_server(() => {
+    start_fill("left", "A", "oxygen", "0")
+    expect send("left", "CLOSE A\nREADING A 80\nOPEN A oxygen") == "OK\nOK closed\nERR too_fast"
+    expect send("left", "UNREGISTER A\nREGISTER A 200 clean 80\nOPEN A oxygen")
+      == "OK\nOK clean\nERR too_fast"
+  })
+}
+
+// Runs a scenario under a limit of 10 bar a second.
+fn with_fast_limit(scenario: fn()) {
+  with_server(() => {
+    expect send("ann", "LIMIT 600") == "OK"
+    scenario()
+  })
+}
+
+test "after a rise that was too fast, no bank opens until the limit allows for it" {
+  with_fast_limit(() => {
+    start_fill("left", "A", "oxygen")
+    expect send("left", "READING A 80") == "CLOSED A too_fast\nOK closed"
+    expect send("left", "OPEN A oxygen") == "ERR needs_reading"
+    expect send("left", "READING A 80") == "OK closed"
+    expect send("left", "OPEN A oxygen\nOPEN A air") == "ERR too_fast\nERR too_fast"
+    wait(1.5s)  // That's 2 seconds after the opening.
+    expect send("left", "OPEN A oxygen") == "ERR too_fast"
+    wait(1.9s)
+    expect send("left", "OPEN A oxygen") == "OK"
+  })
+}
+
+test "the wait follows a cylinder to another station, and other refusals come first" {
+  hangs_up = each(false, true)
+  with_fast_limit(() => {
+    start_fill("left", "B", "oxygen", "0")
+    expect send("left", "CLOSE B\nREADING B 80\nOPEN B oxygen") == "OK\nOK closed\nERR too_fast"
+    if hangs_up { close("left") } else { expect send("left", "UNREGISTER B") == "OK" }
+    wait(10ms)
+
+    expect send("right", "REGISTER b 200 unclean 80") == "OK unclean"
+    expect send("right", "OPEN b helium") == "ERR unknown_bank"
+    expect send("right", "OPEN b oxygen") == "ERR not_clean"
+    expect send("right", "OPEN b air") == "ERR too_fast"
+    expect send("right", "READING b 200\nOPEN b air") == "OK closed\nERR full"
+  })
+}
+
+test "a low enough reading ends the wait, so a gauge's spike doesn't hold up a fill" {
+  with_fast_limit(() => {
+    start_fill("left", "C", "air")
+    expect send("left", "READING C 150") == "CLOSED C too_fast\nOK closed"
+    expect send("left", "READING C 50\nOPEN C air") == "OK closed\nOK"
+  })
+}
+
+test "a cylinder doesn't wait if it rose within the limit, or has never had a valve open" {
+  with_fast_limit(() => {
+    start_fill("left", "D", "oxygen")
+    wait(1.9s)
+    expect send("left", "CLOSE D\nREADING D 65\nOPEN D air") == "OK\nOK closed\nOK"
+    expect send("left", "REGISTER E 200 clean 50\nREADING E 150\nOPEN E air")
+      == "OK clean\nOK closed\nOK"
+  })
+}
+
 test "a reading at the rated pressure closes the valve, which then won't open" {
   with_server(() => {
     start_fill("left", "A", "air", "199")
