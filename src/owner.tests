@@ -1,7 +1,8 @@
 // These tests call the owner directly, to time a request more exactly than a socket can.
+import random
 import sim
 import ./panel { Setup }
-import ./sessions { Roster }
+import ./sessions { Roster, SessionId }
 import ./valves { CloseReason }
 
 shared type ClosedValves { history: List<Text> = [] }
@@ -17,8 +18,9 @@ ClosedValves is Valves {
 with Valves = ClosedValves {}, Calls = mailbox.new(), Sessions = Roster.new()
 with clerk.Inbox = clerk.new_inbox()
 
+const setup = Setup { banks: [Bank { name: "air", oxygen: 21 }], max_silence: 10s }
+
 fn with_owner(scenario: concurrent fn()) {
-  setup = Setup { banks: [Bank { name: "air", oxygen: 21 }], max_silence: 10s }
   tasks.cancel_when(() => scenario(), () => run(Panel(setup, 20, Set())))
 }
 
@@ -72,4 +74,89 @@ test "a request from a session that has ended is ignored" {
     right = Sessions.begin(:station, "right")
     expect ask(right.client, "REGISTER A 200 clean 50") == "OK clean\n"
   })
+}
+
+// A station's reading, in bars, and the time from which it counts.
+data Sample { bars: Int, at: MonotonicTime }
+
+fn Sample.is_within(self, bars_per_minute: Int, earlier: Sample) -> Bool {
+  (@bars - earlier.bars) * 1m.micros() <= bars_per_minute * (@at - earlier.at).micros()
+}
+
+// What the stations know of one cylinder, from what they have sent and heard.
+type Logbook { latest: Sample? = none, base: Sample? = none, openings: List<Sample> = [] }
+
+// Two stations share two cylinders. Their requests go straight to `decide`, at exact times.
+type Workshop {
+  panel: Panel,
+  now: MonotonicTime = MonotonicTime.distant_past(),
+  limit: Int = 60,
+  logbooks: Map<Text, Logbook> = Map(),
+}
+
+const highest_limit = 120
+
+// Returns the reply, or just the name of a refusal.
+fn Workshop.ask(edit self, client: Client, line: Str) -> Text {
+  call = Call { client, request: protocol.parse(line) }
+  match decide(edit @panel, call, @now) catch reason { :reply(reason.name) } {
+    :reply(text) => text.trim()
+    :reply_once_saved(_) => "OK"
+  }
+}
+
+fn Workshop.report(edit self, station: Client, serial: Str, line: Str, bars: Int) {
+  reply = @ask(station, "{line} {bars}")
+  edit logbook = @logbooks.get_or_insert(serial, Logbook {})
+  if reply.starts_with("OK") { logbook.latest = Sample { bars, at: @now } }
+  if reply == "OK open" { logbook.base = logbook.latest }
+}
+
+fn Workshop.open(edit self, station: Client, serial: Str) {
+  reply = @ask(station, "OPEN {serial} air")
+  if reply is "not_registered" | "already_open" | "needs_reading" { return }
+
+  edit logbook = @logbooks[serial]
+  latest = logbook.latest else panic("it was registered")
+  opening = Sample { bars: latest.bars, at: @now }
+  must_wait = logbook.base is some(base) and not opening.is_within(@limit, base)
+  expect reply == if must_wait { "too_fast" } else { "OK" }
+  if must_wait { return }
+
+  // Whatever the base is, no run of bursts adds up to more than the limit allows.
+  expect logbook.openings.all(earlier => opening.is_within(highest_limit, earlier))
+  logbook.openings.push(opening)
+  logbook.base = opening
+}
+
+// Rises are whole bars and most pauses are whole seconds, so that many land just on the limit.
+fn Workshop.take_step(edit self, edit rng: random.Rng) {
+  station = Client { id: SessionId(rng.below(2)), role: :station, name: "left" }
+  serial = ["A", "B"][rng.below(2)]
+  bars = max((@logbooks.get(serial)?.latest?.bars else 50) + rng.below(7) - 2, 0)
+  match rng.below(20) {
+    0..=3 => @now += [1s, 1s, 2s, 1s - 1us, 1us, 7s][rng.below(6)]
+    4..=5 => @report(station, serial, "REGISTER {serial} 1000 clean", bars)
+    6..=9 => @report(station, serial, "READING {serial}", bars)
+    10..=14 => @open(station, serial)
+    15..=16 => _ = @ask(station, "CLOSE {serial}")
+    17 => _ = @ask(station, "UNREGISTER {serial}")
+    18 => _ = @panel.remove_station(station.id)
+    else => {
+      @limit = [60, highest_limit][rng.below(2)]
+      expect @ask(Client { id: SessionId(2), role: :staff, name: "ann" }, "LIMIT {@limit}") == "OK"
+    }
+  }
+
+  _ = @panel.expire(@now)
+}
+
+test "whatever stations do, a cylinder waits just when it has risen too fast since its base" (
+  seed: u64,
+) {
+  var rng = random.new(seed)
+  for _ in 0..10 {
+    var workshop = Workshop { panel: Panel(setup, 60, Set()) }
+    for _ in 0..200 { workshop.take_step(edit rng) }
+  }
 }
