@@ -23,6 +23,10 @@ pub data Valve {
   limit: FillLimit,      // The highest limit that has been in force since then.
 }
 
+// What a rise is measured from: the last reading that left a valve open, or the one on which a
+// valve last opened, timed from that opening.
+pub data Base { pressure: Pressure, since: MonotonicTime }
+
 // When an open valve has to close unless a reading comes first, and why.
 pub data Deadline { at: MonotonicTime, reason: CloseReason }
 
@@ -35,6 +39,7 @@ pub type Cylinder {
   pub readonly is_clean: Bool,
   pub readonly pressure: Pressure,    // The latest gauge reading.
   pub readonly valve: Valve? = none,  // The one valve that is open onto it, if any is.
+  pub readonly base: Base?,           // It has none until a valve has been open onto it.
   // A valve has closed since the latest reading, or the gauge has failed.
   pub readonly needs_reading: Bool = false,
   // How much gas the latest reading may have missed on its way here. While the cylinder needs a
@@ -47,6 +52,12 @@ pub type Cylinder {
   // No gas flows into a cylinder that has read its rated pressure.
   claim if @valve is not none {
     @pressure < @rated and @unseen <= rise_between(@pressure, @rated)
+  }
+
+  // The base follows the readings while a valve is open, and never moves while it's closed.
+  claim if @valve is some(open) { @base == Base { pressure: @pressure, since: open.since } }
+  claim every method {
+    if @valve is none { @base == old @base }
   }
 
   // Its rating and its station never change.
@@ -83,6 +94,13 @@ pub spec fn Cylinder.sure_room(self, now: MonotonicTime) -> Int {
   rise_between(@pressure, @rated) - @unseen - flow
 }
 
+// The latest reading is no further above the base than the limit allows for the time since then.
+pub spec fn Cylinder.is_within_limit(self, limit: FillLimit, now: MonotonicTime) -> Bool {
+  if @base is some(base) {
+    rise_between(base.pressure, @pressure) <= rise_at_limit(limit, now - base.since)
+  }
+}
+
 // If the valve has closed since `before`, the next reading may miss all that flowed since the last.
 spec fn Cylinder.allows_for_flow(self, before: Cylinder, now: MonotonicTime) -> Bool {
   if before.valve is some(was) and @valve is none {
@@ -95,14 +113,19 @@ pub fn Cylinder.new(
   rated: Pressure,
   is_clean: Bool,
   pressure: Pressure,
+  base: Base?,
 ) -> Cylinder {
-  Cylinder { station, rated, is_clean, pressure }
+  Cylinder { station, rated, is_clean, pressure, base }
 }
 
 pub fn Cylinder.open(edit self, bank: Bank, limit: FillLimit, now: MonotonicTime) {
   // A valve opens whenever that's safe, and never while another is open onto the cylinder.
   spec has_room = (old self).sure_room(now) > 0 and not old @needs_reading
-  claim succeeds == (old @valve is none and (old @is_clean or bank.oxygen <= 40) and has_room)
+  spec is_ready = old @valve is none and (old @is_clean or bank.oxygen <= 40) and has_room
+  claim succeeds == (is_ready and (old self).is_within_limit(limit, now))
+
+  // It's told to wait only if it has risen too fast, and there's no other reason to refuse.
+  claim (fails Refusal.too_fast) == (is_ready and not (old self).is_within_limit(limit, now))
   claim if succeeds { @valve == Valve { bank, since: now, limit } }
   claim if fails { identical(self, old self) }
 
@@ -115,7 +138,10 @@ pub fn Cylinder.open(edit self, bank: Bank, limit: FillLimit, now: MonotonicTime
 
   // The reading may be from before the valve closed, and the cylinder full by now.
   if @unseen >= rise(@pressure, @rated) { fail Refusal.needs_reading }
+  if @is_too_fast(@pressure, limit, now) { fail Refusal.too_fast }
+
   @valve = Valve { bank, since: now, limit }
+  @base = Base { pressure: @pressure, since: now }
 }
 
 // Closes the valve in answer to its station, which will take its next reading afterward.
@@ -176,6 +202,7 @@ pub fn Cylinder.report(
     seen = max(rise(@pressure, pressure) - @unseen, 0)
     @unseen = (valve.most_flow(now) - seen).clamp(0, rise(pressure, @rated))
     @valve = Valve { ..valve, since: now, limit }
+    @base = Base { pressure, since: now }
   } else if not @needs_reading {
     @unseen = 0
   }
@@ -261,11 +288,14 @@ fn Cylinder.broken_rule(
   limit: FillLimit,
   now: MonotonicTime,
 ) -> CloseReason? {
-  valve = try @valve
+  if @valve is none { return none }
   if pressure >= @rated { return :full }
+  if @is_too_fast(pressure, limit, now) { :too_fast } else { none }
+}
 
-  elapsed = i128((now - valve.since).micros())
-  if rise(@pressure, pressure) > elapsed * limit { :too_fast } else { none }
+fn Cylinder.is_too_fast(self, pressure: Pressure, limit: FillLimit, now: MonotonicTime) -> Bool {
+  base = @base else return false
+  rise(base.pressure, pressure) > i128((now - base.since).micros()) * limit
 }
 
 // This is in the units of a Rise, and is negative for a fall.

@@ -6,7 +6,7 @@ fn at(time: Duration) -> MonotonicTime { MonotonicTime.distant_past() + time }
 
 // A cylinder that's rated for 200 bar, and isn't clean.
 fn cylinder_at(pressure: Pressure) -> Cylinder {
-  Cylinder(Client { id: SessionId(1), role: :station, name: "left" }, 200, false, pressure)
+  Cylinder(Client { id: SessionId(1), role: :station, name: "left" }, 200, false, pressure, none)
 }
 
 // The same, with air flowing into it since time 0.
@@ -46,8 +46,18 @@ test "a reading that closes a valve isn't enough to open it again, and the next 
   var cylinder = filling_from(50)
   expect cylinder.report(60, 20, at(1s))?.reason == :too_fast
   expect cylinder.open(air, 20, at(1s)) fails :needs_reading
-  expect cylinder.report(60, 20, at(2s)) is none
-  cylinder.open(air, 20, at(2s))
+  expect cylinder.report(60, 20, at(30s)) is none
+  cylinder.open(air, 20, at(30s))
+}
+
+test "the wait ends at the moment when the limit then in force allows for the rise" {
+  var cylinder = filling_from(50)
+  expect cylinder.report(51, 20, at(3s)) is none
+  _ = cylinder.close(:asked)
+  expect cylinder.report(53, 20, at(4s)) is none
+  expect cylinder.open(air, 20, at(9s - 1us)) fails :too_fast
+  expect cylinder.open(air, 19, at(9s)) fails :too_fast
+  cylinder.open(air, 20, at(9s))
 }
 
 test "a valve closes at the moment when it has had no reading for too long" {

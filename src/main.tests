@@ -231,6 +231,7 @@ test "a blend takes oxygen, a reading, and then air" {
     expect send("left", "READING A 51") == "OK open"
     expect send("left", "CLOSE A") == "OK"
     expect send("left", "OPEN A air") == "ERR needs_reading"
+    wait(1s)
     expect send("left", "READING A 51.2") == "OK closed"
     expect send("left", "OPEN A air") == "OK"
   })

@@ -1,7 +1,8 @@
 // The state of the whole panel, and the decisions about it. Nothing here waits or reads the clock.
 must only panic explicitly
 
-import ./cylinder { Closed, Cylinder, Valve, rise_at_limit, rise_between }
+import ./cylinder { Base, Closed, Cylinder, Valve, rise_at_limit, rise_between }
+import ./departures { Departures }
 import ./refusal { Refusal }
 import ./sessions { Client, SessionId }
 import ./units { Bank, FillLimit, Pressure, Serial }
@@ -20,6 +21,7 @@ pub type Panel {
   pub readonly cylinders: Map<Serial, Cylinder> = Map(),
   // Staff have withdrawn these cylinders' clean marks.
   pub readonly withdrawn: Set<Serial>,
+  departures: Departures = Departures(),
 }
   // A cylinder whose mark was withdrawn isn't clean, whatever its station says.
   claim every serial, cylinder in @cylinders { not (@withdrawn.has(serial) and cylinder.is_clean) }
@@ -41,12 +43,28 @@ pub type Panel {
     }
   }
 
+  // A cylinder that has no base on its whip didn't leave one behind.
+  claim every serial, cylinder in @cylinders {
+    if cylinder.base is none { @departures.base_of(serial) is none }
+  }
+
+  // A base outlasts the valve's closing, the cylinder's leaving and its station's.
+  claim every method except [register] {
+    every serial: Serial {
+      if @bank_onto(serial) is none { @base_of(serial) == (old self).base_of(serial) }
+    }
+  }
+
   // Only staff change the limit, and nobody changes the banks or the time allowed for a reading.
   claim every method except [set_limit] { @limit == old @limit }
   claim every method { identical(@setup, old @setup) }
 
 spec fn Panel.is_clean(self, serial: Serial) -> Bool {
   @cylinders.get(serial) is some(cylinder) and cylinder.is_clean
+}
+
+spec fn Panel.base_of(self, serial: Serial) -> Base? {
+  if @cylinders.get(serial) is some(cylinder) { cylinder.base } else { @departures.base_of(serial) }
 }
 
 spec fn Panel.is_on_whip_of(self, station: SessionId, serial: Serial) -> Bool {
@@ -116,11 +134,17 @@ pub fn Panel.register(
       and cylinder.valve is none
   }
 
+  // It brings its base with it, whichever whip it was on.
+  claim @base_of(serial) == (old self).base_of(serial)
+
   if @cylinders.has(serial) { fail Refusal.already_registered }
   if @cylinders.size >= max_cylinders { fail Refusal.panel_full }
 
   is_clean = is_said_clean and not @withdrawn.has(serial)
-  @cylinders[serial] = Cylinder(station, rated, is_clean, pressure)
+  @cylinders[serial] = Cylinder(station, rated, is_clean, pressure, @departures.base_of(serial))
+
+  // Every cylinder that leaves has come this way, so this bounds the departures.
+  @departures.forget_oldest()
   is_clean
 }
 
@@ -130,7 +154,7 @@ pub fn Panel.unregister(edit self, station: SessionId, serial: Serial) -> Closin
   claim if succeeds { not @cylinders.has(serial) }
 
   closed = own_cylinder(edit @cylinders, station, serial).close(:unregistered)
-  @cylinders.swap_remove(serial)
+  if @cylinders.swap_remove(serial)?.base is some(base) { @departures.record(serial, base) }
   Closing.of(station, serial, closed)
 }
 
@@ -154,8 +178,30 @@ pub fn Panel.remove_station(edit self, station: SessionId) -> List<Closing> {
       == if @cylinders.get(serial)?.station.id == station { @count_open(serial, bank) } else { 0 }
   }
 
+  record_departures(edit @departures, @cylinders, station)
   @cylinders.retain((_, cylinder) => cylinder.station.id != station)
   closings
+}
+
+fn record_departures(
+  edit departures: Departures,
+  cylinders: Map<Serial, Cylinder>,
+  station: SessionId,
+) {
+  claim every serial: Serial {
+    departures.base_of(serial)
+      == if cylinders.get(serial) is some(its) and its.station.id == station {
+        its.base else (old departures).base_of(serial)
+      } else {
+        (old departures).base_of(serial)
+      }
+  }
+
+  for serial, cylinder in cylinders {
+    if cylinder.station.id == station and cylinder.base is some(base) {
+      departures.record(serial, base)
+    }
+  }
 }
 
 // Returns the bank that is now open.
@@ -174,7 +220,8 @@ pub fn Panel.open(
       and was.valve is none
       and (was.is_clean or named.oxygen <= 40)
       and was.sure_room(now) > 0
-      and not was.needs_reading)
+      and not was.needs_reading
+      and was.is_within_limit(@limit, now))
   claim if fails { identical(self, old self) }
   claim @differs_only_in(old self, serial)
   claim if succeeds {

@@ -42,6 +42,57 @@ test "the next deadline is the earliest, and every valve that is due closes toge
   expect panel.next_deadline() is none
 }
 
+// Registers a cylinder at 50 bar, and opens air onto it.
+fn Panel.start_fill(edit self, serial: Serial, now: MonotonicTime) {
+  _ = @register(left, serial, 200, true, 50)
+  _ = @open(left.id, serial, "air", now)
+}
+
+test "the last 1,000 cylinders with a base to leave still have it, however many left before" {
+  var panel = new_panel()
+  now = MonotonicTime.distant_past()
+  left_before = each(0, 1, 999, 1_000, 1_001, 2_500)
+  hangs_up = each(false, true)
+
+  // Those that are checked have left once already, so it's their latest leaving that counts.
+  for count in [left_before, 1_000] {
+    for number in 0..count {
+      panel.start_fill("{number}", now)
+      if not hangs_up { _ = panel.unregister(left.id, "{number}") }
+      if panel.cylinders.size == 1_000 { _ = panel.remove_station(left.id) }
+    }
+
+    _ = panel.remove_station(left.id)
+  }
+
+  // Neither a cylinder with no base nor one that keeps coming back takes another's place.
+  for number in 0..2_000 {
+    _ = panel.register(left, "NEW-{number}", 200, true, 50)
+    panel.start_fill("999", now)
+    _ = panel.remove_station(left.id)
+  }
+
+  for number in 0..1_000 {
+    _ = panel.register(left, "{number}", 200, true, 80)
+    expect panel.open(left.id, "{number}", "air", now) fails :too_fast
+  }
+}
+
+test "an old base is forgotten in the end, unless its cylinder is on a whip" {
+  var panel = new_panel()
+  now = MonotonicTime.distant_past()
+  for serial in ["GONE", "BACK"] { panel.start_fill(serial, now) }
+  _ = panel.remove_station(left.id)
+  _ = panel.register(left, "BACK", 200, true, 80)
+  for number in 0..2_000 {
+    panel.start_fill("{number}", now)
+    _ = panel.unregister(left.id, "{number}")
+  }
+
+  expect panel.open(left.id, "BACK", "air", now) fails :too_fast
+  expect panel.departures.base_of("GONE") is none
+}
+
 type Pause = Int where 0 <= it <= 12_000  // In milliseconds.
 type Step = pause(Pause) | read_and_open | set_limit(FillLimit)
 

@@ -18,5 +18,6 @@ pub table Refusal    | explanation: Str {
   not_clean          | "gas over 40% oxygen needs an oxygen-clean cylinder"
   full               | "that cylinder is at its rated pressure"
   needs_reading      | "send a reading first, since the last one is out of date"
+  too_fast           | "that cylinder has risen faster than the limit, so it has to wait"
   not_saved          | "the change is in force, but a restart may undo it, so send it again"
 }

@@ -198,7 +198,8 @@ test "a busy morning moves just the right valves" {
     say(900, "READING A 50.3"),
     say(600, "READING A 50.3\nOPEN A oxygen\nOPEN A air"),
     say(1_000, "READING A 52"),
-    say(1_000, "READING A 52\nOPEN A oxygen"),
+    say(1_000, "READING A 52\nOPEN A air"),  // It's too soon after that rise.
+    say(3_500, "READING A 52\nOPEN A oxygen"),
     Step { after_ms: 500, action: :reset },
   ])
   right = station("right", [
