@@ -355,13 +355,44 @@ test "a valve with no readings is closed after ten seconds, whatever else its st
   })
 }
 
-test "--silence sets how long a valve may go without a reading" {
+// Runs a scenario with `--silence 2s`, in which the station left has signed in.
+fn with_short_silence(scenario: fn()) {
   settings = "{arguments} --silence 2s".words().list() + [station_tokens, staff_tokens]
   scenarios.run(main, settings: settings, () => {
     sign_in("STATION", "left")
+    scenario()
+  })
+}
+
+test "--silence sets how long a valve may go without a reading" {
+  with_short_silence(() => {
     start_fill("left", "A", "air")
     expect receive("left", 1.8s) == ""
     expect receive("left", 200ms) == "CLOSED A silent"
+  })
+}
+
+test "a valve doesn't open on an old reading, whatever else its station has sent" {
+  with_short_silence(() => {
+    expect send("left", "REGISTER F 200 clean 50") == "OK clean"
+    for _ in 0..3 {
+      wait(900ms)
+      expect send("left", "PING") == "OK"
+    }
+
+    expect send("left", "OPEN F air") == "ERR needs_reading"
+    expect send("left", "READING F 50\nOPEN F air") == "OK closed\nOK"
+  })
+}
+
+test "an old reading is refused after a full or unclean cylinder, and before a fast rise" {
+  with_short_silence(() => {
+    expect send("left", "REGISTER A 200 unclean 200") == "OK unclean"
+    start_fill("left", "B", "air")
+    expect send("left", "CLOSE B\nREADING B 80\nOPEN B air") == "OK\nOK closed\nERR too_fast"
+    wait(2s)
+    expect send("left", "OPEN A oxygen\nOPEN A air\nOPEN B air")
+      == "ERR not_clean\nERR full\nERR needs_reading"
   })
 }
 
