@@ -84,7 +84,12 @@ fn Sample.is_within(self, bars_per_minute: Int, earlier: Sample) -> Bool {
 }
 
 // What the stations know of one cylinder, from what they have sent and heard.
-type Logbook { latest: Sample? = none, base: Sample? = none, openings: List<Sample> = [] }
+type Logbook {
+  latest: Sample? = none,
+  has_flowed: Bool = false,  // A valve has been open since the latest reading was taken.
+  base: Sample? = none,
+  openings: List<Sample> = [],
+}
 
 // Two stations share two cylinders. Their requests go straight to `decide`, at exact times.
 type Workshop {
@@ -106,18 +111,26 @@ fn Workshop.ask(edit self, client: Client, line: Str) -> Text {
 }
 
 fn Workshop.report(edit self, station: Client, serial: Str, line: Str, bars: Int) {
+  was_open = @panel.cylinders.get(serial)?.valve is not none
   reply = @ask(station, "{line} {bars}")
+  if not reply.starts_with("OK") { return }
+
   edit logbook = @logbooks.get_or_insert(serial, Logbook {})
-  if reply.starts_with("OK") { logbook.latest = Sample { bars, at: @now } }
+  logbook.latest = Sample { bars, at: @now }
+  logbook.has_flowed = was_open
   if reply == "OK open" { logbook.base = logbook.latest }
 }
 
 fn Workshop.open(edit self, station: Client, serial: Str) {
   reply = @ask(station, "OPEN {serial} air")
-  if reply is "not_registered" | "already_open" | "needs_reading" { return }
+  if reply is "not_registered" | "already_open" { return }
 
   edit logbook = @logbooks[serial]
   latest = logbook.latest else panic("it was registered")
+  is_out_of_date = logbook.has_flowed or @now - latest.at >= 10s
+  expect (reply == "needs_reading") == is_out_of_date
+  if is_out_of_date { return }
+
   opening = Sample { bars: latest.bars, at: @now }
   must_wait = logbook.base is some(base) and not opening.is_within(@limit, base)
   expect reply == if must_wait { "too_fast" } else { "OK" }
@@ -127,6 +140,7 @@ fn Workshop.open(edit self, station: Client, serial: Str) {
   expect logbook.openings.all(earlier => opening.is_within(highest_limit, earlier))
   logbook.openings.push(opening)
   logbook.base = opening
+  logbook.has_flowed = true
 }
 
 // Rises are whole bars and most pauses are whole seconds, so that many land just on the limit.
@@ -135,7 +149,7 @@ fn Workshop.take_step(edit self, edit rng: random.Rng) {
   serial = ["A", "B"][rng.below(2)]
   bars = max((@logbooks.get(serial)?.latest?.bars else 50) + rng.below(7) - 2, 0)
   match rng.below(20) {
-    0..=3 => @now += [1s, 1s, 2s, 1s - 1us, 1us, 7s][rng.below(6)]
+    0..=3 => @now += [1s, 1s, 2s, 1s - 1us, 1us, 7s, 9s][rng.below(7)]
     4..=5 => @report(station, serial, "REGISTER {serial} 1000 clean", bars)
     6..=9 => @report(station, serial, "READING {serial}", bars)
     10..=14 => @open(station, serial)
@@ -151,7 +165,7 @@ fn Workshop.take_step(edit self, edit rng: random.Rng) {
   _ = @panel.expire(@now)
 }
 
-test "whatever stations do, a cylinder waits just when it has risen too fast since its base" (
+test "whatever stations do, a valve opens just when its reading is fresh and within the limit" (
   seed: u64,
 ) {
   var rng = random.new(seed)
