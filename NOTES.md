@@ -5,7 +5,6 @@
 - **Whose word makes a cylinder oxygen-clean?** A station's, each time it registers the cylinder, unless staff have withdrawn the mark. Only staff can undo a withdrawal. So a station can correct its own `unclean` by registering again. It's also believed if it says `unclean` of a cylinder that staff marked clean earlier, until they mark it again. Should only staff be able to make a cylinder clean, and should their mark outlast a station's `unclean`?
 - **How can a cylinder never pass its rating, when readings come only now and then, and may be late?** The server closes the valve at the moment when a fill at the limit could have reached the rating, taking each reading to be as old as it can be. So a slower fill stops short: by up to two thirds of a bar, with a reading each second and a limit of 20. This needs a station to wait for each reply before it reads that gauge again. Timestamps in the protocol would lift that need and halve the shortfall. Are they wanted?
 - **Over what time is the fill rate measured?** From one reading to the next, by when they reach the server, with no smoothing, since the spec closes the valve "at that reading". A coarse gauge, or readings that the network bunches together, can close a valve on a fill that's within the limit.
-- **How old may the reading be that a valve opens on?** Any age, if no valve has closed since. A cylinder that has warmed up or been swapped meanwhile can pass its rating before its first reading. Should `OPEN` need a reading within `--silence`?
 - **Are the defaults right?** The spec gives no numbers. The limit starts at 20 bar a minute for every gas, which is fast for pure oxygen, and a valve may go 10 seconds without a reading.
 
 ## Rules that must always hold
@@ -17,10 +16,12 @@
 6. No valve stays open for a station that has gone silent or gone away.
 7. No valve opens onto a cylinder that has risen faster than the limit since its base.
 8. A cylinder whose readings keep within the limit never has to wait.
+9. No valve opens on a reading that is as old as `--silence`.
 
 ## Other rules
 - A cylinder is on one whip at a time, and only the connection that registered it may use it. After a broken link, it's free once the old connection ends or times out.
 - After a valve closes or a reading is unreadable, the cylinder needs a new reading before a valve opens onto it. The reading that closed the valve doesn't count. After `silent`, `near_rated` or `not_clean`, a cylinder near its rating may need two, since the first may have been on its way already.
+- Once the latest reading arrived `--silence` ago or more, `OPEN` gets `ERR needs_reading`. The pressure in `REGISTER` counts as a reading.
 - The first reading after a valve opens is timed from the opening. A reading with no valve open is just recorded.
 - A cylinder that has never had a valve open has no base, and doesn't wait. A rise of exactly the limit is allowed.
 - A base goes by serial. It outlasts `UNREGISTER`, a lost connection and a move to another station, for at least the last 1,000 cylinders with a base to leave their whips. A restart forgets it.

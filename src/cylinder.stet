@@ -37,9 +37,10 @@ pub type Cylinder {
   pub readonly station: Client,
   pub readonly rated: Pressure,
   pub readonly is_clean: Bool,
-  pub readonly pressure: Pressure,    // The latest gauge reading.
-  pub readonly valve: Valve? = none,  // The one valve that is open onto it, if any is.
-  pub readonly base: Base?,           // It has none until a valve has been open onto it.
+  pub readonly pressure: Pressure,      // The latest gauge reading.
+  pub readonly read_at: MonotonicTime,  // When that reading arrived.
+  pub readonly valve: Valve? = none,    // The one valve that is open onto it, if any is.
+  pub readonly base: Base?,             // It has none until a valve has been open onto it.
   // A valve has closed since the latest reading, or the gauge has failed.
   pub readonly needs_reading: Bool = false,
   // How much gas the latest reading may have missed on its way here. While the cylinder needs a
@@ -75,7 +76,9 @@ pub type Cylinder {
 
   // Only a reading changes the pressure, or brings it up to date.
   claim every method except [report] {
-    @pressure == old @pressure and (@needs_reading or not old @needs_reading)
+    @pressure == old @pressure
+      and @read_at == old @read_at
+      and (@needs_reading or not old @needs_reading)
   }
 
   // Only an opening or a reading restarts a valve's clock.
@@ -114,13 +117,21 @@ pub fn Cylinder.new(
   is_clean: Bool,
   pressure: Pressure,
   base: Base?,
+  now: MonotonicTime,
 ) -> Cylinder {
-  Cylinder { station, rated, is_clean, pressure, base }
+  Cylinder { station, rated, is_clean, pressure, read_at: now, base }
 }
 
-pub fn Cylinder.open(edit self, bank: Bank, limit: FillLimit, now: MonotonicTime) {
+pub fn Cylinder.open(
+  edit self,
+  bank: Bank,
+  limit: FillLimit,
+  max_silence: Duration,
+  now: MonotonicTime,
+) {
   // A valve opens whenever that's safe, and never while another is open onto the cylinder.
-  spec has_room = (old self).sure_room(now) > 0 and not old @needs_reading
+  spec is_fresh = not old @needs_reading and now - old @read_at < max_silence
+  spec has_room = is_fresh and (old self).sure_room(now) > 0
   spec is_ready = old @valve is none and (old @is_clean or bank.oxygen <= 40) and has_room
   claim succeeds == (is_ready and (old self).is_within_limit(limit, now))
 
@@ -135,6 +146,9 @@ pub fn Cylinder.open(edit self, bank: Bank, limit: FillLimit, now: MonotonicTime
 
   // Otherwise a station could fill a cylinder in bursts, and never report a reading.
   if @needs_reading { fail Refusal.needs_reading }
+
+  // It may have been warmed or swapped since.
+  if now - @read_at >= max_silence { fail Refusal.needs_reading }
 
   // The reading may be from before the valve closed, and the cylinder full by now.
   if @unseen >= rise(@pressure, @rated) { fail Refusal.needs_reading }
@@ -177,7 +191,7 @@ pub fn Cylinder.report(
     == (old @valve is some(valve)
       and pressure < @rated
       and rise_between(old @pressure, pressure) <= rise_at_limit(limit, now - valve.since))
-  claim @pressure == pressure
+  claim @pressure == pressure and @read_at == now
   claim if @valve is some(valve) { valve.since == now and valve.limit == limit }
 
   // The reading is up to date, unless it closed the valve, since gas flowed on after it was taken.
@@ -208,6 +222,7 @@ pub fn Cylinder.report(
   }
 
   @pressure = pressure
+  @read_at = now
   @needs_reading = closed is not none
   closed
 }

@@ -4,22 +4,23 @@ const air = Bank { name: "air", oxygen: 21 }
 
 fn at(time: Duration) -> MonotonicTime { MonotonicTime.distant_past() + time }
 
-// A cylinder that's rated for 200 bar, and isn't clean.
+// A cylinder that's rated for 200 bar, and isn't clean. It was read at time 0.
 fn cylinder_at(pressure: Pressure) -> Cylinder {
-  Cylinder(Client { id: SessionId(1), role: :station, name: "left" }, 200, false, pressure, none)
+  station = Client { id: SessionId(1), role: :station, name: "left" }
+  Cylinder(station, 200, false, pressure, none, at(0s))
 }
 
 // The same, with air flowing into it since time 0.
 fn filling_from(pressure: Pressure) -> Cylinder {
   var cylinder = cylinder_at(pressure)
-  cylinder.open(air, 20, at(0s))
+  cylinder.open(air, 20, 10s, at(0s))
   cylinder
 }
 
 test "40% oxygen isn't rich, and 40.1% is" {
   var cylinder = cylinder_at(50)
-  expect cylinder.open(Bank { name: "rich", oxygen: 40.1 }, 20, at(0s)) fails :not_clean
-  cylinder.open(Bank { name: "lean", oxygen: 40 }, 20, at(0s))
+  expect cylinder.open(Bank { name: "rich", oxygen: 40.1 }, 20, 10s, at(0s)) fails :not_clean
+  cylinder.open(Bank { name: "lean", oxygen: 40 }, 20, 10s, at(0s))
 }
 
 test "a rise at exactly the limit is allowed, and one that is a microsecond faster isn't" {
@@ -38,16 +39,16 @@ test "with no time between two readings, only a rise is too fast" {
 test "the time before a valve opened doesn't excuse a fast rise" {
   var cylinder = cylinder_at(50)
   expect cylinder.report(50, 20, at(0s)) is none
-  cylinder.open(air, 20, at(1h))
+  cylinder.open(air, 20, 2h, at(1h))
   expect cylinder.report(55, 20, at(1h + 1s))?.reason == :too_fast
 }
 
 test "a reading that closes a valve isn't enough to open it again, and the next one is" {
   var cylinder = filling_from(50)
   expect cylinder.report(60, 20, at(1s))?.reason == :too_fast
-  expect cylinder.open(air, 20, at(1s)) fails :needs_reading
+  expect cylinder.open(air, 20, 10s, at(1s)) fails :needs_reading
   expect cylinder.report(60, 20, at(30s)) is none
-  cylinder.open(air, 20, at(30s))
+  cylinder.open(air, 20, 10s, at(30s))
 }
 
 test "the wait ends at the moment when the limit then in force allows for the rise" {
@@ -55,9 +56,16 @@ test "the wait ends at the moment when the limit then in force allows for the ri
   expect cylinder.report(51, 20, at(3s)) is none
   _ = cylinder.close(:asked)
   expect cylinder.report(53, 20, at(4s)) is none
-  expect cylinder.open(air, 20, at(9s - 1us)) fails :too_fast
-  expect cylinder.open(air, 19, at(9s)) fails :too_fast
-  cylinder.open(air, 20, at(9s))
+  expect cylinder.open(air, 20, 10s, at(9s - 1us)) fails :too_fast
+  expect cylinder.open(air, 19, 10s, at(9s)) fails :too_fast
+  cylinder.open(air, 20, 10s, at(9s))
+}
+
+test "a reading is too old to open on from the moment when the silence allowed is over" {
+  var cylinder = cylinder_at(50)
+  expect cylinder.open(air, 20, 10s, at(10s)) fails :needs_reading
+  expect cylinder.report(50, 20, at(10s)) is none
+  cylinder.open(air, 20, 10s, at(20s - 1us))
 }
 
 test "a valve closes at the moment when it has had no reading for too long" {

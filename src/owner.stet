@@ -163,10 +163,11 @@ fn answer(edit panel: Panel, ticket: mailbox.Ticket, call: Call, now: MonotonicT
 
 fn decide(edit panel: Panel, call: Call, now: MonotonicTime) -> Answer {
   // A cylinder is clean only on the word of its station or of the staff, about that cylinder.
-  claim before Panel.register(_, station, serial, rated, is_said_clean, pressure) {
+  claim before Panel.register(_, station, serial, rated, is_said_clean, pressure, time) {
     station == call.client
       and station.role is :station
       and call.request == :station(:register(serial, rated, is_said_clean, pressure))
+      and time == now
   }
 
   claim before Panel.mark_clean(_, serial) { is_staff_change(call, :mark_clean(serial)) }
@@ -247,7 +248,7 @@ fn decide_for_station(
 
   match request {
     :register(serial, rated, is_said_clean, pressure) => {
-      is_clean = panel.register(station, serial, rated, is_said_clean, pressure)
+      is_clean = panel.register(station, serial, rated, is_said_clean, pressure, now)
       if is_clean { "OK clean\n" } else { "OK unclean\n" }
     }
     :unregister(serial) => {

@@ -55,6 +55,13 @@ pub type Panel {
     }
   }
 
+  // Nothing but a reading makes a cylinder's last one any fresher.
+  claim every method except [register, report] {
+    every serial, cylinder in @cylinders {
+      (old @cylinders).get(serial)?.read_at == cylinder.read_at
+    }
+  }
+
   // Only staff change the limit, and nobody changes the banks or the time allowed for a reading.
   claim every method except [set_limit] { @limit == old @limit }
   claim every method { identical(@setup, old @setup) }
@@ -120,6 +127,7 @@ pub fn Panel.register(
   rated: Pressure,
   is_said_clean: Bool,
   pressure: Pressure,
+  now: MonotonicTime,
 ) -> Bool {
   claim succeeds == (not (old @cylinders).has(serial) and (old @cylinders).size < 1_000)
   claim if fails { identical(self, old self) }
@@ -131,6 +139,7 @@ pub fn Panel.register(
       and cylinder.is_clean == (is_said_clean and not @withdrawn.has(serial))
       and result == cylinder.is_clean
       and (cylinder.station, cylinder.rated, cylinder.pressure) == (station, rated, pressure)
+      and cylinder.read_at == now
       and cylinder.valve is none
   }
 
@@ -141,7 +150,8 @@ pub fn Panel.register(
   if @cylinders.size >= max_cylinders { fail Refusal.panel_full }
 
   is_clean = is_said_clean and not @withdrawn.has(serial)
-  @cylinders[serial] = Cylinder(station, rated, is_clean, pressure, @departures.base_of(serial))
+  base = @departures.base_of(serial)
+  @cylinders[serial] = Cylinder(station, rated, is_clean, pressure, base, now)
 
   // Every cylinder that leaves has come this way, so this bounds the departures.
   @departures.forget_oldest()
@@ -221,6 +231,7 @@ pub fn Panel.open(
       and (was.is_clean or named.oxygen <= 40)
       and was.sure_room(now) > 0
       and not was.needs_reading
+      and now - was.read_at < @setup.max_silence
       and was.is_within_limit(@limit, now))
   claim if fails { identical(self, old self) }
   claim @differs_only_in(old self, serial)
@@ -232,7 +243,7 @@ pub fn Panel.open(
   }
 
   bank = @setup.banks.first_where(each => each.name == bank_name) else fail Refusal.unknown_bank
-  own_cylinder(edit @cylinders, station, serial).open(bank, @limit, now)
+  own_cylinder(edit @cylinders, station, serial).open(bank, @limit, @setup.max_silence, now)
   bank
 }
 
@@ -259,6 +270,7 @@ pub fn Panel.report(
   claim @differs_only_in(old self, serial)
   claim if fails { identical(self, old self) }
   claim if succeeds { @cylinders.get(serial)?.pressure == pressure }
+  claim if succeeds { @cylinders.get(serial)?.read_at == now }
   claim if succeeds and @cylinders.get(serial)?.valve is some(valve) { valve.since == now }
 
   // The valve stays open exactly when the reading is under the rating and within the panel's limit.

@@ -2,6 +2,7 @@ import random
 import ./units { Bar }
 
 const left = Client { id: SessionId(1), role: :station, name: "left" }
+const start = MonotonicTime.distant_past()
 
 fn new_panel() -> Panel {
   Panel(Setup { banks: [Bank { name: "air", oxygen: 21 }], max_silence: 10s }, 20, Set())
@@ -9,11 +10,11 @@ fn new_panel() -> Panel {
 
 test "a full panel takes another cylinder only once one comes off" {
   var panel = new_panel()
-  for number in 0..1_000 { _ = panel.register(left, "{number}", 200, true, 50) }
+  for number in 0..1_000 { _ = panel.register(left, "{number}", 200, true, 50, start) }
 
-  expect panel.register(left, "A", 200, true, 50) fails :panel_full
+  expect panel.register(left, "A", 200, true, 50, start) fails :panel_full
   _ = panel.unregister(left.id, "7")
-  expect panel.register(left, "A", 200, true, 50)
+  expect panel.register(left, "A", 200, true, 50, start)
 }
 
 test "a cylinder that its station calls unclean is unclean, whatever its pressures" (
@@ -21,17 +22,16 @@ test "a cylinder that its station calls unclean is unclean, whatever its pressur
   pressure: Pressure,
 ) {
   var panel = new_panel()
-  expect not panel.register(left, "A", rated, false, pressure)
+  expect not panel.register(left, "A", rated, false, pressure, start)
   panel.mark_clean("B")
   expect not panel.cylinders["A"].is_clean
 }
 
 test "the next deadline is the earliest, and every valve that is due closes together" {
   var panel = new_panel()
-  start = MonotonicTime.distant_past()
   fills: List<(Serial, Pressure)> = [("A", 50), ("B", 199), ("C", 198), ("D", 199)]
   for (serial, pressure) in fills {
-    _ = panel.register(left, serial, 200, true, pressure)
+    _ = panel.register(left, serial, 200, true, pressure, start)
     _ = panel.open(left.id, serial, "air", start)
   }
 
@@ -43,21 +43,20 @@ test "the next deadline is the earliest, and every valve that is due closes toge
 }
 
 // Registers a cylinder at 50 bar, and opens air onto it.
-fn Panel.start_fill(edit self, serial: Serial, now: MonotonicTime) {
-  _ = @register(left, serial, 200, true, 50)
-  _ = @open(left.id, serial, "air", now)
+fn Panel.start_fill(edit self, serial: Serial) {
+  _ = @register(left, serial, 200, true, 50, start)
+  _ = @open(left.id, serial, "air", start)
 }
 
 test "the last 1,000 cylinders with a base to leave still have it, however many left before" {
   var panel = new_panel()
-  now = MonotonicTime.distant_past()
   left_before = each(0, 1, 999, 1_000, 1_001, 2_500)
   hangs_up = each(false, true)
 
   // Those that are checked have left once already, so it's their latest leaving that counts.
   for count in [left_before, 1_000] {
     for number in 0..count {
-      panel.start_fill("{number}", now)
+      panel.start_fill("{number}")
       if not hangs_up { _ = panel.unregister(left.id, "{number}") }
       if panel.cylinders.size == 1_000 { _ = panel.remove_station(left.id) }
     }
@@ -67,29 +66,28 @@ test "the last 1,000 cylinders with a base to leave still have it, however many 
 
   // Neither a cylinder with no base nor one that keeps coming back takes another's place.
   for number in 0..2_000 {
-    _ = panel.register(left, "NEW-{number}", 200, true, 50)
-    panel.start_fill("999", now)
+    _ = panel.register(left, "NEW-{number}", 200, true, 50, start)
+    panel.start_fill("999")
     _ = panel.remove_station(left.id)
   }
 
   for number in 0..1_000 {
-    _ = panel.register(left, "{number}", 200, true, 80)
-    expect panel.open(left.id, "{number}", "air", now) fails :too_fast
+    _ = panel.register(left, "{number}", 200, true, 80, start)
+    expect panel.open(left.id, "{number}", "air", start) fails :too_fast
   }
 }
 
 test "an old base is forgotten in the end, unless its cylinder is on a whip" {
   var panel = new_panel()
-  now = MonotonicTime.distant_past()
-  for serial in ["GONE", "BACK"] { panel.start_fill(serial, now) }
+  for serial in ["GONE", "BACK"] { panel.start_fill(serial) }
   _ = panel.remove_station(left.id)
-  _ = panel.register(left, "BACK", 200, true, 80)
+  _ = panel.register(left, "BACK", 200, true, 80, start)
   for number in 0..2_000 {
-    panel.start_fill("{number}", now)
+    panel.start_fill("{number}")
     _ = panel.unregister(left.id, "{number}")
   }
 
-  expect panel.open(left.id, "BACK", "air", now) fails :too_fast
+  expect panel.open(left.id, "BACK", "air", start) fails :too_fast
   expect panel.departures.base_of("GONE") is none
 }
 
@@ -101,8 +99,8 @@ type Step = pause(Pause) | read_and_open | set_limit(FillLimit)
 test "however the readings are spaced, a fill at the limit stops by the rated pressure" (
   steps: List<Step>,
 ) {
-  var panel = new_panel(), now = MonotonicTime.distant_past(), real = 195 * 60_000, speed = 0
-  _ = panel.register(left, "A", 200, true, 195)
+  var panel = new_panel(), now = start, real = 195 * 60_000, speed = 0
+  _ = panel.register(left, "A", 200, true, 195, start)
   steps_from_open: List<Step> = [:read_and_open] + steps
   for step in steps_from_open {
     match step {
@@ -133,7 +131,7 @@ type Move = wait | read_gauge | deliver | open | close | withdraw_mark | set_lim
 // A cylinder that really fills at the limit, and whose readings take any time to reach the panel.
 type Fill {
   panel: Panel,
-  now: MonotonicTime = MonotonicTime.distant_past(),
+  now: MonotonicTime = start,
   real: Int,  // In 60,000,000ths of a bar, which a limit of 1 adds each microsecond.
   speed: Int = 0,  // In bars per minute.
   on_its_way: Pressure? = none,  // A reading that the panel hasn't had yet.
@@ -190,7 +188,7 @@ test "however late its readings arrive, a fill at the limit stops by the rated p
   for _ in 0..20 {
     setup = Setup { banks: [Bank { name: "oxygen", oxygen: 100 }], max_silence: 10s }
     var fill = Fill { panel: Panel(setup, 20, Set()), real: 196 * real_per_bar }
-    _ = fill.panel.register(left, "A", 200, true, 196)
+    _ = fill.panel.register(left, "A", 200, true, 196, start)
     for _ in 0..200 {
       fill.make(Move.all[rng.below(Move.all.size)], edit rng)
       expect fill.real <= 200 * real_per_bar
