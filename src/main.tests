@@ -2,7 +2,7 @@
 import error
 import tasks
 import server/scenarios {
-  checkpoint, close, power_loss, send_sigterm, set_disk_fault, start, wait, write_bytes,
+  Checkpoint, checkpoint, close, power_loss, send_sigterm, set_disk_fault, start, wait, write_bytes,
 }
 
 with scenarios
@@ -155,6 +155,32 @@ test "a bank is refused unless it has one name and a percentage" {
   for banks in ["", "air", "air=", "=21", "air=-1", "oxygen=100.1", "a=40.04", "a=21 a=100"] {
     expect parse_banks(banks.words().map(word => copy word)) fails error.Error { .. }
   }
+}
+
+// Starts the server with just that bank.
+fn start_with_bank(bank: Str, check: fn(Checkpoint)) {
+  settings = ["--listen", "127.0.0.1:8090", "--bank", bank, station_tokens, staff_tokens]
+  scenarios.run(main, autostart: false, settings: settings, () => {
+    since = checkpoint()
+    start([])
+    check(since)
+  })
+}
+
+test "the server won't start with a share of oxygen that is written as a fraction" {
+  bank = each("oxygen=1.0", "oxygen=1", "ean50=0.5", "ean32=0.32", "air=.209")
+  start_with_bank(bank, since => {
+    expect since.exit_codes() == [2]
+    expect since.was_logged("write a percentage")
+    expect not since.output().contains("listening")
+  })
+}
+
+test "the server starts with a bank that has no oxygen, or just over 1%" {
+  start_with_bank(each("helium=0", "lean=1.1"), since => {
+    expect since.output().contains("listening")
+    sign_in("STATION", "left")
+  })
 }
 
 test "a bank has just the oxygen that it was given" (oxygen: OxygenShare) {
