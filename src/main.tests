@@ -187,6 +187,16 @@ test "a bank has just the oxygen that it was given" (oxygen: OxygenShare) {
   expect parse_banks(["mix={oxygen}"]) == [Bank { name: "mix", oxygen }]
 }
 
+test "whether a mix is written as a percentage or a fraction, it's read rightly or refused" {
+  for thousandths in 0..=1_000 {
+    real = Percent.units(thousandths)
+    as_percentage = parse_bank("mix={F64(thousandths) / 10}")?.oxygen
+    as_fraction = parse_bank("mix={F64(thousandths) / 1_000}")?.oxygen
+    expect as_fraction is none or as_fraction == real
+    expect if 0 < real <= 1 { as_percentage is none } else { as_percentage == real }
+  }
+}
+
 test "a valve opens only when that's safe, and each refusal says why" {
   with_server(() => {
     expect send("left", "REGISTER A 200 unclean 50") == "OK unclean"
