@@ -43,7 +43,10 @@ fn parse_banks(texts: [Text]) -> List<Bank> {
 
   var banks = List<Bank>()
   for text in texts {
-    bank = parse_bank(text) else fail config.exit_error(2, "--bank {text} isn't NAME=PERCENT")
+    bank = parse_bank(text) else fail config.exit_error(
+      2,
+      "--bank {text} isn't NAME=PERCENT: write a percentage, as in ean32=32, and not a fraction",
+    )
     if banks.any(other => other.name == bank.name) {
       fail config.exit_error(2, "two banks are named {bank.name}")
     }

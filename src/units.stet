@@ -9,7 +9,10 @@ pub type FillLimit = Int where 1 <= it <= 1_000  // In bars per minute.
 pub type Serial = Text where is_name(it) and it.bytes.all(c => c is not 'a'..='z')
 
 pub type Percent = Decimal(1)
-pub type OxygenShare = Percent where 0 <= it <= 100
+
+// A share above 0 and at most 1 may be a fraction, which would pass rich gas off as lean.
+pub type OxygenShare = Percent where it == 0 or 1 < it <= 100
+
 pub type BankName = Text where is_name(it)
 pub data Bank { name: BankName, oxygen: OxygenShare }
 
