@@ -2,7 +2,8 @@
 import error
 import tasks
 import server/scenarios {
-  Checkpoint, checkpoint, close, power_loss, send_sigterm, set_disk_fault, start, wait, write_bytes,
+  Checkpoint, checkpoint, close, power_loss, reload_config, send_sigterm, set_disk_fault, start,
+  wait, write_bytes,
 }
 
 with scenarios
@@ -232,6 +233,21 @@ test "a valve closes when its cylinder or its station goes, and at a shutdown" {
     send_sigterm()
     expect since.was_logged("closed air onto C: disconnected")
     expect receive("right") == "BYE shutdown"
+    expect since.exit_codes() == [0]
+  })
+}
+
+fn send_sighup() { reload_config([]) }
+
+test "closing the server's terminal shuts it down" {
+  with_server(() => {
+    since = checkpoint()
+    start_fill("left", "G", "oxygen")
+    send_sighup()
+    expect receive("left") == "BYE shutdown"
+    expect since.was_logged("closed oxygen onto G: disconnected")
+    close("left")
+    wait(5s)
     expect since.exit_codes() == [0]
   })
 }
