@@ -1,7 +1,7 @@
 # Notes
 
 ## Open questions about the spec
-- **What moves the valves?** The spec names no hardware. The server is the authority on which valves are open: it logs each movement, and tells a station when it closes one. A station has to take a lost connection to mean that its valves are closed, and a driver has to close them if the server dies. SIGHUP and a second Ctrl-C end it that way too, with no valve closed.
+- **What moves the valves?** The spec names no hardware. The server is the authority on which valves are open: it logs each movement, and tells a station when it closes one. A station has to take a lost connection to mean that its valves are closed, and a driver has to close them if the server dies. A second Ctrl-C ends it that way too, with no valve closed.
 - **Whose word makes a cylinder oxygen-clean?** A station's, each time it registers the cylinder, unless staff have withdrawn the mark. Only staff can undo a withdrawal. So a station can correct its own `unclean` by registering again. It's also believed if it says `unclean` of a cylinder that staff marked clean earlier, until they mark it again. Should only staff be able to make a cylinder clean, and should their mark outlast a station's `unclean`?
 - **How can a cylinder never pass its rating, when readings come only now and then, and may be late?** The server closes the valve at the moment when a fill at the limit could have reached the rating, taking each reading to be as old as it can be. So a slower fill stops short: by up to two thirds of a bar, with a reading each second and a limit of 20. This needs a station to wait for each reply before it reads that gauge again. Timestamps in the protocol would lift that need and halve the shortfall. Are they wanted?
 - **Over what time is the fill rate measured?** From one reading to the next, by when they reach the server, with no smoothing, since the spec closes the valve "at that reading". A coarse gauge, or readings that the network bunches together, can close a valve on a fill that's within the limit.

@@ -72,6 +72,16 @@ fn read_tokens() -> talk.Tokens {
   talk.Tokens { stations, staff }
 }
 
+// The server has nothing to reload, so SIGHUP means that its terminal has closed.
+data TermOrHangup {}
+
+TermOrHangup is Signal {
+  fn wait_for_term(self) -> Signal.wait_for_term {
+    (term, hangup) = tasks.race(() => Signal.wait_for_term(), () => Reload.wait(0))
+    if hangup is :again(_) { :stop } else { term }
+  }
+}
+
 // The exit code is 2 for a bad setting, 3 if the data is in use, 4 if it's damaged, and 1 for any
 // other failure.
 fn main() {
@@ -80,7 +90,9 @@ fn main() {
   setup = Setup { banks: parse_banks(options.banks), max_silence: options.silence }
   tokens = read_tokens()
   data: Path = options.data?.path() else "data"
-  with saved_state.Store = database.open_in(data), valves.Valves = valves.LoggedValves {} {
+  with saved_state.Store = database.open_in(data),
+      valves.Valves = valves.LoggedValves {},
+      Signal = TermOrHangup {} {
     database.upkeep().run(() => {
       if not service.run(options.listen, setup, tokens) { tasks.quit(1) }
     })

@@ -11,7 +11,7 @@ import ./records { Records, database }
 import ./sessions
 import ./talk
 
-// Serves until SIGTERM. Returns false if it couldn't listen.
+// Serves until it's told to stop. Returns false if it couldn't listen.
 pub fn run(address: net.Address, setup: Setup, tokens: talk.Tokens) -> Bool {
   with owner.Calls = mailbox.new(),
       sessions.Sessions = sessions.Roster.new(),
