@@ -10,13 +10,16 @@
 7. No valve opens onto a cylinder that has risen faster than the limit since its base.
 8. A cylinder whose readings keep within the limit never has to wait.
 9. No valve opens on a reading that is as old as `--silence`.
+10. No gas flows into a cylinder whose inspection is overdue.
+11. Nothing that a station says gets a cylinder filled past its recorded rating.
+12. By the time staff get `OK`, every valve that their change forbids is closed, and a restart won't undo the change.
 
 ## Other rules
 - A cylinder is on one whip at a time, and only the connection that registered it may use it. After a broken link, it's free once the old connection ends or times out.
 - A station's word makes a cylinder clean, each time it registers it, unless staff have withdrawn the mark. Only staff can undo a withdrawal. So a station can correct its own `unclean` by registering again, and its `unclean` is believed even if staff marked the cylinder clean earlier.
 - Readings carry no timestamps, so each is taken to be as old as it can be. A fill that's slower than the limit may stop short of the rating: by up to two thirds of a bar, with a reading each second and a limit of 20.
 - The rate is measured from one reading to the next, by when they reach the server, with no smoothing. Readings that the network bunches together can close a valve on a fill that's within the limit.
-- After a valve closes or a reading is unreadable, the cylinder needs a new reading before a valve opens onto it. The reading that closed the valve doesn't count. After `silent`, `near_rated` or `not_clean`, a cylinder near its rating may need two, since the first may have been on its way already.
+- After a valve closes or a reading is unreadable, the cylinder needs a new reading before a valve opens onto it. The reading that closed the valve doesn't count. After `silent`, `near_rated` or any closing by staff or a due time, a cylinder near its rating may need two, since the first may have been on its way already.
 - Once the latest reading arrived `--silence` ago or more, `OPEN` gets `ERR needs_reading`. The pressure in `REGISTER` counts as a reading.
 - The first reading after a valve opens is timed from the opening. A reading with no valve open is just recorded.
 - A cylinder that has never had a valve open has no base, and doesn't wait. A rise of exactly the limit is allowed.
@@ -27,6 +30,15 @@
 - One limit applies to every gas, including pure oxygen.
 - A new limit applies from each fill's next reading. A higher one also brings `near_rated` forward at once, and a lower one doesn't put it off.
 - Staff can withdraw the mark of a cylinder that isn't on a whip, or undo that.
+- The rating in force is the lower of the record's and the station's. When `INSPECT` or `FORGET` raises it, a fill that is under way goes on toward the higher one.
+- `INSPECT` with `clean` undoes a withdrawal, and makes a cylinder on a whip clean even if its station said `unclean`. A record's `clean` only says that the mark isn't withdrawn.
+- `OPEN` checks `already_open`, `no_record`, `overdue` and `not_clean` in that order, and then the pressure.
+- A closing by `INSPECT`, `FORGET` or a due time sends one notice, with the first that applies of `no_record`, `overdue`, `not_clean`, `full` and `near_rated`. The cylinder keeps its base.
+- Due times go by the server's clock alone. If it's set forward, the server notices at the next request from anyone or the next deadline of any valve. If it's set back before a due time, that cylinder isn't overdue any more.
+- Forgetting an overdue record lets its cylinder fill like any other without one.
+- A time has a capital `T` and `Z`, and no fraction, offset, leap second or `24:00:00`.
+- The inspector is the rest of a record's line, since a staff member's name may have spaces in it.
+- `RECORD` and `DUE` show what's in force, even if it isn't saved yet. `DUE` lists the records as they were at one moment.
 - A change by staff takes effect before it's saved. After `ERR not_saved` it's still in force, but a restart may undo it.
 - While a change is being saved, that connection's next request waits, even if it's an `UNCLEAN`. Other staff don't wait, so one may give a mark back before another hears that it was withdrawn.
 - The panel holds 1,000 cylinders at most, and one station may take them all.
