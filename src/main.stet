@@ -23,10 +23,10 @@ claim never uses valves.Valves except [owner.run]
 type Silence = Duration where 0s < it <= talk.station_idle_timeout
 
 data Options {
-  listen: net.Address,  // where stations and staff connect
-  banks: List<Text>,  // a bank and its percentage of oxygen, such as ean32=32
+  listen: net.Address,     // where stations and staff connect
+  banks: List<Text>,       // a bank and its percentage of oxygen, such as ean32=32
   silence: Silence = 10s,  // how long an open valve may go without a reading
-  data: cli.File?,  // the folder that holds the withdrawn marks and the limit (data by default)
+  data: cli.File?,         // the folder that holds the records, marks and limit (data by default)
 }
 
 Options is cli.Cli { banks as "--bank" }

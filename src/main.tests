@@ -658,3 +658,126 @@ test "whatever fails, a withdrawal that was acknowledged is kept" {
     expect registered == "OK unclean" or (registered == "OK clean" and reply != "OK")
   })
 }
+
+// ## Inspection records
+
+test "a record survives a restart, and both staff and stations may read it" {
+  with_server(() => {
+    since = checkpoint()
+    expect send("bob", "INSPECT A 300 unclean 2028-01-07T17:30:00Z") == "OK"
+    expect send("ann", "RECORD A") == "OK A 300.00 unclean 2028-01-07T17:30:00Z bob"
+    expect since.was_logged("A 300.00 unclean 2028-01-07T17:30:00Z bob")
+    expect send("ann", "INSPECT a 207 clean 2999-01-01") == "OK"
+
+    restart_after_power_loss()
+    for name in ["ann", "left"] {
+      expect send(name, "RECORD A") == "OK A 207.00 clean 2999-01-01T00:00:00Z ann"
+    }
+  })
+}
+
+test "a record's mark is the one that CLEAN and UNCLEAN change, and it outlasts the record" {
+  with_server(() => {
+    since = checkpoint()
+    expect send("ann", "INSPECT B 207 unclean 2999-01-01") == "OK"
+    expect send("left", "REGISTER B 300 clean 50\nOPEN B oxygen") == "OK unclean\nERR not_clean"
+    expect send("bob", "CLEAN B\nRECORD B") == "OK\nOK B 207.00 clean 2999-01-01T00:00:00Z ann"
+    expect send("left", "OPEN B oxygen") == "OK"
+    expect send("bob", "UNCLEAN B\nRECORD B") == "OK\nOK B 207.00 unclean 2999-01-01T00:00:00Z ann"
+    expect receive("left") == "CLOSED B not_clean"
+    expect send("ann", "FORGET B\nFORGET B\nRECORD B") == "OK\nOK\nERR no_record"
+    expect since.was_logged("removed any record of B")
+
+    restart_after_power_loss()
+    expect send("left", "RECORD B\nREGISTER B 300 clean 50") == "ERR no_record\nOK unclean"
+  })
+}
+
+test "an inspection marks a cylinder on a whip at once, and its next station is still believed" {
+  with_server(() => {
+    expect send("left", "REGISTER A 200 unclean 50") == "OK unclean"
+    expect send("ann", "INSPECT A 200 clean 2999-01-01") == "OK"
+    expect send("left", "OPEN A oxygen") == "OK"
+    start_fill("left", "B", "ean40")
+    expect send("ann", "INSPECT A 200 unclean 2999-01-01\nINSPECT B 200 unclean 2999-01-01\nVALVES")
+      == "OK\nOK\nOK 1\nB ean40 left 50.00 200.00"
+    expect receive("left") == "CLOSED A not_clean"
+
+    expect send("ann", "INSPECT A 200 clean 2999-01-01") == "OK"
+    expect send("left", "UNREGISTER A\nREGISTER A 200 unclean 50\nOPEN A oxygen\nRECORD A")
+      == "OK\nOK unclean\nERR not_clean\nOK A 200.00 clean 2999-01-01T00:00:00Z ann"
+  })
+}
+
+test "an inspection with a bad date, or from a station, changes nothing" {
+  with_server(() => {
+    for due in ["2027-02-29", "2027-1-7", "2027-01-07T12:00:00", "3000-01-01"] {
+      expect send("ann", "INSPECT L 207 clean {due}\nRECORD L") == "ERR bad_date\nERR no_record"
+    }
+
+    expect send("ann", "INSPECT L 207 clean 2028-02-29") == "OK"
+    for line in ["FORGET L", "INSPECT L 300 clean 2999-01-01"] {
+      expect send("left", line) == "ERR staff_only"
+    }
+
+    expect send("left", "RECORD L") == "OK L 207.00 clean 2028-02-29T00:00:00Z ann"
+  })
+}
+
+test "an inspection or a removal that can't be saved is in force, and staff are told" {
+  with_server(() => {
+    expect send("ann", "INSPECT B 207 clean 2999-01-01") == "OK"
+    set_disk_fault(:full)
+    expect send("ann", "INSPECT A 207 clean 2999-01-01\nFORGET B") == "ERR not_saved\nERR not_saved"
+    records = "OK A 207.00 clean 2999-01-01T00:00:00Z ann\nERR no_record"
+    expect send("left", "RECORD A\nRECORD B") == records
+
+    set_disk_fault(:ok)
+    expect send("ann", "INSPECT A 207 clean 2999-01-01\nFORGET B") == "OK\nOK"
+    restart_after_power_loss()
+    expect send("left", "RECORD A\nRECORD B") == records
+  })
+}
+
+test "when two of the staff change a record at once, what's saved is what was in force" {
+  with_server(() => {
+    replies = simulate(
+      only: [],
+      () => tasks.all(
+        () => send("ann", "INSPECT A 207 unclean 2998-01-01\nCLEAN A"),
+        () => send("bob", "FORGET A\nINSPECT A 232 unclean 2999-01-01"),
+      ),
+    )
+
+    expect replies == ("OK\nOK", "OK\nOK")
+    before = send("left", "RECORD A")
+
+    restart_after_power_loss()
+    expect send("left", "RECORD A") == before
+  })
+}
+
+test "whatever fails, an inspection is saved whole or not at all, and is kept once acknowledged" {
+  with_server(() => {
+    expect send("bob", "INSPECT A 300 clean 2998-01-01") == "OK"
+    reply = simulate(() => send("ann", "INSPECT A 207 unclean 2999-01-01"))
+
+    restart_after_power_loss()
+    record = send("left", "RECORD A")
+    expect record == "OK A 207.00 unclean 2999-01-01T00:00:00Z ann"
+      or (record == "OK A 300.00 clean 2998-01-01T00:00:00Z bob" and reply != "OK")
+  })
+}
+
+// The second FORGET finds no record in force, but the first may not have been saved.
+test "whatever fails, a record stays forgotten once that is acknowledged" {
+  with_server(() => {
+    expect send("ann", "INSPECT A 207 clean 2999-01-01") == "OK"
+    replies = simulate(() => send("ann", "FORGET A\nFORGET A"))
+
+    restart_after_power_loss()
+    record = send("left", "RECORD A")
+    expect record == "ERR no_record"
+      or (record == "OK A 207.00 clean 2999-01-01T00:00:00Z ann" and not replies.contains("OK"))
+  })
+}

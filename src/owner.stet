@@ -2,6 +2,7 @@
 import tasks
 import server/mailbox
 import ./clerk
+import ./inspection { Record }
 import ./panel { Closing, Panel }
 import ./protocol { Change, Request, StaffRequest, StationRequest }
 import ./refusal { Refusal }
@@ -47,7 +48,7 @@ pub fn run(take panel: Panel) {
 
   // No rich gas is flowing into a cylinder by the time its withdrawal goes to the clerk.
   claim before clerk.save_and_reply(change, _) {
-    if change is :withdraw_mark(serial) {
+    if change is :withdraw_mark(serial) | :inspect(serial, _, false) {
       every bank: Bank { bank.oxygen <= 40 or net_openings(serial, bank) == 0 }
     }
   }
@@ -83,6 +84,8 @@ pub fn run(take panel: Panel) {
   claim never uses decide except [answer]
   claim never uses Panel.register except [decide]
   claim never uses Panel.mark_clean except [decide]
+  claim never uses Panel.inspect except [decide]
+  claim never uses Panel.forget except [decide]
   claim never uses Panel.set_limit except [decide]
   claim never uses Panel.open except [decide]
   claim never uses Panel.report except [decide]
@@ -143,7 +146,7 @@ fn answer(edit panel: Panel, ticket: mailbox.Ticket, call: Call, now: MonotonicT
   }
 
   claim before clerk.save_and_reply(change, _) {
-    if change is :withdraw_mark(serial) {
+    if change is :withdraw_mark(serial) | :inspect(serial, _, false) {
       every bank: Bank {
         bank.oxygen <= 40 or (old panel).count_open(serial, bank) + net_openings(serial, bank) == 0
       }
@@ -204,6 +207,13 @@ fn decide(edit panel: Panel, call: Call, now: MonotonicTime) -> Answer {
     is_staff_change(call, :withdraw_mark(serial)) and time == now
   }
 
+  // Only staff change a record.
+  claim before Panel.inspect(_, serial, inspection, is_clean, time) {
+    is_staff_change(call, :inspect(serial, inspection, is_clean)) and time == now
+  }
+
+  claim before Panel.forget(_, serial) { is_staff_change(call, :forget(serial)) }
+
   // Only staff set the limit.
   claim before Panel.set_limit(_, limit) { is_staff_change(call, :set_limit(limit)) }
 
@@ -213,7 +223,8 @@ fn decide(edit panel: Panel, call: Call, now: MonotonicTime) -> Answer {
   }
 
   // A withdrawal is in force by then.
-  claim if succeeds and result is :reply_once_saved(:withdraw_mark(serial)) {
+  claim if succeeds
+      and result is :reply_once_saved(:withdraw_mark(serial) | :inspect(serial, _, false)) {
     panel.withdrawn.has(serial) and if panel.bank_onto(serial) is some(bank) { bank.oxygen <= 40 }
   }
 
@@ -223,6 +234,10 @@ fn decide(edit panel: Panel, call: Call, now: MonotonicTime) -> Answer {
 
   match call.request {
     :ping => :reply("OK\n")
+    :show_record(serial) => {
+      record = panel.record(serial) else fail Refusal.no_record
+      :reply("OK {record.line()}")
+    }
     :station(request) => {
       if call.client.role is not :station { fail Refusal.stations_only }
       :reply(decide_for_station(edit panel, call.client, request, now))
@@ -315,6 +330,15 @@ fn apply(edit panel: Panel, person: Client, change: Change, now: MonotonicTime) 
     :set_limit(limit) => {
       panel.set_limit(limit)
       Log.line("staff member {person.name} set the limit to {limit} bar/min")
+    }
+    :inspect(serial, inspection, is_clean) => {
+      if panel.inspect(serial, inspection, is_clean, now) is some(closing) { carry_out(closing) }
+      record = Record { serial, inspection, is_clean }
+      Log.line("staff member {person.name} recorded the inspection {record.line().trim_end()}")
+    }
+    :forget(serial) => {
+      panel.forget(serial)
+      Log.line("staff member {person.name} removed any record of {serial}")
     }
   }
 }

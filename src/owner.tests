@@ -21,12 +21,12 @@ with clerk.Inbox = clerk.new_inbox()
 const setup = Setup { banks: [Bank { name: "air", oxygen: 21 }], max_silence: 10s }
 
 fn with_owner(scenario: concurrent fn()) {
-  tasks.cancel_when(() => scenario(), () => run(Panel(setup, 20, Set())))
+  tasks.cancel_when(() => scenario(), () => run(Panel(setup, 20, Set(), Map())))
 }
 
 // Returns none if the owner doesn't answer.
 fn ask(client: Client, line: Str) -> Text? {
-  call = Call { client, request: protocol.parse(line) }
+  call = Call { client, request: protocol.parse(line, client.name) }
   tasks.limit_waits(1s, () => mailbox.call(Calls, call)) catch _ { none }
 }
 
@@ -103,7 +103,7 @@ const highest_limit = 120
 
 // Returns the reply, or just the name of a refusal.
 fn Workshop.ask(edit self, client: Client, line: Str) -> Text {
-  call = Call { client, request: protocol.parse(line) }
+  call = Call { client, request: protocol.parse(line, client.name) }
   match decide(edit @panel, call, @now) catch reason { :reply(reason.name) } {
     :reply(text) => text.trim()
     :reply_once_saved(_) => "OK"
@@ -170,7 +170,7 @@ test "whatever stations do, a valve opens just when its reading is fresh and wit
 ) {
   var rng = random.new(seed)
   for _ in 0..10 {
-    var workshop = Workshop { panel: Panel(setup, 60, Set()) }
+    var workshop = Workshop { panel: Panel(setup, 60, Set(), Map()) }
     for _ in 0..200 { workshop.take_step(edit rng) }
   }
 }

@@ -3,6 +3,7 @@ must only panic explicitly
 
 import ./cylinder { Base, Closed, Cylinder, Valve, rise_at_limit, rise_between }
 import ./departures { Departures }
+import ./inspection { Inspection, Record }
 import ./refusal { Refusal }
 import ./sessions { Client, SessionId }
 import ./units { Bank, FillLimit, Pressure, Serial }
@@ -21,6 +22,7 @@ pub type Panel {
   pub readonly cylinders: Map<Serial, Cylinder> = Map(),
   // Staff have withdrawn these cylinders' clean marks.
   pub readonly withdrawn: Set<Serial>,
+  pub readonly inspections: Map<Serial, Inspection>,
   departures: Departures = Departures(),
 }
   // A cylinder whose mark was withdrawn isn't clean, whatever its station says.
@@ -32,12 +34,12 @@ pub type Panel {
   }
 
   // Only staff can give a withdrawn mark back.
-  claim every method except [mark_clean] {
+  claim every method except [mark_clean, inspect] {
     every serial in old @withdrawn { @withdrawn.has(serial) }
   }
 
   // Only registering a cylinder or marking it can make it clean.
-  claim every method except [register, mark_clean] {
+  claim every method except [register, mark_clean, inspect] {
     every serial: Serial {
       if @is_clean(serial) { (old self).is_clean(serial) }
     }
@@ -61,6 +63,9 @@ pub type Panel {
       (old @cylinders).get(serial)?.read_at == cylinder.read_at
     }
   }
+
+  // Only INSPECT and FORGET change a record's rating, due time or inspector.
+  claim every method except [inspect, forget] { identical(@inspections, old @inspections) }
 
   // Only staff change the limit, and nobody changes the banks or the time allowed for a reading.
   claim every method except [set_limit] { @limit == old @limit }
@@ -109,11 +114,17 @@ fn Closing.of(station: SessionId, serial: Serial, closed: Closed?) -> Closing? {
   Closing { station, serial, bank, reason }
 }
 
-pub fn Panel.new(setup: Setup, limit: FillLimit, withdrawn: Set<Serial>) -> Panel {
+pub fn Panel.new(
+  setup: Setup,
+  limit: FillLimit,
+  withdrawn: Set<Serial>,
+  inspections: Map<Serial, Inspection>,
+) -> Panel {
   claim result.cylinders.is_empty() and identical(result.setup, setup)
   claim result.limit == limit and identical(result.withdrawn, withdrawn)
+  claim identical(result.inspections, inspections)
 
-  Panel { setup, limit, withdrawn }
+  Panel { setup, limit, withdrawn, inspections }
 }
 
 // ## Stations
@@ -313,7 +324,7 @@ fn own_cylinder(
 
 // ## Staff
 
-// A cylinder needn't be on a whip for either of these.
+// A cylinder needn't be on a whip for any of these.
 pub fn Panel.mark_clean(edit self, serial: Serial) {
   claim every other in old @withdrawn { @withdrawn.has(other) == (other != serial) }
   claim @is_clean(serial) == (old @cylinders).has(serial)
@@ -344,6 +355,49 @@ pub fn Panel.withdraw_mark(edit self, serial: Serial, now: MonotonicTime) -> Clo
   edit cylinder = @cylinders.get(serial) else return none
   closed = cylinder.withdraw_mark(now)
   Closing.of(cylinder.station.id, serial, closed)
+}
+
+pub fn Panel.inspect(
+  edit self,
+  serial: Serial,
+  inspection: Inspection,
+  is_clean: Bool,
+  now: MonotonicTime,
+) -> Closing? {
+  // It replaces that cylinder's record and its mark, and no other's.
+  claim every other: Serial {
+    @inspections.get(other)
+      == if other == serial { inspection } else { (old @inspections).get(other) }
+  }
+
+  claim every other: Serial {
+    @withdrawn.has(other)
+      == if other == serial { not is_clean } else { (old @withdrawn).has(other) }
+  }
+
+  claim @is_clean(serial) == (is_clean and (old @cylinders).has(serial))
+  claim @has_closed_just(old self, listed(result))
+  claim @differs_only_in(old self, serial)
+
+  @inspections[serial] = inspection
+  if not is_clean { return @withdraw_mark(serial, now) }
+  @mark_clean(serial)
+  none
+}
+
+pub fn Panel.forget(edit self, serial: Serial) {
+  claim every other: Serial {
+    @inspections.get(other) == if other == serial { none } else { (old @inspections).get(other) }
+  }
+
+  claim @has_closed_just(old self, [])
+  claim @differs_only_in(old self, serial)
+
+  @inspections.swap_remove(serial)
+}
+
+pub fn Panel.record(self, serial: Serial) -> Record? {
+  Record { serial, inspection: try @inspections.get(serial), is_clean: not @withdrawn.has(serial) }
 }
 
 pub fn Panel.set_limit(edit self, limit: FillLimit) {

@@ -5,7 +5,7 @@ const left = Client { id: SessionId(1), role: :station, name: "left" }
 const start = MonotonicTime.distant_past()
 
 fn new_panel() -> Panel {
-  Panel(Setup { banks: [Bank { name: "air", oxygen: 21 }], max_silence: 10s }, 20, Set())
+  Panel(Setup { banks: [Bank { name: "air", oxygen: 21 }], max_silence: 10s }, 20, Set(), Map())
 }
 
 test "a full panel takes another cylinder only once one comes off" {
@@ -187,7 +187,7 @@ test "however late its readings arrive, a fill at the limit stops by the rated p
   var rng = random.new(seed)
   for _ in 0..20 {
     setup = Setup { banks: [Bank { name: "oxygen", oxygen: 100 }], max_silence: 10s }
-    var fill = Fill { panel: Panel(setup, 20, Set()), real: 196 * real_per_bar }
+    var fill = Fill { panel: Panel(setup, 20, Set(), Map()), real: 196 * real_per_bar }
     _ = fill.panel.register(left, "A", 200, true, 196, start)
     for _ in 0..200 {
       fill.make(Move.all[rng.below(Move.all.size)], edit rng)

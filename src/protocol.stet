@@ -1,9 +1,11 @@
 // Parses a line into a request. README.md lists the commands.
+import time
+import ./inspection { Inspection }
 import ./refusal { Refusal }
 import ./sessions { Role }
 import ./units { Bar, FillLimit, Pressure, Serial }
 
-pub type Request = ping | station(StationRequest) | staff(StaffRequest)
+pub type Request = ping | show_record(Serial) | station(StationRequest) | staff(StaffRequest)
 
 pub type StationRequest =
   | register(serial: Serial, rated: Pressure, is_clean: Bool, pressure: Pressure)
@@ -14,7 +16,23 @@ pub type StationRequest =
   | bad_reading(serial: Serial)  // The owner has to hear of this too, so that it closes the valve.
 
 pub type StaffRequest = list_valves | show_limit | change(Change)
-pub type Change = mark_clean(Serial) | withdraw_mark(Serial) | set_limit(FillLimit)
+
+pub type Change =
+  | mark_clean(Serial)
+  | withdraw_mark(Serial)
+  | set_limit(FillLimit)
+  | inspect(serial: Serial, inspection: Inspection, is_clean: Bool)
+  | forget(Serial)
+
+// The change withdraws that cylinder's clean mark.
+pub spec fn Change.withdraws(self, serial: Serial) -> Bool {
+  self is :withdraw_mark(named) | :inspect(named, _, false) and named == serial
+}
+
+// The change marks that cylinder clean.
+pub spec fn Change.cleans(self, serial: Serial) -> Bool {
+  self is :mark_clean(named) | :inspect(named, _, true) and named == serial
+}
 
 // Parses a connection's first line, and returns the role that it asks for and its token.
 pub fn parse_sign_in(line: [u8]) -> (Role, Str) {
@@ -26,7 +44,7 @@ pub fn parse_sign_in(line: [u8]) -> (Role, Str) {
   }
 }
 
-pub fn parse(line: [u8]) -> Request {
+pub fn parse(line: [u8], sender: Str) -> Request {
   // No line calls a cylinder clean unless it has the word for that.
   claim if succeeds and result is :station(:register(_, _, is_clean, _)) {
     line.word_list().size == 5 and is_clean == (line.word_list()[3] == "clean")
@@ -34,6 +52,12 @@ pub fn parse(line: [u8]) -> Request {
 
   claim if succeeds and result is :staff(:change(:mark_clean(_))) {
     line.word_list().size == 2 and line.word_list()[0] == "CLEAN"
+  }
+
+  claim if succeeds and result is :staff(:change(:inspect(_, inspection, is_clean))) {
+    line.word_list().size == 5
+      and is_clean == (line.word_list()[3] == "clean")
+      and inspection.inspector == sender
   }
 
   text = line.utf8() else fail Refusal.unknown_command
@@ -58,6 +82,17 @@ pub fn parse(line: [u8]) -> Request {
     ["UNCLEAN", serial] => :staff(:change(:withdraw_mark(parse_serial(serial))))
     ["LIMIT"] => :staff(:show_limit)
     ["LIMIT", limit] => :staff(:change(:set_limit(parse_limit(limit))))
+    ["INSPECT", serial, rated, mark, due] => :staff(
+      :change(
+        :inspect(
+          parse_serial(serial),
+          Inspection { rated: parse_pressure(rated), due: parse_time(due), inspector: sender },
+          parse_mark(mark),
+        )
+      )
+    )
+    ["FORGET", serial] => :staff(:change(:forget(parse_serial(serial))))
+    ["RECORD", serial] => :show_record(parse_serial(serial))
     [word, ..] if is_command(word) => fail Refusal.bad_arguments
     else => fail Refusal.unknown_command
   }
@@ -65,7 +100,7 @@ pub fn parse(line: [u8]) -> Request {
 
 fn is_command(word: Str) -> Bool {
   word is "PING" | "REGISTER" | "UNREGISTER" | "OPEN" | "CLOSE" | "READING" | "VALVES" | "CLEAN"
-    | "UNCLEAN" | "LIMIT"
+    | "UNCLEAN" | "LIMIT" | "INSPECT" | "FORGET" | "RECORD"
 }
 
 pub fn refusal_line(reason: Refusal) -> Text { "ERR {reason.name} {reason.explanation}\n" }
@@ -79,6 +114,17 @@ fn parse_pressure(word: Str) -> Pressure { read_pressure(word) else fail Refusal
 fn parse_limit(word: Str) -> FillLimit {
   number = word.parse_digits(10) else fail Refusal.bad_limit
   FillLimit.of(number) else fail Refusal.bad_limit
+}
+
+// This is stricter than `time.parse`, which takes offsets and fractions too.
+fn parse_time(word: Str) -> Moment {
+  (day, rest) = word.cut('T')
+  date = time.Date.parse(day) else fail Refusal.bad_date
+  if not (2_000 <= date.year <= 2_999) { fail Refusal.bad_date }
+
+  clock = (rest else "00:00:00Z").strip_suffix("Z") else fail Refusal.bad_date
+  if clock.size != "HH:MM:SS".size { fail Refusal.bad_date }
+  date.at(time.TimeOfDay.parse(clock) else fail Refusal.bad_date)
 }
 
 fn parse_mark(word: Str) -> Bool {

@@ -3,6 +3,7 @@
 import server/rules
 import server/saved_state
 import server/store
+import ./inspection { Inspection }
 import ./protocol { Change }
 import ./units { FillLimit, Serial }
 
@@ -14,6 +15,7 @@ data Withdrawal {}
 pub type Records {
   pub readonly limit: FillLimit = default_limit,
   withdrawals: store.Table<Serial, Withdrawal> = store.Table(),
+  inspections: store.Table<Serial, Inspection> = store.Table(),
 }
 
 pub Records is store.Tables
@@ -30,11 +32,25 @@ pub fn Records.withdrawn(self) -> Set<Serial> {
   Set.of(@withdrawals.all().to_map().keys())
 }
 
+pub fn Records.inspected(self) -> Map<Serial, Inspection> {
+  claim every serial: Serial { result.get(serial) == @inspections.get(serial) }
+
+  @inspections.all().to_map()
+}
+
 fn Records.apply(edit self, change: Change) {
   claim every serial: Serial {
     @withdrawals.has(serial)
-      == (change == :withdraw_mark(serial)
-        or ((old @withdrawals).has(serial) and change != :mark_clean(serial)))
+      == (change.withdraws(serial)
+        or ((old @withdrawals).has(serial) and not change.cleans(serial)))
+  }
+
+  claim every serial: Serial {
+    @inspections.get(serial) == match change {
+      :inspect(named, inspection, _) if named == serial => inspection
+      :forget(named) if named == serial => none
+      else => (old @inspections).get(serial)
+    }
   }
 
   claim @limit == if change is :set_limit(limit) { limit } else { old @limit }
@@ -43,12 +59,18 @@ fn Records.apply(edit self, change: Change) {
     :mark_clean(serial) => @withdrawals.remove(serial)
     :withdraw_mark(serial) => @withdrawals.put(serial, Withdrawal {})
     :set_limit(limit) => @limit = limit
+    :inspect(serial, inspection, is_clean) => {
+      @inspections.put(serial, inspection)
+      if is_clean { @withdrawals.remove(serial) } else { @withdrawals.put(serial, Withdrawal {}) }
+    }
+    :forget(serial) => @inspections.remove(serial)
   }
 }
 
 // Returns once the change is on disk. If this fails, the change may still have been saved.
 pub fn save(change: Change) {
-  // A withdrawal has to be saved even when the disk is nearly full or memory is short.
+  // A withdrawal or an inspection has to be saved even when the disk is nearly full or memory is
+  // short.
   claim before Records.apply(_, applied) {
     applied == change and saved_state.Tx.allow_when_full called
   }

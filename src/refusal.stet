@@ -5,6 +5,7 @@ pub table Refusal    | explanation: Str {
   bad_serial         | "a serial is 1 to 32 letters, digits or - _ . /"
   bad_pressure       | "a pressure is 0 to 1000 bar, with at most two decimals"
   bad_limit          | "a limit is a whole number of bars per minute, from 1 to 1000"
+  bad_date           | "a time is like 2028-01-07 or 2028-01-07T17:30:00Z, from 2000 to 2999"
   not_signed_in      | "begin with STATION or STAFF and a token"
   bad_token          | "that token isn't known"
   try_later          | "this address has tried too many wrong tokens"
@@ -15,6 +16,7 @@ pub table Refusal    | explanation: Str {
   panel_full         | "the panel has too many cylinders"
   unknown_bank       | "the panel has no such bank"
   already_open       | "a bank is already open onto that cylinder"
+  no_record          | "that cylinder has no inspection record"
   not_clean          | "gas over 40% oxygen needs an oxygen-clean cylinder"
   full               | "that cylinder is at its rated pressure"
   needs_reading      | "send a reading first, since the last one is out of date"

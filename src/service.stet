@@ -30,11 +30,12 @@ pub fn run(address: net.Address, setup: Setup, tokens: talk.Tokens) -> Bool {
 
 // Every valve starts closed, and the stations register their cylinders again.
 fn restore_panel(setup: Setup) -> Panel {
-  // The limit and the withdrawn marks are just those that were saved.
+  // The limit, the withdrawn marks and the inspections are just those that were saved.
   claim last saved_state.Database<Records>.state returned saved
     and result.limit == saved.limit
     and result.withdrawn == saved.withdrawn()
+    and result.inspections == saved.inspected()
 
   saved = database.state()
-  Panel(setup, saved.limit, saved.withdrawn())
+  Panel(setup, saved.limit, saved.withdrawn(), saved.inspected())
 }

@@ -59,7 +59,7 @@ fn serve_requests(edit connection: listener.Connection, session: Session) {
       sessions.notice_key(id),
       () => Sessions.has_notices(id),
     ) else continue
-    request = protocol.parse(line) catch reason {
+    request = protocol.parse(line, session.client.name) catch reason {
       connection.send(protocol.refusal_line(reason))
 
       // The client may be speaking another protocol, so its later lines mustn't run as commands.

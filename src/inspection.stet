@@ -1,0 +1,17 @@
+// What staff found when they inspected a cylinder, and how a record of that reads.
+must only panic explicitly
+
+import time
+import ./units { Pressure, Serial }
+
+// The clean mark isn't in here, since CLEAN and UNCLEAN change it too.
+pub data Inspection { rated: Pressure, due: Moment, inspector: Text }
+
+// An inspection as it's shown. It's clean unless the cylinder's mark is withdrawn.
+pub data Record { serial: Serial, inspection: Inspection, is_clean: Bool }
+
+pub fn Record.line(self) -> Text {
+  Inspection { rated, due, inspector } = @inspection
+  mark = if @is_clean { "clean" } else { "unclean" }
+  "{@serial} {rated} {mark} {time.Timestamp.of(due)} {inspector}\n"
+}
