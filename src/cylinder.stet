@@ -4,6 +4,7 @@
 // that the station took it after the reply to its last request about the cylinder.
 must only panic explicitly
 
+import ./inspection { Inspection }
 import ./refusal { Refusal }
 import ./sessions { Client }
 import ./units { Bank, FillLimit, Pressure }
@@ -35,7 +36,9 @@ pub data Closed { bank: Bank, reason: CloseReason }
 
 pub type Cylinder {
   pub readonly station: Client,
-  pub readonly rated: Pressure,
+  pub readonly said_rated: Pressure,  // The rating that its station gave.
+  pub readonly inspection: Inspection?,
+  pub readonly rated: Pressure,  // The rating that is in force.
   pub readonly is_clean: Bool,
   pub readonly pressure: Pressure,      // The latest gauge reading.
   pub readonly read_at: MonotonicTime,  // When that reading arrived.
@@ -50,6 +53,12 @@ pub type Cylinder {
   // Gas richer than 40% never flows into a cylinder that isn't clean.
   claim if @valve is some(open) { @is_clean or open.bank.oxygen <= 40 }
 
+  // The lower of the record's rating and the station's is in force.
+  claim @rated == min(@said_rated, @inspection?.rated else @said_rated)
+
+  // No gas flows into a cylinder that has read its recorded rating, whatever its station said.
+  claim if @valve is not none and @inspection is some(recorded) { @pressure < recorded.rated }
+
   // No gas flows into a cylinder that has read its rated pressure.
   claim if @valve is not none {
     @pressure < @rated and @unseen <= rise_between(@pressure, @rated)
@@ -61,11 +70,14 @@ pub type Cylinder {
     if @valve is none { @base == old @base }
   }
 
-  // Its rating and its station never change.
-  claim every method { @rated == old @rated and @station == old @station }
+  // Its station and the rating that it gave never change, and only staff change its record.
+  claim every method { @said_rated == old @said_rated and @station == old @station }
+  claim every method except [inspect, forget] {
+    @inspection == old @inspection and @rated == old @rated
+  }
 
   // Only a new mark makes it clean.
-  claim every method except [mark_clean] {
+  claim every method except [mark_clean, inspect] {
     if @is_clean { old @is_clean }
   }
 
@@ -113,13 +125,23 @@ spec fn Cylinder.allows_for_flow(self, before: Cylinder, now: MonotonicTime) -> 
 
 pub fn Cylinder.new(
   station: Client,
-  rated: Pressure,
+  said_rated: Pressure,
+  inspection: Inspection?,
   is_clean: Bool,
   pressure: Pressure,
   base: Base?,
   now: MonotonicTime,
 ) -> Cylinder {
-  Cylinder { station, rated, is_clean, pressure, read_at: now, base }
+  rated = lower_rating(said_rated, inspection)
+  Cylinder { station, said_rated, inspection, rated, is_clean, pressure, read_at: now, base }
+}
+
+fn lower_rating(said_rated: Pressure, inspection: Inspection?) -> Pressure {
+  if inspection is some(recorded) and recorded.rated < said_rated {
+    recorded.rated
+  } else {
+    said_rated
+  }
 }
 
 pub fn Cylinder.open(
@@ -251,6 +273,60 @@ pub fn Cylinder.withdraw_mark(edit self, now: MonotonicTime) -> Closed? {
   closed = if is_rich { @cut_off(:not_clean, now) } else { none }
   @is_clean = false
   closed
+}
+
+// Puts an inspection in force, and closes the valve if the inspection forbids the fill.
+pub fn Cylinder.inspect(
+  edit self,
+  inspection: Inspection,
+  is_clean: Bool,
+  now: MonotonicTime,
+) -> Closed? {
+  claim @inspection == inspection and @is_clean == is_clean
+  claim @allows_for_flow(old self, now)
+
+  // It gives the first reason that applies, and if none does, the fill carries on.
+  claim result?.reason == match old @valve {
+    none => none
+    some(valve) if not is_clean and valve.bank.oxygen > 40 => :not_clean
+    some(_) if @pressure >= @rated => :full
+    some(_) if (old self).sure_room(now) <= rise_between(@rated, old @rated) => :near_rated
+    some(_) => none
+  }
+
+  claim if result is some(closed) {
+    @valve is none and (old @valve)?.bank == closed.bank
+  } else {
+    @valve == old @valve
+  }
+
+  rated = lower_rating(@said_rated, inspection)
+  reason = @reason_to_stop(rated, is_clean, now)
+  closed = if reason is some(broken) { @cut_off(broken, now) } else { none }
+  @inspection = inspection
+  @rated = rated
+  @is_clean = is_clean
+  closed
+}
+
+// Why the fill couldn't go on with that rating and mark.
+fn Cylinder.reason_to_stop(
+  self,
+  rated: Pressure,
+  is_clean: Bool,
+  now: MonotonicTime,
+) -> CloseReason? {
+  valve = try @valve
+  if valve.bank.is_rich() and not is_clean { return :not_clean }
+  if @pressure >= rated { return :full }
+  if @unseen + valve.most_flow(now) >= rise(@pressure, rated) { :near_rated } else { none }
+}
+
+pub fn Cylinder.forget(edit self) {
+  claim @inspection is none and @valve == old @valve
+
+  @inspection = none
+  @rated = @said_rated
 }
 
 // A lower limit doesn't put off the deadline, since the gas may still be flowing at the old one.

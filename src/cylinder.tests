@@ -7,7 +7,7 @@ fn at(time: Duration) -> MonotonicTime { MonotonicTime.distant_past() + time }
 // A cylinder that's rated for 200 bar, and isn't clean. It was read at time 0.
 fn cylinder_at(pressure: Pressure) -> Cylinder {
   station = Client { id: SessionId(1), role: :station, name: "left" }
-  Cylinder(station, 200, false, pressure, none, at(0s))
+  Cylinder(station, 200, none, false, pressure, none, at(0s))
 }
 
 // The same, with air flowing into it since time 0.
@@ -99,4 +99,32 @@ test "a higher limit brings the deadline forward, and a lower one doesn't put it
   expect cylinder.deadline(10s)?.at == at(1s)
   cylinder.allow_for_limit(1)
   expect cylinder.deadline(10s)?.at == at(1s)
+}
+
+fn rated_for(rated: Pressure) -> Inspection {
+  Inspection { rated, due: Moment.epoch() + 1h, inspector: "ann" }
+}
+
+test "a lower rating stops a fill from the moment when one at the limit could have reached it" {
+  var early = filling_from(100), late = filling_from(100), full = filling_from(100)
+  expect early.inspect(rated_for(101), false, at(3s - 1us)) is none
+  expect early.deadline(10s) == Deadline { at: at(3s), reason: :near_rated }
+  expect late.inspect(rated_for(101), false, at(3s))?.reason == :near_rated
+  expect full.inspect(rated_for(100), false, at(3s))?.reason == :full
+}
+
+test "a lower rating allows for what the latest reading may have missed" {
+  var cylinder = filling_from(100)
+  expect cylinder.report(100, 20, at(3s)) is none
+  expect cylinder.inspect(rated_for(101.01), false, at(3s)) is none
+  expect cylinder.inspect(rated_for(101), false, at(3s))?.reason == :near_rated
+}
+
+test "a reading that was on its way as a lower rating closed the valve doesn't open it again" {
+  var cylinder = filling_from(100)
+  expect cylinder.inspect(rated_for(101), false, at(4s))?.reason == :near_rated
+  expect cylinder.report(100.1, 20, at(4s)) is none
+  expect cylinder.open(air, 20, 10s, at(4s)) fails :needs_reading
+  expect cylinder.report(100.9, 20, at(5s)) is none
+  cylinder.open(air, 20, 10s, at(5s))
 }

@@ -676,6 +676,45 @@ test "a record survives a restart, and both staff and stations may read it" {
   })
 }
 
+test "the lower of the record's rating and the station's is in force, even after a restart" {
+  with_server(() => {
+    expect send("ann", "INSPECT a 207 clean 2999-01-01") == "OK"
+    restart_after_power_loss()
+    expect send("left", "REGISTER A 300 clean 210\nOPEN A air") == "OK clean\nERR full"
+    expect send("left", "READING A 100\nOPEN A oxygen") == "OK closed\nOK"
+    expect send("ann", "VALVES") == "OK 1\nA oxygen left 100.00 207.00"
+    expect send("left", "UNREGISTER A\nREGISTER A 200 clean 100\nOPEN A air") == "OK\nOK clean\nOK"
+    expect send("ann", "VALVES") == "OK 1\nA air left 100.00 200.00"
+  })
+}
+
+test "a rating that is lowered during a fill closes the valve, or sets where the fill stops" {
+  with_server(() => {
+    expect send("left", "REGISTER C 300 clean 220\nOPEN C air") == "OK clean\nOK"
+    expect send("ann", "INSPECT C 232 clean 2999-01-01\nVALVES")
+      == "OK\nOK 1\nC air left 220.00 232.00"
+    expect send("ann", "INSPECT C 207 clean 2999-01-01\nVALVES") == "OK\nOK 0"
+    expect receive("left") == "CLOSED C full"
+
+    expect send("left", "REGISTER D 300 clean 206\nOPEN D air") == "OK clean\nOK"
+    expect send("ann", "INSPECT D 207 clean 2999-01-01") == "OK"
+    expect receive("left", 2.7s) == ""
+    expect receive("left", 200ms) == "CLOSED D near_rated"
+  })
+}
+
+test "a fill goes on toward a higher rating, but never above its station's" {
+  with_server(() => {
+    expect send("ann", "INSPECT A 51 clean 2999-01-01\nINSPECT B 51 clean 2999-01-01") == "OK\nOK"
+    for serial in ["A", "B", "C"] { start_fill("left", serial, "air") }
+    expect send("ann", "INSPECT A 300 clean 2999-01-01\nFORGET B\nINSPECT C 51 clean 2999-01-01")
+      == "OK\nOK\nOK"
+    expect send("left", "READING C 51") == "CLOSED C full\nOK closed"
+    expect receive("left", 5s) == ""
+    expect send("ann", "VALVES") == "OK 2\nA air left 50.00 200.00\nB air left 50.00 200.00"
+  })
+}
+
 test "a record's mark is the one that CLEAN and UNCLEAN change, and it outlasts the record" {
   with_server(() => {
     since = checkpoint()

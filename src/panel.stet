@@ -28,6 +28,9 @@ pub type Panel {
   // A cylinder whose mark was withdrawn isn't clean, whatever its station says.
   claim every serial, cylinder in @cylinders { not (@withdrawn.has(serial) and cylinder.is_clean) }
 
+  // A cylinder on a whip goes by its record as it is now.
+  claim every serial, cylinder in @cylinders { cylinder.inspection == @inspections.get(serial) }
+
   // Each open valve's deadline allows for the limit that is in force.
   claim every _, cylinder in @cylinders {
     if cylinder.valve is some(valve) { valve.limit >= @limit }
@@ -149,7 +152,7 @@ pub fn Panel.register(
     @cylinders.get(serial) is some(cylinder)
       and cylinder.is_clean == (is_said_clean and not @withdrawn.has(serial))
       and result == cylinder.is_clean
-      and (cylinder.station, cylinder.rated, cylinder.pressure) == (station, rated, pressure)
+      and (cylinder.station, cylinder.said_rated, cylinder.pressure) == (station, rated, pressure)
       and cylinder.read_at == now
       and cylinder.valve is none
   }
@@ -162,7 +165,8 @@ pub fn Panel.register(
 
   is_clean = is_said_clean and not @withdrawn.has(serial)
   base = @departures.base_of(serial)
-  @cylinders[serial] = Cylinder(station, rated, is_clean, pressure, base, now)
+  inspection = @inspections.get(serial)
+  @cylinders[serial] = Cylinder(station, rated, inspection, is_clean, pressure, base, now)
 
   // Every cylinder that leaves has come this way, so this bounds the departures.
   @departures.forget_oldest()
@@ -380,9 +384,10 @@ pub fn Panel.inspect(
   claim @differs_only_in(old self, serial)
 
   @inspections[serial] = inspection
-  if not is_clean { return @withdraw_mark(serial, now) }
-  @mark_clean(serial)
-  none
+  if is_clean { @withdrawn.swap_remove(serial) } else { @withdrawn.add(serial) }
+  edit cylinder = @cylinders.get(serial) else return none
+  closed = cylinder.inspect(inspection, is_clean, now)
+  Closing.of(cylinder.station.id, serial, closed)
 }
 
 pub fn Panel.forget(edit self, serial: Serial) {
@@ -394,6 +399,7 @@ pub fn Panel.forget(edit self, serial: Serial) {
   claim @differs_only_in(old self, serial)
 
   @inspections.swap_remove(serial)
+  if edit @cylinders.get(serial) is some(cylinder) { cylinder.forget() }
 }
 
 pub fn Panel.record(self, serial: Serial) -> Record? {

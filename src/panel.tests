@@ -195,3 +195,26 @@ test "however late its readings arrive, a fill at the limit stops by the rated p
     }
   }
 }
+
+// The station says 300 bar. Staff change the record at any moment, and the fill is checked against
+// whichever rating was recorded while the gas flowed.
+test "however its record changes, a fill at the limit stops by the recorded rating" (seed: u64) {
+  var rng = random.new(seed)
+  for _ in 0..20 {
+    setup = Setup { banks: [Bank { name: "oxygen", oxygen: 100 }], max_silence: 10s }
+    var fill = Fill { panel: Panel(setup, 20, Set(), Map()), real: 196 * real_per_bar }, bars = 300
+    _ = fill.panel.register(left, "A", 300, true, 196, start)
+    for _ in 0..200 {
+      if rng.below(5) == 0 {
+        bars = min(fill.real / real_per_bar + rng.below(4), 300)
+        rated = Pressure.of(Bar.units(bars * 100)) else panic("it's at most 300 bar")
+        inspection = Inspection { rated, due: Moment.epoch() + 1h, inspector: "ann" }
+        _ = fill.panel.inspect("A", inspection, true, fill.now)
+      }
+
+      before = fill.real
+      fill.make(Move.all[rng.below(Move.all.size)], edit rng)
+      expect fill.real == before or fill.real <= bars * real_per_bar
+    }
+  }
+}

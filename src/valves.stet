@@ -7,7 +7,7 @@ pub table CloseReason | has_notice: Bool {
   unregistered        | false  // Its cylinder was taken off the whip.
   disconnected        | false  // Its station's connection ended.
   too_fast            | true   // A reading rose faster than the limit.
-  full                | true   // A reading reached the rated pressure.
+  full                | true   // The latest reading is at or over the rating.
   bad_reading         | true   // A reading wasn't a pressure, so the gauge may be broken.
   silent              | true   // No reading came in time.
   near_rated          | true   // A fill at the limit could now have reached the rating.
