@@ -2,6 +2,8 @@
 //
 // A reading doesn't say when it was taken, and the network may have held it up. All that's known is
 // that the station took it after the reply to its last request about the cylinder.
+//
+// Fills are timed by `now`, which never jumps. Only due times go by `utc`, the server's clock.
 must only panic explicitly
 
 import ./inspection { Inspection }
@@ -116,6 +118,10 @@ pub spec fn Cylinder.is_within_limit(self, limit: FillLimit, now: MonotonicTime)
   }
 }
 
+pub spec fn Cylinder.is_overdue(self, utc: Moment) -> Bool {
+  @inspection is some(recorded) and utc >= recorded.due
+}
+
 // If the valve has closed since `before`, the next reading may miss all that flowed since the last.
 spec fn Cylinder.allows_for_flow(self, before: Cylinder, now: MonotonicTime) -> Bool {
   if before.valve is some(was) and @valve is none {
@@ -150,11 +156,13 @@ pub fn Cylinder.open(
   limit: FillLimit,
   max_silence: Duration,
   now: MonotonicTime,
+  utc: Moment,
 ) {
   // A valve opens whenever that's safe, and never while another is open onto the cylinder.
   spec is_fresh = not old @needs_reading and now - old @read_at < max_silence
   spec has_room = is_fresh and (old self).sure_room(now) > 0
-  spec is_ready = old @valve is none and (old @is_clean or bank.oxygen <= 40) and has_room
+  spec is_fit = not (old self).is_overdue(utc) and (old @is_clean or bank.oxygen <= 40)
+  spec is_ready = old @valve is none and is_fit and has_room
   claim succeeds == (is_ready and (old self).is_within_limit(limit, now))
 
   // It's told to wait only if it has risen too fast, and there's no other reason to refuse.
@@ -163,6 +171,7 @@ pub fn Cylinder.open(
   claim if fails { identical(self, old self) }
 
   if @valve is not none { fail Refusal.already_open }
+  if @is_due_by(utc) { fail Refusal.overdue }
   if bank.is_rich() and not @is_clean { fail Refusal.not_clean }
   if @pressure >= @rated { fail Refusal.full }
 
@@ -281,6 +290,7 @@ pub fn Cylinder.inspect(
   inspection: Inspection,
   is_clean: Bool,
   now: MonotonicTime,
+  utc: Moment,
 ) -> Closed? {
   claim @inspection == inspection and @is_clean == is_clean
   claim @allows_for_flow(old self, now)
@@ -288,6 +298,7 @@ pub fn Cylinder.inspect(
   // It gives the first reason that applies, and if none does, the fill carries on.
   claim result?.reason == match old @valve {
     none => none
+    some(_) if @is_overdue(utc) => :overdue
     some(valve) if not is_clean and valve.bank.oxygen > 40 => :not_clean
     some(_) if @pressure >= @rated => :full
     some(_) if (old self).sure_room(now) <= rise_between(@rated, old @rated) => :near_rated
@@ -301,7 +312,7 @@ pub fn Cylinder.inspect(
   }
 
   rated = lower_rating(@said_rated, inspection)
-  reason = @reason_to_stop(rated, is_clean, now)
+  reason = if inspection.is_due_by(utc) { :overdue } else { @reason_to_stop(rated, is_clean, now) }
   closed = if reason is some(broken) { @cut_off(broken, now) } else { none }
   @inspection = inspection
   @rated = rated
@@ -361,16 +372,32 @@ pub fn Cylinder.deadline(self, max_silence: Duration) -> Deadline? {
   }
 }
 
-// Closes the valve if its deadline has come.
-pub fn Cylinder.expire(edit self, max_silence: Duration, now: MonotonicTime) -> Closed? {
+// Closes the valve if its deadline or its inspection's due time has come.
+pub fn Cylinder.expire(
+  edit self,
+  max_silence: Duration,
+  now: MonotonicTime,
+  utc: Moment,
+) -> Closed? {
+  claim if @is_overdue(utc) {
+    @valve is none and (old @valve is none or result?.reason == :overdue)
+  }
+
   claim if @valve is some(valve) { now - valve.since < max_silence and @sure_room(now) > 0 }
   claim @allows_for_flow(old self, now)
 
-  // No fill is cut short before its deadline.
-  claim if (old self).deadline(max_silence) is some(due) and now < due.at { self == old self }
+  // No fill is cut short before one of those.
+  claim if (old self).deadline(max_silence) is some(due) and now < due.at and not @is_overdue(utc) {
+    self == old self
+  }
 
   deadline = try @deadline(max_silence)
+  if @is_due_by(utc) { return @cut_off(:overdue, now) }
   if now < deadline.at { none } else { @cut_off(deadline.reason, now) }
+}
+
+fn Cylinder.is_due_by(self, utc: Moment) -> Bool {
+  @inspection is some(recorded) and recorded.is_due_by(utc)
 }
 
 fn Cylinder.broken_rule(

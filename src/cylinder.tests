@@ -1,6 +1,7 @@
 import ./sessions { SessionId }
 
 const air = Bank { name: "air", oxygen: 21 }
+const today = Moment.epoch()
 
 fn at(time: Duration) -> MonotonicTime { MonotonicTime.distant_past() + time }
 
@@ -13,14 +14,14 @@ fn cylinder_at(pressure: Pressure) -> Cylinder {
 // The same, with air flowing into it since time 0.
 fn filling_from(pressure: Pressure) -> Cylinder {
   var cylinder = cylinder_at(pressure)
-  cylinder.open(air, 20, 10s, at(0s))
+  cylinder.open(air, 20, 10s, at(0s), today)
   cylinder
 }
 
 test "40% oxygen isn't rich, and 40.1% is" {
   var cylinder = cylinder_at(50)
-  expect cylinder.open(Bank { name: "rich", oxygen: 40.1 }, 20, 10s, at(0s)) fails :not_clean
-  cylinder.open(Bank { name: "lean", oxygen: 40 }, 20, 10s, at(0s))
+  expect cylinder.open(Bank { name: "rich", oxygen: 40.1 }, 20, 10s, at(0s), today) fails :not_clean
+  cylinder.open(Bank { name: "lean", oxygen: 40 }, 20, 10s, at(0s), today)
 }
 
 test "a rise at exactly the limit is allowed, and one that is a microsecond faster isn't" {
@@ -39,16 +40,16 @@ test "with no time between two readings, only a rise is too fast" {
 test "the time before a valve opened doesn't excuse a fast rise" {
   var cylinder = cylinder_at(50)
   expect cylinder.report(50, 20, at(0s)) is none
-  cylinder.open(air, 20, 2h, at(1h))
+  cylinder.open(air, 20, 2h, at(1h), today)
   expect cylinder.report(55, 20, at(1h + 1s))?.reason == :too_fast
 }
 
 test "a reading that closes a valve isn't enough to open it again, and the next one is" {
   var cylinder = filling_from(50)
   expect cylinder.report(60, 20, at(1s))?.reason == :too_fast
-  expect cylinder.open(air, 20, 10s, at(1s)) fails :needs_reading
+  expect cylinder.open(air, 20, 10s, at(1s), today) fails :needs_reading
   expect cylinder.report(60, 20, at(30s)) is none
-  cylinder.open(air, 20, 10s, at(30s))
+  cylinder.open(air, 20, 10s, at(30s), today)
 }
 
 test "the wait ends at the moment when the limit then in force allows for the rise" {
@@ -56,29 +57,29 @@ test "the wait ends at the moment when the limit then in force allows for the ri
   expect cylinder.report(51, 20, at(3s)) is none
   _ = cylinder.close(:asked)
   expect cylinder.report(53, 20, at(4s)) is none
-  expect cylinder.open(air, 20, 10s, at(9s - 1us)) fails :too_fast
-  expect cylinder.open(air, 19, 10s, at(9s)) fails :too_fast
-  cylinder.open(air, 20, 10s, at(9s))
+  expect cylinder.open(air, 20, 10s, at(9s - 1us), today) fails :too_fast
+  expect cylinder.open(air, 19, 10s, at(9s), today) fails :too_fast
+  cylinder.open(air, 20, 10s, at(9s), today)
 }
 
 test "a reading is too old to open on from the moment when the silence allowed is over" {
   var cylinder = cylinder_at(50)
-  expect cylinder.open(air, 20, 10s, at(10s)) fails :needs_reading
+  expect cylinder.open(air, 20, 10s, at(10s), today) fails :needs_reading
   expect cylinder.report(50, 20, at(10s)) is none
-  cylinder.open(air, 20, 10s, at(20s - 1us))
+  cylinder.open(air, 20, 10s, at(20s - 1us), today)
 }
 
 test "a valve closes at the moment when it has had no reading for too long" {
   var cylinder = filling_from(50)
   expect cylinder.report(51, 20, at(9s)) is none
-  expect cylinder.expire(10s, at(19s - 1us)) is none
-  expect cylinder.expire(10s, at(19s))?.reason == :silent
+  expect cylinder.expire(10s, at(19s - 1us), today) is none
+  expect cylinder.expire(10s, at(19s), today)?.reason == :silent
 }
 
 test "a valve closes at the moment when a fill at the limit would reach the rating" {
   var cylinder = filling_from(199)
-  expect cylinder.expire(10s, at(3s - 1us)) is none
-  expect cylinder.expire(10s, at(3s))?.reason == :near_rated
+  expect cylinder.expire(10s, at(3s - 1us), today) is none
+  expect cylinder.expire(10s, at(3s), today)?.reason == :near_rated
 }
 
 test "a fill at the limit gets all the way to the rating, and a slower one stops short" {
@@ -102,29 +103,45 @@ test "a higher limit brings the deadline forward, and a lower one doesn't put it
 }
 
 fn rated_for(rated: Pressure) -> Inspection {
-  Inspection { rated, due: Moment.epoch() + 1h, inspector: "ann" }
+  Inspection { rated, due: today + 1h, inspector: "ann" }
 }
 
 test "a lower rating stops a fill from the moment when one at the limit could have reached it" {
   var early = filling_from(100), late = filling_from(100), full = filling_from(100)
-  expect early.inspect(rated_for(101), false, at(3s - 1us)) is none
+  expect early.inspect(rated_for(101), false, at(3s - 1us), today) is none
   expect early.deadline(10s) == Deadline { at: at(3s), reason: :near_rated }
-  expect late.inspect(rated_for(101), false, at(3s))?.reason == :near_rated
-  expect full.inspect(rated_for(100), false, at(3s))?.reason == :full
+  expect late.inspect(rated_for(101), false, at(3s), today)?.reason == :near_rated
+  expect full.inspect(rated_for(100), false, at(3s), today)?.reason == :full
 }
 
 test "a lower rating allows for what the latest reading may have missed" {
   var cylinder = filling_from(100)
   expect cylinder.report(100, 20, at(3s)) is none
-  expect cylinder.inspect(rated_for(101.01), false, at(3s)) is none
-  expect cylinder.inspect(rated_for(101), false, at(3s))?.reason == :near_rated
+  expect cylinder.inspect(rated_for(101.01), false, at(3s), today) is none
+  expect cylinder.inspect(rated_for(101), false, at(3s), today)?.reason == :near_rated
 }
 
 test "a reading that was on its way as a lower rating closed the valve doesn't open it again" {
   var cylinder = filling_from(100)
-  expect cylinder.inspect(rated_for(101), false, at(4s))?.reason == :near_rated
+  expect cylinder.inspect(rated_for(101), false, at(4s), today)?.reason == :near_rated
   expect cylinder.report(100.1, 20, at(4s)) is none
-  expect cylinder.open(air, 20, 10s, at(4s)) fails :needs_reading
+  expect cylinder.open(air, 20, 10s, at(4s), today) fails :needs_reading
   expect cylinder.report(100.9, 20, at(5s)) is none
-  cylinder.open(air, 20, 10s, at(5s))
+  cylinder.open(air, 20, 10s, at(5s), today)
+}
+
+test "a cylinder is overdue from the very moment when it's due" {
+  var cylinder = cylinder_at(50)
+  due = rated_for(200).due
+  expect cylinder.inspect(rated_for(200), false, at(0s), due) is none
+  expect cylinder.open(air, 20, 10s, at(0s), due) fails :overdue
+  cylinder.open(air, 20, 10s, at(0s), due - 1us)
+  expect cylinder.expire(10s, at(1s), due - 1us) is none
+  expect cylinder.expire(10s, at(1s), due)?.reason == :overdue
+}
+
+test "a valve that is both overdue and past its deadline closes as overdue" {
+  var cylinder = filling_from(199)
+  expect cylinder.inspect(rated_for(200), false, at(0s), today) is none
+  expect cylinder.expire(10s, at(10s), today + 1h)?.reason == :overdue
 }

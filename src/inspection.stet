@@ -7,6 +7,8 @@ import ./units { Pressure, Serial }
 // The clean mark isn't in here, since CLEAN and UNCLEAN change it too.
 pub data Inspection { rated: Pressure, due: Moment, inspector: Text }
 
+pub fn Inspection.is_due_by(self, utc: Moment) -> Bool { @due <= utc }
+
 // An inspection as it's shown. It's clean unless the cylinder's mark is withdrawn.
 pub data Record { serial: Serial, inspection: Inspection, is_clean: Bool }
 

@@ -1,9 +1,10 @@
 // These tests run the real main on a simulated network and clock.
 import error
 import tasks
+import time
 import server/scenarios {
-  Checkpoint, checkpoint, close, power_loss, reload_config, send_sigterm, set_disk_fault, start,
-  wait, write_bytes,
+  Checkpoint, checkpoint, close, move_clock, power_loss, reload_config, send_sigterm,
+  set_disk_fault, start, wait, write_bytes,
 }
 
 with scenarios
@@ -745,6 +746,73 @@ test "an inspection marks a cylinder on a whip at once, and its next station is 
     expect send("ann", "INSPECT A 200 clean 2999-01-01") == "OK"
     expect send("left", "UNREGISTER A\nREGISTER A 200 unclean 50\nOPEN A oxygen\nRECORD A")
       == "OK\nOK unclean\nERR not_clean\nOK A 200.00 clean 2999-01-01T00:00:00Z ann"
+  })
+}
+
+// Waits for the clock's next whole second, and returns the time that is `delay` after it.
+fn whole_second_in(delay: Duration) -> time.Timestamp {
+  second = Clock.now().round_up(1s)
+  wait(second - Clock.now())
+  time.Timestamp.of(second + delay)
+}
+
+test "a valve closes unasked at its due time, and stays closed until an inspection and a reading" {
+  with_server(() => {
+    expect send("ann", "INSPECT E 207 clean {whole_second_in(3s)}") == "OK"
+    expect send("left", "REGISTER E 207 clean 50\nOPEN E air") == "OK clean\nOK"
+    expect receive("left", 2.7s) == ""
+    expect receive("left", 200ms) == "CLOSED E overdue"
+    expect send("left", "OPEN E air") == "ERR overdue"
+    expect send("ann", "INSPECT E 207 clean 2999-01-01") == "OK"
+    expect send("left", "OPEN E air") == "ERR needs_reading"
+    expect send("left", "READING E 50\nOPEN E air") == "OK closed\nOK"
+  })
+}
+
+test "an inspection or a removal during a fill moves the time at which its valve closes" {
+  with_server(() => {
+    soon = whole_second_in(3s)
+    for serial in ["A", "B", "C"] { start_fill("left", serial, "air") }
+    for serial in ["A", "B", "C"] {
+      expect send("ann", "INSPECT {serial} 200 clean {soon}") == "OK"
+    }
+
+    expect send("ann", "INSPECT A 200 clean 2999-01-01\nFORGET B") == "OK\nOK"
+    expect receive("left", 3s) == "CLOSED C overdue"
+    expect receive("left", 3s) == ""
+  })
+}
+
+test "a due time in the past takes a cylinder out of service, with just one notice" {
+  with_server(() => {
+    expect send("left", "REGISTER F 207 clean 50\nOPEN F oxygen") == "OK clean\nOK"
+    expect send("ann", "INSPECT F 40 unclean 2000-01-01") == "OK"
+    expect receive("left") == "CLOSED F overdue"
+    expect send("left", "OPEN F oxygen") == "ERR overdue"
+    expect send("ann", "CLEAN F") == "OK"
+    expect send("left", "OPEN F oxygen") == "ERR overdue"
+
+    restart_after_power_loss()
+    expect send("left", "REGISTER F 207 clean 50\nOPEN F oxygen") == "OK clean\nERR overdue"
+  })
+}
+
+test "a valve closes by its next reading if the clock is set past its due time" {
+  with_server(() => {
+    expect send("ann", "INSPECT A 200 clean {whole_second_in(1h)}") == "OK"
+    start_fill("left", "A", "air")
+    move_clock(2h)
+    expect send("left", "READING A 50") == "CLOSED A overdue\nOK closed"
+  })
+}
+
+test "setting the clock back puts off a due time, and not a valve's deadline" {
+  with_server(() => {
+    expect send("ann", "INSPECT A 200 clean {whole_second_in(3s)}") == "OK"
+    start_fill("left", "A", "air")
+    move_clock(-1h)
+    expect receive("left", 9.7s) == ""
+    expect receive("left", 400ms) == "CLOSED A silent"
   })
 }
 

@@ -37,7 +37,7 @@ pub fn run(take panel: Panel) {
   proved require panel.cylinders.is_empty()
 
   // Whenever the owner waits, the valves that it has opened and not closed are just the panel's.
-  claim before receive_until(_) {
+  claim before receive_until(_, _) {
     last Panel.next_deadline(current) returned _ and valves_match(current)
   }
 
@@ -53,30 +53,42 @@ pub fn run(take panel: Panel) {
     }
   }
 
-  // Each wait is given a fresh deadline. However it ends, the owner then catches up.
-  claim before receive_until(deadline) {
+  // Each wait is given a fresh deadline and due time. However it ends, the owner then catches up.
+  claim before receive_until(deadline, _) {
     last Panel.next_deadline returned deadline
       and after catch_up returned _ { Panel.next_deadline called }
       and after answer returned _ { Panel.next_deadline called }
   }
 
-  claim before receive_until(_) {
+  claim before receive_until(_, due) {
+    last Panel.next_due returned due
+      and after catch_up returned _ { Panel.next_due called }
+      and after answer returned _ { Panel.next_due called }
+  }
+
+  claim before receive_until(_, _) {
     after receive_until returned _ { catch_up called }
   }
 
   // It does that by the time after the wait, and answers a request by that same time.
-  claim before catch_up(_, now) {
+  claim before catch_up(_, now, _) {
     last Clock.monotonic returned now and after receive_until returned _ { Clock.monotonic called }
   }
 
-  claim before answer(_, _, _, now) { last Clock.monotonic returned now }
+  claim before catch_up(_, _, utc) {
+    last Clock.now returned utc and after receive_until returned _ { Clock.now called }
+  }
+
+  claim before answer(_, _, _, now, utc) {
+    last Clock.monotonic returned now and last Clock.now returned utc
+  }
 
   // It answers each call that it receives, as it was received, before it waits again.
-  claim before answer(_, ticket, call, _) {
+  claim before answer(_, ticket, call, _, _) {
     last receive_until returned received and received == (ticket, call)
   }
 
-  claim before receive_until(_) {
+  claim before receive_until(_, _) {
     after receive_until returned some(_) { answer called }
   }
 
@@ -93,24 +105,25 @@ pub fn run(take panel: Panel) {
   while not tasks.is_canceled() {
     invariant valves_match(panel)
 
-    received = receive_until(panel.next_deadline())
+    received = receive_until(panel.next_deadline(), panel.next_due())
     now = Clock.monotonic()
-    catch_up(edit panel, now)
-    if received is some((ticket, call)) { answer(edit panel, ticket, call, now) }
+    utc = Clock.now()
+    catch_up(edit panel, now, utc)
+    if received is some((ticket, call)) { answer(edit panel, ticket, call, now, utc) }
   }
 
   Calls.close()
 }
 
 // Closes the valves that are overdue, and those of the sessions that have ended.
-fn catch_up(edit panel: Panel, now: MonotonicTime) {
-  claim panel.has_nothing_overdue(now)
+fn catch_up(edit panel: Panel, now: MonotonicTime, utc: Moment) {
+  claim panel.has_nothing_overdue(now, utc)
   claim valves_followed(old panel, panel)
   claim last Sessions.take_ended returned ended and every client in ended {
     every _, cylinder in panel.cylinders { cylinder.station.id != client.id }
   }
 
-  carry_out_all(panel.expire(now))
+  carry_out_all(panel.expire(now, utc))
   for client in Sessions.take_ended() {
     invariant valves_followed(old panel, panel)
 
@@ -118,22 +131,25 @@ fn catch_up(edit panel: Panel, now: MonotonicTime) {
   }
 }
 
-// Returns none if the deadline comes or a session ends first. This has to stay the owner's only
-// wait, or it could miss either.
-fn receive_until(deadline: MonotonicTime?) -> (mailbox.Ticket, Call)? {
-  timeout = if deadline is some(time) { time - Clock.monotonic() } else { forever }
+// Returns none if the deadline or the due time comes first, or a session ends. This has to stay the
+// owner's only wait, or it could miss one of those.
+fn receive_until(deadline: MonotonicTime?, due: Moment?) -> (mailbox.Ticket, Call)? {
+  until_deadline = if deadline is some(time) { time - Clock.monotonic() } else { forever }
+  until_due = if due is some(time) { time - Clock.now() } else { forever }
   tasks.cancel_on_wake(sessions.session_ended, () => {
-    tasks.limit_waits(timeout, () => mailbox.receive(Calls))
+    tasks.limit_waits(min(until_deadline, until_due), () => mailbox.receive(Calls))
   })
 }
 
-fn answer(edit panel: Panel, ticket: mailbox.Ticket, call: Call, now: MonotonicTime) {
+fn answer(edit panel: Panel, ticket: mailbox.Ticket, call: Call, now: MonotonicTime, utc: Moment) {
   // What's overdue comes first, so a late reading can't keep a valve open.
-  proved require panel.has_nothing_overdue(now)
+  proved require panel.has_nothing_overdue(now, utc)
 
   // A late call from a session that has ended would leave cylinders that nobody could remove.
-  claim before decide(_, asked, time) {
-    asked == call and time == now and last Sessions.is_live(call.client.id) returned true
+  claim before decide(_, asked, time, date) {
+    asked == call
+      and (time, date) == (now, utc)
+      and last Sessions.is_live(call.client.id) returned true
   }
 
   // Any other call is decided.
@@ -157,14 +173,17 @@ fn answer(edit panel: Panel, ticket: mailbox.Ticket, call: Call, now: MonotonicT
 
   if not Sessions.is_live(call.client.id) { return }
 
-  decided = decide(edit panel, call, now) catch reason { :reply(protocol.refusal_line(reason)) }
+  decided = decide(edit panel, call, now, utc) catch reason {
+    :reply(protocol.refusal_line(reason))
+  }
+
   match decided {
     :reply(text) => Calls.reply(ticket, Sessions.take_notices(call.client.id) + text)
     :reply_once_saved(change) => clerk.save_and_reply(change, ticket)
   }
 }
 
-fn decide(edit panel: Panel, call: Call, now: MonotonicTime) -> Answer {
+fn decide(edit panel: Panel, call: Call, now: MonotonicTime, utc: Moment) -> Answer {
   // A cylinder is clean only on the word of its station or of the staff, about that cylinder.
   claim before Panel.register(_, station, serial, rated, is_said_clean, pressure, time) {
     station == call.client
@@ -195,12 +214,12 @@ fn decide(edit panel: Panel, call: Call, now: MonotonicTime) -> Answer {
     Panel.report_gauge_fault(_, call.client.id, serial) called
   }
 
-  claim before Panel.open(_, station, serial, bank_name, time) {
+  claim before Panel.open(_, station, serial, bank_name, time, date) {
     station == call.client.id
       and call.request is :station(:open(asked, name))
       and asked == serial
       and name == bank_name
-      and time == now
+      and (time, date) == (now, utc)
   }
 
   claim before Panel.withdraw_mark(_, serial, time) {
@@ -208,8 +227,8 @@ fn decide(edit panel: Panel, call: Call, now: MonotonicTime) -> Answer {
   }
 
   // Only staff change a record.
-  claim before Panel.inspect(_, serial, inspection, is_clean, time) {
-    is_staff_change(call, :inspect(serial, inspection, is_clean)) and time == now
+  claim before Panel.inspect(_, serial, inspection, is_clean, time, date) {
+    is_staff_change(call, :inspect(serial, inspection, is_clean)) and (time, date) == (now, utc)
   }
 
   claim before Panel.forget(_, serial) { is_staff_change(call, :forget(serial)) }
@@ -240,11 +259,11 @@ fn decide(edit panel: Panel, call: Call, now: MonotonicTime) -> Answer {
     }
     :station(request) => {
       if call.client.role is not :station { fail Refusal.stations_only }
-      :reply(decide_for_station(edit panel, call.client, request, now))
+      :reply(decide_for_station(edit panel, call.client, request, now, utc))
     }
     :staff(request) => {
       if call.client.role is not :staff { fail Refusal.staff_only }
-      decide_for_staff(edit panel, call.client, request, now)
+      decide_for_staff(edit panel, call.client, request, now, utc)
     }
   }
 }
@@ -258,6 +277,7 @@ fn decide_for_station(
   station: Client,
   request: StationRequest,
   now: MonotonicTime,
+  utc: Moment,
 ) -> Text {
   claim valves_followed(old panel, panel)
 
@@ -271,7 +291,7 @@ fn decide_for_station(
       "OK\n"
     }
     :open(serial, bank_name) => {
-      bank = panel.open(station.id, serial, bank_name, now)
+      bank = panel.open(station.id, serial, bank_name, now, utc)
       Valves.open(serial, bank, station.name)
       "OK\n"
     }
@@ -295,12 +315,13 @@ fn decide_for_staff(
   person: Client,
   request: StaffRequest,
   now: MonotonicTime,
+  utc: Moment,
 ) -> Answer {
   match request {
     :list_valves => :reply(list_valves(panel))
     :show_limit => :reply("OK {panel.limit}\n")
     :change(change) => {
-      apply(edit panel, person, change, now)
+      apply(edit panel, person, change, now, utc)
       :reply_once_saved(change)
     }
   }
@@ -315,7 +336,7 @@ fn list_valves(panel: Panel) -> Text {
   "OK {lines.size}\n{lines.sorted().join("")}"
 }
 
-fn apply(edit panel: Panel, person: Client, change: Change, now: MonotonicTime) {
+fn apply(edit panel: Panel, person: Client, change: Change, now: MonotonicTime, utc: Moment) {
   claim valves_followed(old panel, panel)
 
   match change {
@@ -332,7 +353,10 @@ fn apply(edit panel: Panel, person: Client, change: Change, now: MonotonicTime) 
       Log.line("staff member {person.name} set the limit to {limit} bar/min")
     }
     :inspect(serial, inspection, is_clean) => {
-      if panel.inspect(serial, inspection, is_clean, now) is some(closing) { carry_out(closing) }
+      if panel.inspect(serial, inspection, is_clean, now, utc) is some(closing) {
+        carry_out(closing)
+      }
+
       record = Record { serial, inspection, is_clean }
       Log.line("staff member {person.name} recorded the inspection {record.line().trim_end()}")
     }

@@ -100,11 +100,12 @@ type Workshop {
 }
 
 const highest_limit = 120
+const today = Moment.epoch()
 
 // Returns the reply, or just the name of a refusal.
 fn Workshop.ask(edit self, client: Client, line: Str) -> Text {
   call = Call { client, request: protocol.parse(line, client.name) }
-  match decide(edit @panel, call, @now) catch reason { :reply(reason.name) } {
+  match decide(edit @panel, call, @now, today) catch reason { :reply(reason.name) } {
     :reply(text) => text.trim()
     :reply_once_saved(_) => "OK"
   }
@@ -162,7 +163,7 @@ fn Workshop.take_step(edit self, edit rng: random.Rng) {
     }
   }
 
-  _ = @panel.expire(@now)
+  _ = @panel.expire(@now, today)
 }
 
 test "whatever stations do, a valve opens just when its reading is fresh and within the limit" (

@@ -78,6 +78,10 @@ spec fn Panel.is_clean(self, serial: Serial) -> Bool {
   @cylinders.get(serial) is some(cylinder) and cylinder.is_clean
 }
 
+spec fn Panel.is_overdue(self, serial: Serial, utc: Moment) -> Bool {
+  @inspections.get(serial) is some(recorded) and utc >= recorded.due
+}
+
 spec fn Panel.base_of(self, serial: Serial) -> Base? {
   if @cylinders.get(serial) is some(cylinder) { cylinder.base } else { @departures.base_of(serial) }
 }
@@ -236,6 +240,7 @@ pub fn Panel.open(
   serial: Serial,
   bank_name: Str,
   now: MonotonicTime,
+  utc: Moment,
 ) -> Bank {
   // A station gets any bank that is safe for its own cylinder, and nothing for another's.
   claim succeeds
@@ -243,6 +248,7 @@ pub fn Panel.open(
       and (old @cylinders).get(serial) is some(was)
       and @setup.banks.first_where(each => each.name == bank_name) is some(named)
       and was.valve is none
+      and not @is_overdue(serial, utc)
       and (was.is_clean or named.oxygen <= 40)
       and was.sure_room(now) > 0
       and not was.needs_reading
@@ -258,7 +264,7 @@ pub fn Panel.open(
   }
 
   bank = @setup.banks.first_where(each => each.name == bank_name) else fail Refusal.unknown_bank
-  own_cylinder(edit @cylinders, station, serial).open(bank, @limit, @setup.max_silence, now)
+  own_cylinder(edit @cylinders, station, serial).open(bank, @limit, @setup.max_silence, now, utc)
   bank
 }
 
@@ -367,6 +373,7 @@ pub fn Panel.inspect(
   inspection: Inspection,
   is_clean: Bool,
   now: MonotonicTime,
+  utc: Moment,
 ) -> Closing? {
   // It replaces that cylinder's record and its mark, and no other's.
   claim every other: Serial {
@@ -386,7 +393,7 @@ pub fn Panel.inspect(
   @inspections[serial] = inspection
   if is_clean { @withdrawn.swap_remove(serial) } else { @withdrawn.add(serial) }
   edit cylinder = @cylinders.get(serial) else return none
-  closed = cylinder.inspect(inspection, is_clean, now)
+  closed = cylinder.inspect(inspection, is_clean, now, utc)
   Closing.of(cylinder.station.id, serial, closed)
 }
 
@@ -416,7 +423,7 @@ pub fn Panel.set_limit(edit self, limit: FillLimit) {
 
 // ## Time
 
-// Returns the next time at which `expire` will have a valve to close.
+// Returns the next time at which `expire` will have a valve to close for want of a reading.
 pub fn Panel.next_deadline(self) -> MonotonicTime? {
   // No valve is due sooner, and one is due then.
   claim every _, each in @cylinders {
@@ -430,28 +437,54 @@ pub fn Panel.next_deadline(self) -> MonotonicTime? {
   @cylinders.filter_map((_, cylinder) => cylinder.deadline(@setup.max_silence)?.at).min()
 }
 
-// Every open valve has had a reading in time, and its cylinder can't have reached the rating.
-pub spec fn Panel.has_nothing_overdue(self, now: MonotonicTime) -> Bool {
+// Returns the next time at which a cylinder that is filling falls due for inspection.
+pub fn Panel.next_due(self) -> Moment? {
+  // None falls due sooner, and one does then.
+  claim every serial, each in @cylinders {
+    if each.valve is not none and @inspections.get(serial) is some(recorded) {
+      result is some(next) and next <= recorded.due
+    }
+  }
+
+  claim if result is some(next) {
+    any _, each in @cylinders { each.valve is not none and each.inspection?.due == next }
+  }
+
+  @cylinders
+    .filter_map((_, cylinder) => if cylinder.valve is none {
+      none
+    } else {
+      cylinder.inspection?.due
+    })
+    .min()
+}
+
+// Every open valve has had a reading in time, and its cylinder can't have reached the rating, and
+// isn't overdue for inspection.
+pub spec fn Panel.has_nothing_overdue(self, now: MonotonicTime, utc: Moment) -> Bool {
   every _, each in @cylinders {
     if each.valve is some(valve) {
-      now - valve.since < @setup.max_silence and each.sure_room(now) > 0
+      now - valve.since < @setup.max_silence
+        and each.sure_room(now) > 0
+        and not each.is_overdue(utc)
     }
   }
 }
 
-pub fn Panel.expire(edit self, now: MonotonicTime) -> List<Closing> {
-  claim @has_nothing_overdue(now)
+pub fn Panel.expire(edit self, now: MonotonicTime, utc: Moment) -> List<Closing> {
+  claim @has_nothing_overdue(now, utc)
   claim @has_closed_just(old self, result)
 
   // It leaves the other cylinders alone.
   claim every serial, was in old @cylinders {
     (was.deadline(@setup.max_silence) is some(due) and due.at <= now)
+      or (was.valve is not none and was.is_overdue(utc))
       or @cylinders.get(serial) == was
   }
 
   var closings = List<Closing>()
   for serial, edit cylinder in @cylinders {
-    closed = cylinder.expire(@setup.max_silence, now)
+    closed = cylinder.expire(@setup.max_silence, now, utc)
     if Closing.of(cylinder.station.id, serial, closed) is some(closing) { closings.push(closing) }
   }
 

@@ -3,6 +3,7 @@ import ./units { Bar }
 
 const left = Client { id: SessionId(1), role: :station, name: "left" }
 const start = MonotonicTime.distant_past()
+const today = Moment.epoch()
 
 fn new_panel() -> Panel {
   Panel(Setup { banks: [Bank { name: "air", oxygen: 21 }], max_silence: 10s }, 20, Set(), Map())
@@ -32,11 +33,11 @@ test "the next deadline is the earliest, and every valve that is due closes toge
   fills: List<(Serial, Pressure)> = [("A", 50), ("B", 199), ("C", 198), ("D", 199)]
   for (serial, pressure) in fills {
     _ = panel.register(left, serial, 200, true, pressure, start)
-    _ = panel.open(left.id, serial, "air", start)
+    _ = panel.open(left.id, serial, "air", start, today)
   }
 
   expect panel.next_deadline() == start + 3s
-  expect panel.expire(start + 3s).map(closing => closing.serial) == ["B", "D"]
+  expect panel.expire(start + 3s, today).map(closing => closing.serial) == ["B", "D"]
   expect panel.next_deadline() == start + 6s
   expect panel.remove_station(left.id).map(closing => closing.serial) == ["A", "C"]
   expect panel.next_deadline() is none
@@ -45,7 +46,7 @@ test "the next deadline is the earliest, and every valve that is due closes toge
 // Registers a cylinder at 50 bar, and opens air onto it.
 fn Panel.start_fill(edit self, serial: Serial) {
   _ = @register(left, serial, 200, true, 50, start)
-  _ = @open(left.id, serial, "air", start)
+  _ = @open(left.id, serial, "air", start, today)
 }
 
 test "the last 1,000 cylinders with a base to leave still have it, however many left before" {
@@ -73,7 +74,7 @@ test "the last 1,000 cylinders with a base to leave still have it, however many 
 
   for number in 0..1_000 {
     _ = panel.register(left, "{number}", 200, true, 80, start)
-    expect panel.open(left.id, "{number}", "air", start) fails :too_fast
+    expect panel.open(left.id, "{number}", "air", start, today) fails :too_fast
   }
 }
 
@@ -87,7 +88,7 @@ test "an old base is forgotten in the end, unless its cylinder is on a whip" {
     _ = panel.unregister(left.id, "{number}")
   }
 
-  expect panel.open(left.id, "BACK", "air", start) fails :too_fast
+  expect panel.open(left.id, "BACK", "air", start, today) fails :too_fast
   expect panel.departures.base_of("GONE") is none
 }
 
@@ -115,13 +116,13 @@ test "however the readings are spaced, a fill at the limit stops by the rated pr
       :read_and_open => {
         gauge = Pressure.of(Bar.units(real.ceil_div(600))) else panic("it's at most 200 bar")
         _ = panel.report(left.id, "A", gauge, now)
-        _ = panel.open(left.id, "A", "air", now) catch _ {}
+        _ = panel.open(left.id, "A", "air", now, today) catch _ {}
         speed = panel.limit
       }
       :set_limit(limit) => panel.set_limit(limit)
     }
 
-    _ = panel.expire(now)
+    _ = panel.expire(now, today)
     expect real <= 200 * 60_000
   }
 }
@@ -144,7 +145,7 @@ fn Fill.wait(edit self, time: Duration) {
   if @panel.next_deadline() is some(deadline) {
     stop = max(@now, min(deadline, end))
     @real += @speed * (stop - @now).micros()
-    _ = @panel.expire(stop)
+    _ = @panel.expire(stop, today)
   }
 
   @now = end
@@ -164,7 +165,7 @@ fn Fill.make(edit self, move: Move, edit rng: random.Rng) {
     :read_gauge => @on_its_way = Pressure.of(Bar.units(@real.ceil_div(real_per_bar / 100)))
     :deliver => @deliver()
     :open => {
-      _ = @panel.open(left.id, "A", "oxygen", @now) catch _ { return }
+      _ = @panel.open(left.id, "A", "oxygen", @now, today) catch _ { return }
       @speed = @panel.limit
     }
     :close => _ = @panel.close(left.id, "A")
@@ -178,7 +179,7 @@ fn Fill.make(edit self, move: Move, edit rng: random.Rng) {
     }
   }
 
-  _ = @panel.expire(@now)
+  _ = @panel.expire(@now, today)
 }
 
 test "however late its readings arrive, a fill at the limit stops by the rated pressure" (
@@ -208,8 +209,8 @@ test "however its record changes, a fill at the limit stops by the recorded rati
       if rng.below(5) == 0 {
         bars = min(fill.real / real_per_bar + rng.below(4), 300)
         rated = Pressure.of(Bar.units(bars * 100)) else panic("it's at most 300 bar")
-        inspection = Inspection { rated, due: Moment.epoch() + 1h, inspector: "ann" }
-        _ = fill.panel.inspect("A", inspection, true, fill.now)
+        inspection = Inspection { rated, due: today + 1h, inspector: "ann" }
+        _ = fill.panel.inspect("A", inspection, true, fill.now, today)
       }
 
       before = fill.real
@@ -217,4 +218,19 @@ test "however its record changes, a fill at the limit stops by the recorded rati
       expect fill.real == before or fill.real <= bars * real_per_bar
     }
   }
+}
+
+test "the next due time is the earliest of the cylinders that are filling" {
+  var panel = new_panel()
+  dues: List<(Serial, Duration)> = [("A", 3s), ("B", 2s), ("C", 1s), ("ELSEWHERE", 1s)]
+  for (serial, wait) in dues {
+    inspection = Inspection { rated: 200, due: today + wait, inspector: "ann" }
+    _ = panel.inspect(serial, inspection, true, start, today)
+  }
+
+  for serial in ["A", "B", "C", "NO-RECORD"] { panel.start_fill(serial) }
+  _ = panel.close(left.id, "C")
+  expect panel.next_due() == today + 2s
+  expect panel.expire(start + 2s, today + 2s).map(closing => closing.serial) == ["B"]
+  expect panel.next_due() == today + 3s
 }

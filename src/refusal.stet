@@ -17,6 +17,7 @@ pub table Refusal    | explanation: Str {
   unknown_bank       | "the panel has no such bank"
   already_open       | "a bank is already open onto that cylinder"
   no_record          | "that cylinder has no inspection record"
+  overdue            | "that cylinder's inspection is overdue"
   not_clean          | "gas over 40% oxygen needs an oxygen-clean cylinder"
   full               | "that cylinder is at its rated pressure"
   needs_reading      | "send a reading first, since the last one is out of date"

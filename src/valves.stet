@@ -12,6 +12,7 @@ pub table CloseReason | has_notice: Bool {
   silent              | true   // No reading came in time.
   near_rated          | true   // A fill at the limit could now have reached the rating.
   not_clean           | true   // Staff withdrew the clean mark while rich gas was flowing.
+  overdue             | true   // The cylinder's inspection fell due.
 }
 
 pub port Valves {
