@@ -6,7 +6,7 @@
 // Fills are timed by `now`, which never jumps. Only due times go by `utc`, the server's clock.
 must only panic explicitly
 
-import ./inspection { Inspection }
+import ./inspection { Inspection, Requirement, needs_record }
 import ./refusal { Refusal }
 import ./sessions { Client }
 import ./units { Bank, FillLimit, Pressure }
@@ -153,6 +153,7 @@ fn lower_rating(said_rated: Pressure, inspection: Inspection?) -> Pressure {
 pub fn Cylinder.open(
   edit self,
   bank: Bank,
+  required: Requirement?,
   limit: FillLimit,
   max_silence: Duration,
   now: MonotonicTime,
@@ -162,7 +163,8 @@ pub fn Cylinder.open(
   spec is_fresh = not old @needs_reading and now - old @read_at < max_silence
   spec has_room = is_fresh and (old self).sure_room(now) > 0
   spec is_fit = not (old self).is_overdue(utc) and (old @is_clean or bank.oxygen <= 40)
-  spec is_ready = old @valve is none and is_fit and has_room
+  spec is_known = old @inspection is not none or not needs_record(bank, required)
+  spec is_ready = old @valve is none and is_known and is_fit and has_room
   claim succeeds == (is_ready and (old self).is_within_limit(limit, now))
 
   // It's told to wait only if it has risen too fast, and there's no other reason to refuse.
@@ -171,6 +173,7 @@ pub fn Cylinder.open(
   claim if fails { identical(self, old self) }
 
   if @valve is not none { fail Refusal.already_open }
+  if @inspection is none and needs_record(bank, required) { fail Refusal.no_record }
   if @is_due_by(utc) { fail Refusal.overdue }
   if bank.is_rich() and not @is_clean { fail Refusal.not_clean }
   if @pressure >= @rated { fail Refusal.full }
@@ -333,11 +336,21 @@ fn Cylinder.reason_to_stop(
   if @unseen + valve.most_flow(now) >= rise(@pressure, rated) { :near_rated } else { none }
 }
 
-pub fn Cylinder.forget(edit self) {
-  claim @inspection is none and @valve == old @valve
+pub fn Cylinder.forget(edit self, required: Requirement?, now: MonotonicTime) -> Closed? {
+  // Gas that needs a record is shut off, and any other fill carries on.
+  claim @inspection is none
+  claim @allows_for_flow(old self, now)
+  claim if old @valve is some(valve) and needs_record(valve.bank, required) {
+    @valve is none and result == Closed { bank: valve.bank, reason: :no_record }
+  } else {
+    @valve == old @valve and result is none
+  }
 
+  is_forbidden = @valve is some(valve) and needs_record(valve.bank, required)
+  closed = if is_forbidden { @cut_off(:no_record, now) } else { none }
   @inspection = none
   @rated = @said_rated
+  closed
 }
 
 // A lower limit doesn't put off the deadline, since the gas may still be flowing at the old one.

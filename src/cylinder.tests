@@ -14,14 +14,21 @@ fn cylinder_at(pressure: Pressure) -> Cylinder {
 // The same, with air flowing into it since time 0.
 fn filling_from(pressure: Pressure) -> Cylinder {
   var cylinder = cylinder_at(pressure)
-  cylinder.open(air, 20, 10s, at(0s), today)
+  cylinder.open(air, none, 20, 10s, at(0s), today)
   cylinder
 }
 
 test "40% oxygen isn't rich, and 40.1% is" {
   var cylinder = cylinder_at(50)
-  expect cylinder.open(Bank { name: "rich", oxygen: 40.1 }, 20, 10s, at(0s), today) fails :not_clean
-  cylinder.open(Bank { name: "lean", oxygen: 40 }, 20, 10s, at(0s), today)
+  expect cylinder.open(
+    Bank { name: "rich", oxygen: 40.1 },
+    none,
+    20,
+    10s,
+    at(0s),
+    today,
+  ) fails :not_clean
+  cylinder.open(Bank { name: "lean", oxygen: 40 }, none, 20, 10s, at(0s), today)
 }
 
 test "a rise at exactly the limit is allowed, and one that is a microsecond faster isn't" {
@@ -40,16 +47,16 @@ test "with no time between two readings, only a rise is too fast" {
 test "the time before a valve opened doesn't excuse a fast rise" {
   var cylinder = cylinder_at(50)
   expect cylinder.report(50, 20, at(0s)) is none
-  cylinder.open(air, 20, 2h, at(1h), today)
+  cylinder.open(air, none, 20, 2h, at(1h), today)
   expect cylinder.report(55, 20, at(1h + 1s))?.reason == :too_fast
 }
 
 test "a reading that closes a valve isn't enough to open it again, and the next one is" {
   var cylinder = filling_from(50)
   expect cylinder.report(60, 20, at(1s))?.reason == :too_fast
-  expect cylinder.open(air, 20, 10s, at(1s), today) fails :needs_reading
+  expect cylinder.open(air, none, 20, 10s, at(1s), today) fails :needs_reading
   expect cylinder.report(60, 20, at(30s)) is none
-  cylinder.open(air, 20, 10s, at(30s), today)
+  cylinder.open(air, none, 20, 10s, at(30s), today)
 }
 
 test "the wait ends at the moment when the limit then in force allows for the rise" {
@@ -57,16 +64,16 @@ test "the wait ends at the moment when the limit then in force allows for the ri
   expect cylinder.report(51, 20, at(3s)) is none
   _ = cylinder.close(:asked)
   expect cylinder.report(53, 20, at(4s)) is none
-  expect cylinder.open(air, 20, 10s, at(9s - 1us), today) fails :too_fast
-  expect cylinder.open(air, 19, 10s, at(9s), today) fails :too_fast
-  cylinder.open(air, 20, 10s, at(9s), today)
+  expect cylinder.open(air, none, 20, 10s, at(9s - 1us), today) fails :too_fast
+  expect cylinder.open(air, none, 19, 10s, at(9s), today) fails :too_fast
+  cylinder.open(air, none, 20, 10s, at(9s), today)
 }
 
 test "a reading is too old to open on from the moment when the silence allowed is over" {
   var cylinder = cylinder_at(50)
-  expect cylinder.open(air, 20, 10s, at(10s), today) fails :needs_reading
+  expect cylinder.open(air, none, 20, 10s, at(10s), today) fails :needs_reading
   expect cylinder.report(50, 20, at(10s)) is none
-  cylinder.open(air, 20, 10s, at(20s - 1us), today)
+  cylinder.open(air, none, 20, 10s, at(20s - 1us), today)
 }
 
 test "a valve closes at the moment when it has had no reading for too long" {
@@ -125,17 +132,17 @@ test "a reading that was on its way as a lower rating closed the valve doesn't o
   var cylinder = filling_from(100)
   expect cylinder.inspect(rated_for(101), false, at(4s), today)?.reason == :near_rated
   expect cylinder.report(100.1, 20, at(4s)) is none
-  expect cylinder.open(air, 20, 10s, at(4s), today) fails :needs_reading
+  expect cylinder.open(air, none, 20, 10s, at(4s), today) fails :needs_reading
   expect cylinder.report(100.9, 20, at(5s)) is none
-  cylinder.open(air, 20, 10s, at(5s), today)
+  cylinder.open(air, none, 20, 10s, at(5s), today)
 }
 
 test "a cylinder is overdue from the very moment when it's due" {
   var cylinder = cylinder_at(50)
   due = rated_for(200).due
   expect cylinder.inspect(rated_for(200), false, at(0s), due) is none
-  expect cylinder.open(air, 20, 10s, at(0s), due) fails :overdue
-  cylinder.open(air, 20, 10s, at(0s), due - 1us)
+  expect cylinder.open(air, none, 20, 10s, at(0s), due) fails :overdue
+  cylinder.open(air, none, 20, 10s, at(0s), due - 1us)
   expect cylinder.expire(10s, at(1s), due - 1us) is none
   expect cylinder.expire(10s, at(1s), due)?.reason == :overdue
 }

@@ -2,7 +2,7 @@
 must only panic explicitly
 
 import time
-import ./units { Pressure, Serial }
+import ./units { Bank, Pressure, Serial }
 
 // The clean mark isn't in here, since CLEAN and UNCLEAN change it too.
 pub data Inspection { rated: Pressure, due: Moment, inspector: Text }
@@ -16,4 +16,17 @@ pub fn Record.line(self) -> Text {
   Inspection { rated, due, inspector } = @inspection
   mark = if @is_clean { "clean" } else { "unclean" }
   "{@serial} {rated} {mark} {time.Timestamp.of(due)} {inspector}\n"
+}
+
+// Which gas may only go into a cylinder that has a record.
+pub type Requirement = rich | all
+
+pub fn needs_record(bank: Bank, required: Requirement?) -> Bool {
+  claim result == (required == :all or (required == :rich and bank.oxygen > 40))
+
+  match required {
+    none => false
+    some(:rich) => bank.is_rich()
+    some(:all) => true
+  }
 }

@@ -1,4 +1,5 @@
 // fill-panel --listen HOST:PORT --bank NAME=PERCENT... [--silence 10s] [--data DIR]
+//   [--require-record rich|all]
 //
 // The interlock server for a dive shop's fill panel. README.md describes its protocol.
 // STATION_TOKENS and STAFF_TOKENS say who may sign in, as name:token pairs with commas between.
@@ -8,6 +9,7 @@ import system
 import tasks
 import server/config
 import server/saved_state
+import ./inspection { Requirement }
 import ./owner
 import ./panel { Setup }
 import ./records { database }
@@ -23,13 +25,14 @@ claim never uses valves.Valves except [owner.run]
 type Silence = Duration where 0s < it <= talk.station_idle_timeout
 
 data Options {
-  listen: net.Address,     // where stations and staff connect
-  banks: List<Text>,       // a bank and its percentage of oxygen, such as ean32=32
+  listen: net.Address,  // where stations and staff connect
+  banks: List<Text>,  // a bank and its percentage of oxygen, such as ean32=32
   silence: Silence = 10s,  // how long an open valve may go without a reading
-  data: cli.File?,         // the folder that holds the records, marks and limit (data by default)
+  data: cli.File?,  // the folder that holds the records, marks and limit (data by default)
+  require_record: Requirement?,  // which gas only goes into a cylinder that has a record
 }
 
-Options is cli.Cli { banks as "--bank" }
+Options is cli.Cli { banks as "--bank", require_record as "--require-record" }
 
 fn parse_bank(text: Str) -> Bank? {
   (name, percent) = text.cut('=')
@@ -87,7 +90,12 @@ TermOrHangup is Signal {
 fn main() {
   system.private_file_modes()
   options = cli.read<Options>("fill-panel")
-  setup = Setup { banks: parse_banks(options.banks), max_silence: options.silence }
+  setup = Setup {
+    banks: parse_banks(options.banks),
+    max_silence: options.silence,
+    require_record: options.require_record,
+  }
+
   tokens = read_tokens()
   data: Path = options.data?.path() else "data"
   with saved_state.Store = database.open_in(data),

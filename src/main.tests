@@ -14,8 +14,11 @@ const staff_tokens = "STAFF_TOKENS=ann:ann-0123456789abcdef,bob:bob-0123456789ab
 const arguments = "--listen 127.0.0.1:8090 --bank air=21 --bank ean40=40 --bank oxygen=100"
 
 // Runs a scenario in which the stations left and right have signed in, and so have Ann and Bob.
-fn with_server(scenario: fn()) {
-  settings = arguments.words().list() + [station_tokens, staff_tokens]
+fn with_server(scenario: fn()) { with_flags("", scenario) }
+
+fn with_flags(flags: Str, scenario: fn()) {
+  command = "{arguments} {flags}"
+  settings = command.words().list() + [station_tokens, staff_tokens]
   scenarios.run(main, settings: settings, () => {
     for station in ["left", "right"] { sign_in("STATION", station) }
     for person in ["ann", "bob"] { sign_in("STAFF", person) }
@@ -813,6 +816,47 @@ test "setting the clock back puts off a due time, and not a valve's deadline" {
     move_clock(-1h)
     expect receive("left", 9.7s) == ""
     expect receive("left", 400ms) == "CLOSED A silent"
+  })
+}
+
+test "--require-record keeps rich gas, or any gas, out of a cylinder that has no record" {
+  (required, lean_reply) = each(("rich", "OK"), ("all", "ERR no_record"))
+  with_flags("--require-record {required}", () => {
+    expect send("left", "REGISTER G 207 clean 50\nOPEN G oxygen") == "OK clean\nERR no_record"
+    expect send("ann", "INSPECT G 207 clean 2999-01-01") == "OK"
+    expect send("left", "OPEN G oxygen") == "OK"
+    expect send("ann", "FORGET G\nVALVES") == "OK\nOK 0"
+    expect receive("left") == "CLOSED G no_record"
+    expect send("left", "READING G 50\nOPEN G ean40") == "OK closed\n{lean_reply}"
+  })
+}
+
+test "removing a record lets a lean fill carry on, unless all gas needs one" {
+  (required, notice) = each(("rich", ""), ("all", "CLOSED A no_record"))
+  with_flags("--require-record {required}", () => {
+    expect send("ann", "INSPECT A 200 clean 2999-01-01") == "OK"
+    start_fill("left", "A", "ean40")
+    expect send("ann", "FORGET A") == "OK"
+    expect receive("left") == notice
+  })
+}
+
+test "a missing record is refused after an open valve, and before an unclean or full cylinder" {
+  with_flags("--require-record rich", () => {
+    start_fill("left", "A", "air")
+    expect send("left", "OPEN A oxygen\nREGISTER B 200 unclean 200\nOPEN B oxygen")
+      == "ERR already_open\nOK unclean\nERR no_record"
+  })
+}
+
+test "the server won't start with any other value of --require-record" {
+  command = "{arguments} --require-record {each("some", "none", "RICH", "r", "")}"
+  settings = command.words().list() + [station_tokens, staff_tokens]
+  scenarios.run(main, autostart: false, settings: settings, () => {
+    since = checkpoint()
+    start([])
+    expect since.exit_codes() == [2]
+    expect not since.output().contains("listening")
   })
 }
 

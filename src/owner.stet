@@ -231,7 +231,9 @@ fn decide(edit panel: Panel, call: Call, now: MonotonicTime, utc: Moment) -> Ans
     is_staff_change(call, :inspect(serial, inspection, is_clean)) and (time, date) == (now, utc)
   }
 
-  claim before Panel.forget(_, serial) { is_staff_change(call, :forget(serial)) }
+  claim before Panel.forget(_, serial, time) {
+    is_staff_change(call, :forget(serial)) and time == now
+  }
 
   // Only staff set the limit.
   claim before Panel.set_limit(_, limit) { is_staff_change(call, :set_limit(limit)) }
@@ -361,7 +363,7 @@ fn apply(edit panel: Panel, person: Client, change: Change, now: MonotonicTime, 
       Log.line("staff member {person.name} recorded the inspection {record.line().trim_end()}")
     }
     :forget(serial) => {
-      panel.forget(serial)
+      if panel.forget(serial, now) is some(closing) { carry_out(closing) }
       Log.line("staff member {person.name} removed any record of {serial}")
     }
   }

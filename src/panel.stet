@@ -3,7 +3,7 @@ must only panic explicitly
 
 import ./cylinder { Base, Closed, Cylinder, Valve, rise_at_limit, rise_between }
 import ./departures { Departures }
-import ./inspection { Inspection, Record }
+import ./inspection { Inspection, Record, Requirement, needs_record }
 import ./refusal { Refusal }
 import ./sessions { Client, SessionId }
 import ./units { Bank, FillLimit, Pressure, Serial }
@@ -14,6 +14,7 @@ const max_cylinders = 1_000  // Far more whips than any shop has.
 pub data Setup {
   banks: List<Bank>,
   max_silence: Duration,  // How long an open valve may go without a reading.
+  require_record: Requirement? = none,
 }
 
 pub type Panel {
@@ -30,6 +31,13 @@ pub type Panel {
 
   // A cylinder on a whip goes by its record as it is now.
   claim every serial, cylinder in @cylinders { cylinder.inspection == @inspections.get(serial) }
+
+  // Gas that needs a record never flows into a cylinder without one.
+  claim every serial, cylinder in @cylinders {
+    if cylinder.valve is some(valve) and needs_record(valve.bank, @setup.require_record) {
+      @inspections.has(serial)
+    }
+  }
 
   // Each open valve's deadline allows for the limit that is in force.
   claim every _, cylinder in @cylinders {
@@ -70,7 +78,7 @@ pub type Panel {
   // Only INSPECT and FORGET change a record's rating, due time or inspector.
   claim every method except [inspect, forget] { identical(@inspections, old @inspections) }
 
-  // Only staff change the limit, and nobody changes the banks or the time allowed for a reading.
+  // Only staff change the limit, and nobody changes the setup.
   claim every method except [set_limit] { @limit == old @limit }
   claim every method { identical(@setup, old @setup) }
 
@@ -248,6 +256,7 @@ pub fn Panel.open(
       and (old @cylinders).get(serial) is some(was)
       and @setup.banks.first_where(each => each.name == bank_name) is some(named)
       and was.valve is none
+      and (@inspections.has(serial) or not needs_record(named, @setup.require_record))
       and not @is_overdue(serial, utc)
       and (was.is_clean or named.oxygen <= 40)
       and was.sure_room(now) > 0
@@ -264,7 +273,8 @@ pub fn Panel.open(
   }
 
   bank = @setup.banks.first_where(each => each.name == bank_name) else fail Refusal.unknown_bank
-  own_cylinder(edit @cylinders, station, serial).open(bank, @limit, @setup.max_silence, now, utc)
+  edit cylinder = own_cylinder(edit @cylinders, station, serial)
+  cylinder.open(bank, @setup.require_record, @limit, @setup.max_silence, now, utc)
   bank
 }
 
@@ -397,16 +407,18 @@ pub fn Panel.inspect(
   Closing.of(cylinder.station.id, serial, closed)
 }
 
-pub fn Panel.forget(edit self, serial: Serial) {
+pub fn Panel.forget(edit self, serial: Serial, now: MonotonicTime) -> Closing? {
   claim every other: Serial {
     @inspections.get(other) == if other == serial { none } else { (old @inspections).get(other) }
   }
 
-  claim @has_closed_just(old self, [])
+  claim @has_closed_just(old self, listed(result))
   claim @differs_only_in(old self, serial)
 
   @inspections.swap_remove(serial)
-  if edit @cylinders.get(serial) is some(cylinder) { cylinder.forget() }
+  edit cylinder = @cylinders.get(serial) else return none
+  closed = cylinder.forget(@setup.require_record, now)
+  Closing.of(cylinder.station.id, serial, closed)
 }
 
 pub fn Panel.record(self, serial: Serial) -> Record? {

@@ -13,6 +13,7 @@ pub table CloseReason | has_notice: Bool {
   near_rated          | true   // A fill at the limit could now have reached the rating.
   not_clean           | true   // Staff withdrew the clean mark while rich gas was flowing.
   overdue             | true   // The cylinder's inspection fell due.
+  no_record           | true   // Staff removed a record that this gas needs.
 }
 
 pub port Valves {
