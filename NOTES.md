@@ -39,6 +39,7 @@
 - A time has a capital `T` and `Z`, and no fraction, offset, leap second or `24:00:00`.
 - The inspector is the rest of a record's line, since a staff member's name may have spaces in it.
 - `RECORD` and `DUE` show what's in force, even if it isn't saved yet. `DUE` lists the records as they were at one moment.
+- There's no limit on the number of records. If memory is short, a long `DUE` waits for it, and may end in `BYE server_full`.
 - A change by staff takes effect before it's saved. After `ERR not_saved` it's still in force, but a restart may undo it.
 - While a change is being saved, that connection's next request waits, even if it's an `UNCLEAN`. Other staff don't wait, so one may give a mark back before another hears that it was withdrawn.
 - The panel holds 1,000 cylinders at most, and one station may take them all.

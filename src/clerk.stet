@@ -29,10 +29,12 @@ pub fn run() {
     last queue.pop<Unsaved> returned :ok(unsaved)
       and unsaved.ticket == ticket
       and last save(unsaved.change) returned outcome
-      and outcome == reply
+      and reply == :text(outcome)
   }
 
-  while queue.pop(inbox) is :ok(unsaved) { Calls.reply(unsaved.ticket, save(unsaved.change)) }
+  while queue.pop(inbox) is :ok(unsaved) {
+    Calls.reply(unsaved.ticket, :text(save(unsaved.change)))
+  }
 }
 
 fn save(change: Change) -> Text {

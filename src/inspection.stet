@@ -18,6 +18,14 @@ pub fn Record.line(self) -> Text {
   "{@serial} {rated} {mark} {time.Timestamp.of(due)} {inspector}\n"
 }
 
+// The reply to DUE.
+pub fn listing(records: [Record]) -> Text {
+  in_order = records.sorted_by(record => (record.inspection.due, record.serial[..]))
+  var text = "OK {records.size}\n"
+  for record in in_order { text.add(record.line()) }
+  text
+}
+
 // Which gas may only go into a cylinder that has a record.
 pub type Requirement = rich | all
 

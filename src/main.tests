@@ -860,6 +860,31 @@ test "the server won't start with any other value of --require-record" {
   })
 }
 
+test "staff see the records that are due, by due time and then serial" {
+  with_server(() => {
+    expect send("ann", "INSPECT H 300 clean 2999-01-01") == "OK"
+    expect send("ann", "INSPECT K 232 clean 2001-06-01") == "OK"
+    expect send("ann", "INSPECT J 207 unclean 2001-06-01T00:00:00Z") == "OK"
+    overdue = "J 207.00 unclean 2001-06-01T00:00:00Z ann\nK 232.00 clean 2001-06-01T00:00:00Z ann"
+    expect send("ann", "DUE") == "OK 2\n{overdue}"
+    expect send("ann", "DUE 2999-01-01")
+      == "OK 3\n{overdue}\nH 300.00 clean 2999-01-01T00:00:00Z ann"
+    expect send("ann", "DUE 2001-05-31T23:59:59Z") == "OK 0"
+  })
+}
+
+test "plain DUE goes by the clock, and lists what is in force before it's saved" {
+  with_server(() => {
+    soon = whole_second_in(2s)
+    set_disk_fault(:slow(5s))
+    expect write_bytes("bob", "INSPECT A 207 clean {soon}\n", 100ms).bytes().is_empty()
+    expect send("ann", "DUE") == "OK 0"
+    wait(2s)
+    expect send("ann", "DUE\nPING") == "OK 1\nA 207.00 clean {soon} bob\nOK"
+    expect receive("bob", 30s) == "OK"
+  })
+}
+
 test "an inspection with a bad date, or from a station, changes nothing" {
   with_server(() => {
     for due in ["2027-02-29", "2027-1-7", "2027-01-07T12:00:00", "3000-01-01"] {
@@ -867,7 +892,7 @@ test "an inspection with a bad date, or from a station, changes nothing" {
     }
 
     expect send("ann", "INSPECT L 207 clean 2028-02-29") == "OK"
-    for line in ["FORGET L", "INSPECT L 300 clean 2999-01-01"] {
+    for line in ["DUE", "FORGET L", "INSPECT L 300 clean 2999-01-01"] {
       expect send("left", line) == "ERR staff_only"
     }
 

@@ -12,11 +12,14 @@ import ./valves { Valves }
 
 pub data Call { client: Client, request: Request }
 
-// Each reply is the text to send to the client, after any notices that came before it.
-pub shared port Calls = mailbox.Mailbox<Call, Text>
+pub type Reply =
+  | text(Text)  // What to send to the client, after any notices that came before it.
+  | records(Frozen<List<Record>>)  // Sorting and wording these would hold up the owner.
+
+pub shared port Calls = mailbox.Mailbox<Call, Reply>
 
 // A change by staff takes effect at once, but isn't acknowledged until it's on disk.
-type Answer = reply(Text) | reply_once_saved(Change)
+type Answer = reply(Text) | list(Frozen<List<Record>>) | reply_once_saved(Change)
 
 // How many more times a valve has been opened than closed, by the calls that a claim can see.
 spec fn net_openings(serial: Serial, bank: Bank) -> Int {
@@ -178,7 +181,8 @@ fn answer(edit panel: Panel, ticket: mailbox.Ticket, call: Call, now: MonotonicT
   }
 
   match decided {
-    :reply(text) => Calls.reply(ticket, Sessions.take_notices(call.client.id) + text)
+    :reply(text) => Calls.reply(ticket, :text(Sessions.take_notices(call.client.id) + text))
+    :list(records) => Calls.reply(ticket, :records(records))
     :reply_once_saved(change) => clerk.save_and_reply(change, ticket)
   }
 }
@@ -321,6 +325,7 @@ fn decide_for_staff(
 ) -> Answer {
   match request {
     :list_valves => :reply(list_valves(panel))
+    :list_due(by) => :list(Frozen.of(panel.records_due_by(by else utc)))
     :show_limit => :reply("OK {panel.limit}\n")
     :change(change) => {
       apply(edit panel, person, change, now, utc)

@@ -27,7 +27,9 @@ fn with_owner(scenario: concurrent fn()) {
 // Returns none if the owner doesn't answer.
 fn ask(client: Client, line: Str) -> Text? {
   call = Call { client, request: protocol.parse(line, client.name) }
-  tasks.limit_waits(1s, () => mailbox.call(Calls, call)) catch _ { none }
+  reply = tasks.limit_waits(1s, () => mailbox.call(Calls, call)) catch _ { return none }
+  :text(text) = reply else panic("only DUE gets records")
+  text
 }
 
 test "a reading that comes just as its valve falls due is too late" {
@@ -107,6 +109,7 @@ fn Workshop.ask(edit self, client: Client, line: Str) -> Text {
   call = Call { client, request: protocol.parse(line, client.name) }
   match decide(edit @panel, call, @now, today) catch reason { :reply(reason.name) } {
     :reply(text) => text.trim()
+    :list(records) => inspection.listing(records.value).trim()
     :reply_once_saved(_) => "OK"
   }
 }

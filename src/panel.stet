@@ -425,6 +425,14 @@ pub fn Panel.record(self, serial: Serial) -> Record? {
   Record { serial, inspection: try @inspections.get(serial), is_clean: not @withdrawn.has(serial) }
 }
 
+// These are in no particular order.
+pub fn Panel.records_due_by(self, utc: Moment) -> List<Record> {
+  @inspections.filter_map((serial, inspection) => {
+    if not inspection.is_due_by(utc) { return none }
+    Record { serial, inspection, is_clean: not @withdrawn.has(serial) }
+  })
+}
+
 pub fn Panel.set_limit(edit self, limit: FillLimit) {
   claim @limit == limit
   claim @has_closed_just(old self, [])

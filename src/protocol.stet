@@ -15,7 +15,7 @@ pub type StationRequest =
   | reading(serial: Serial, pressure: Pressure)
   | bad_reading(serial: Serial)  // The owner has to hear of this too, so that it closes the valve.
 
-pub type StaffRequest = list_valves | show_limit | change(Change)
+pub type StaffRequest = list_valves | list_due(by: Moment?) | show_limit | change(Change)
 
 pub type Change =
   | mark_clean(Serial)
@@ -93,6 +93,8 @@ pub fn parse(line: [u8], sender: Str) -> Request {
     )
     ["FORGET", serial] => :staff(:change(:forget(parse_serial(serial))))
     ["RECORD", serial] => :show_record(parse_serial(serial))
+    ["DUE"] => :staff(:list_due(none))
+    ["DUE", by] => :staff(:list_due(parse_time(by)))
     [word, ..] if is_command(word) => fail Refusal.bad_arguments
     else => fail Refusal.unknown_command
   }
@@ -100,7 +102,7 @@ pub fn parse(line: [u8], sender: Str) -> Request {
 
 fn is_command(word: Str) -> Bool {
   word is "PING" | "REGISTER" | "UNREGISTER" | "OPEN" | "CLOSE" | "READING" | "VALVES" | "CLEAN"
-    | "UNCLEAN" | "LIMIT" | "INSPECT" | "FORGET" | "RECORD"
+    | "UNCLEAN" | "LIMIT" | "INSPECT" | "FORGET" | "RECORD" | "DUE"
 }
 
 pub fn refusal_line(reason: Refusal) -> Text { "ERR {reason.name} {reason.explanation}\n" }

@@ -59,10 +59,17 @@ test "a time in any other form, or in any other year, is refused" {
     "2028-01-07T17:30:éZ", "now",
   ] {
     expect parse_line("INSPECT A 200 clean {word}") fails :bad_date
+    expect parse_line("DUE {word}") fails :bad_date
   }
 }
 
 test "a request about records that has the wrong arguments is refused, and isn't unknown" {
-  line = each("INSPECT A 200 clean", "INSPECT A 200 maybe 2028-01-07", "FORGET", "RECORD A B")
+  line = each(
+    "INSPECT A 200 clean",
+    "INSPECT A 200 maybe 2028-01-07",
+    "FORGET",
+    "RECORD A B",
+    "DUE 2028-01-07 17:30:00",
+  )
   expect parse_line(line) fails :bad_arguments
 }

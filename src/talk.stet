@@ -1,16 +1,18 @@
 // Handles one connection: it signs the client in, and passes each request to the panel's owner.
+import cores
 import net
-import tasks
 import server/auth_throttle
 import server/config
 import server/listener
 import server/mailbox
+import ./inspection { Record }
 import ./owner { Call, Calls }
 import ./protocol
 import ./refusal { Refusal }
 import ./sessions { Session, Sessions }
 
 const max_line_size = 256
+const memory_per_record = 1_024  // To sort and word one, with the longest serial and inspector.
 pub const station_idle_timeout = 60s
 const staff_idle_timeout = 30m
 
@@ -18,7 +20,6 @@ pub const options: listener.Options = listener.Options {
   idle_timeout: station_idle_timeout,
   request_read_timeout: 30s,
   shutdown_timeout: 4s,
-  limits: tasks.Limits { cpu: :per_slice(10s), memory: 1 << 20 },
 }
 
 pub data Tokens { stations: config.Tokens, staff: config.Tokens }
@@ -71,8 +72,19 @@ fn serve_requests(edit connection: listener.Connection, session: Session) {
       fail listener.EndReason.draining  // A call only fails when the server is stopping.
     }
 
-    connection.send(reply)
+    match reply {
+      :text(text) => connection.send(text)
+      :records(records) => send_records(edit connection, records)
+    }
   }
+}
+
+// The work is done on another thread, since this one is also the owner's.
+fn send_records(edit connection: listener.Connection, records: Frozen<List<Record>>) {
+  connection.reserve_memory(records.size * memory_per_record)
+  text = cores.compute(() => Frozen.of(inspection.listing(records.value)))
+    else fail listener.EndReason.draining
+  connection.send(text.value)
 }
 
 pub fn send_goodbye(socket: net.Conn, reason: listener.EndReason) {
