@@ -304,7 +304,9 @@ pub fn Cylinder.inspect(
     some(_) if @is_overdue(utc) => :overdue
     some(valve) if not is_clean and valve.bank.oxygen > 40 => :not_clean
     some(_) if @pressure >= @rated => :full
-    some(_) if (old self).sure_room(now) <= rise_between(@rated, old @rated) => :near_rated
+    some(valve)
+      if (old self).sure_room(max(now, valve.since)) <= rise_between(@rated, old @rated) =>
+        :near_rated
     some(_) => none
   }
 
@@ -392,11 +394,12 @@ pub fn Cylinder.expire(
   now: MonotonicTime,
   utc: Moment,
 ) -> Closed? {
-  claim if @is_overdue(utc) {
-    @valve is none and (old @valve is none or result?.reason == :overdue)
+  claim if @valve is some(valve) {
+    now - valve.since < max_silence and @sure_room(now) > 0 and not @is_overdue(utc)
   }
 
-  claim if @valve is some(valve) { now - valve.since < max_silence and @sure_room(now) > 0 }
+  claim (result?.reason == :overdue) == (old @valve is not none and @is_overdue(utc))
+
   claim @allows_for_flow(old self, now)
 
   // No fill is cut short before one of those.
