@@ -167,6 +167,10 @@ pub fn Cylinder.open(
   spec is_ready = old @valve is none and is_known and is_fit and has_room
   claim succeeds == (is_ready and (old self).is_within_limit(limit, now))
 
+  // A missing record or an overdue one is refused next, after an open valve.
+  claim (fails Refusal.no_record) == (old @valve is none and not is_known)
+  claim (fails Refusal.overdue) == (old @valve is none and (old self).is_overdue(utc))
+
   // It's told to wait only if it has risen too fast, and there's no other reason to refuse.
   claim (fails Refusal.too_fast) == (is_ready and not (old self).is_within_limit(limit, now))
   claim if succeeds { @valve == Valve { bank, since: now, limit } }

@@ -148,6 +148,9 @@ fn answer(edit panel: Panel, ticket: mailbox.Ticket, call: Call, now: MonotonicT
   // What's overdue comes first, so a late reading can't keep a valve open.
   proved require panel.has_nothing_overdue(now, utc)
 
+  // Whatever the request, no gas is flowing into an overdue cylinder afterward.
+  claim panel.fills_nothing_overdue(utc)
+
   // A late call from a session that has ended would leave cylinders that nobody could remove.
   claim before decide(_, asked, time, date) {
     asked == call
@@ -252,6 +255,17 @@ fn decide(edit panel: Panel, call: Call, now: MonotonicTime, utc: Moment) -> Ans
       and result is :reply_once_saved(:withdraw_mark(serial) | :inspect(serial, _, false)) {
     panel.withdrawn.has(serial) and if panel.bank_onto(serial) is some(bank) { bank.oxygen <= 40 }
   }
+
+  // So is an inspection or a record's removal, and each valve that it forbids has closed.
+  claim if succeeds and result is :reply_once_saved(:inspect(serial, inspection, _)) {
+    panel.inspections.get(serial) == inspection and panel.obeys(serial, inspection, now, utc)
+  }
+
+  claim if succeeds and result is :reply_once_saved(:forget(serial)) {
+    not panel.inspections.has(serial)
+  }
+
+  claim if (old panel).fills_nothing_overdue(utc) { panel.fills_nothing_overdue(utc) }
 
   // A valve opens only as the panel decides.
   claim before Valves.open(serial, bank, _) { last Panel.open(serial: serial) returned bank }

@@ -32,6 +32,14 @@ pub type Panel {
   // A cylinder on a whip goes by its record as it is now.
   claim every serial, cylinder in @cylinders { cylinder.inspection == @inspections.get(serial) }
 
+  // Whatever its station said, no gas flows into a cylinder that has read its recorded rating.
+  claim every serial, cylinder in @cylinders {
+    if @inspections.get(serial) is some(recorded) {
+      cylinder.rated <= recorded.rated
+        and (cylinder.valve is none or cylinder.pressure < recorded.rated)
+    }
+  }
+
   // Gas that needs a record never flows into a cylinder without one.
   claim every serial, cylinder in @cylinders {
     if cylinder.valve is some(valve) and needs_record(valve.bank, @setup.require_record) {
@@ -88,6 +96,27 @@ spec fn Panel.is_clean(self, serial: Serial) -> Bool {
 
 spec fn Panel.is_overdue(self, serial: Serial, utc: Moment) -> Bool {
   @inspections.get(serial) is some(recorded) and utc >= recorded.due
+}
+
+pub spec fn Panel.fills_nothing_overdue(self, utc: Moment) -> Bool {
+  every serial: Serial {
+    not (@is_overdue(serial, utc) and @bank_onto(serial) is not none)
+  }
+}
+
+// That cylinder's valve is closed, unless its inspection leaves time and room for the fill.
+pub spec fn Panel.obeys(
+  self,
+  serial: Serial,
+  inspection: Inspection,
+  now: MonotonicTime,
+  utc: Moment,
+) -> Bool {
+  if @cylinders.get(serial) is some(cylinder) and cylinder.valve is some(valve) {
+    utc < inspection.due
+      and cylinder.rated <= inspection.rated
+      and cylinder.sure_room(max(now, valve.since)) > 0
+  }
 }
 
 spec fn Panel.base_of(self, serial: Serial) -> Base? {
@@ -396,6 +425,7 @@ pub fn Panel.inspect(
       == if other == serial { not is_clean } else { (old @withdrawn).has(other) }
   }
 
+  claim @obeys(serial, inspection, now, utc)
   claim @is_clean(serial) == (is_clean and (old @cylinders).has(serial))
   claim @has_closed_just(old self, listed(result))
   claim @differs_only_in(old self, serial)
@@ -427,6 +457,13 @@ pub fn Panel.record(self, serial: Serial) -> Record? {
 
 // These are in no particular order.
 pub fn Panel.records_due_by(self, utc: Moment) -> List<Record> {
+  // Each record that is due is listed once, just as RECORD shows it, and nothing else is.
+  claim every serial: Serial {
+    result.count(record => record.serial == serial) == if @is_overdue(serial, utc) { 1 } else { 0 }
+  }
+
+  claim every record in result { @record(record.serial) == record }
+
   @inspections.filter_map((serial, inspection) => {
     if not inspection.is_due_by(utc) { return none }
     Record { serial, inspection, is_clean: not @withdrawn.has(serial) }
