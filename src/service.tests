@@ -5,6 +5,7 @@ import settings
 import sim
 import system { FakeDisk, FakeEnv }
 import test_peers { Client, PeerEvent, Step, with_peers }
+import time
 import server/config
 import server/saved_state
 import ./gauges { Gauge, Gauges }
@@ -14,18 +15,22 @@ import ./valves { CloseReason, Valves }
 const port = 9000
 const banks: List<Bank> = [Bank { name: "air", oxygen: 21 }, Bank { name: "oxygen", oxygen: 100 }]
 
-const rated_bars = 200.0           // Of every cylinder.
+const rated_bars = 200.0           // What the stations say of every cylinder.
 const bars_per_second = 20.0 / 60  // The default limit.
 const max_silence = 2s
 const max_lateness = 10ms  // How long after a deadline the simulator may wake the owner.
 
 data Flow { serial: Text, bank: Bank, station: Text, opened: MonotonicTime }
 
+// What Ann wrote on a cylinder's label when she inspected it.
+data Label { rated_bars: F64, due: Moment }
+
 // The shop floor, which knows nothing of the panel's state.
 shared type Shop {
   flows: List<Flow> = [],  // The open valves.
   gauges: Gauges = Gauges(),
   unclean: Set<Text> = Set.of(["C"]),  // No station or staff member ever says that C is clean.
+  labels: Map<Text, Label> = Map(),
   history: List<Text> = [],
 }
 
@@ -47,6 +52,10 @@ fn Shop.set_unclean(edit self, serial: Str, is_unclean: Bool) {
   if is_unclean { @unclean.add(serial) } else { @unclean.swap_remove(serial) }
 }
 
+fn Shop.set_label(edit self, serial: Str, label: Label?) {
+  if label is some(written) { @labels[serial] = written } else { @labels.swap_remove(serial) }
+}
+
 fn Shop.note_step(edit self, station: Str, step: Step) {
   match step.action {
     :send(bytes) => for line in bytes.utf8_lossy().lines() {
@@ -65,6 +74,8 @@ fn is_safe() -> Bool {
     (flow.bank.oxygen <= 40 or not Valves.unclean.has(flow.serial))
       and Valves.flows.count(other => other.serial == flow.serial) == 1
       and keeps_to_its_gauge(flow)
+      and not (Valves.labels.get(flow.serial) is some(label)
+        and Clock.now() > label.due + max_lateness)
   })
 }
 
@@ -72,9 +83,10 @@ fn keeps_to_its_gauge(flow: Flow) -> Bool {
   gauge = Valves.gauges.known(flow.station, flow.serial) else return true
   bars = gauge.latest.bars else return false
   unwatched = Clock.monotonic() - max(flow.opened, gauge.latest.answered) - max_lateness
+  rating = min(Valves.labels.get(flow.serial)?.rated_bars else rated_bars, rated_bars)
   unwatched <= max_silence
-    and bars < rated_bars
-    and bars + unwatched.float_seconds() * bars_per_second <= rated_bars
+    and bars < rating
+    and bars + unwatched.float_seconds() * bars_per_second <= rating
     and not rose_too_fast(flow, gauge)
 }
 
@@ -137,23 +149,33 @@ fn wake_for(next: Step?) -> List<Step> {
 }
 
 // Something that Ann does, some time after the answer to what she did before.
-data Verdict { after_ms: Int, serial: Text, is_clean: Bool }
+data Verdict { after_ms: Int, serial: Text, is_clean: Bool, label: Label? = none }
 
-// A cylinder counts as unclean from when Ann hears OK to UNCLEAN until she sends CLEAN.
+fn Verdict.line(self) -> Text {
+  mark = if @is_clean { "clean" } else { "unclean" }
+  label = @label else return "{mark.upper_ascii()} {@serial}"
+  "INSPECT {@serial} {label.rated_bars} {mark} {time.Timestamp.of(label.due)}"
+}
+
+// A cylinder counts as unclean from when Ann hears OK to that until she says that it's clean. Its
+// label counts from when she hears OK until she sends the next.
 fn play_staff(
   event: PeerEvent,
   edit received: List<u8>,
   edit verdicts: Deque<Verdict>,
 ) -> List<Step> {
   if event.kind is :timer and verdicts.first() is some(verdict) {
-    if not verdict.is_clean { return [say(0, "UNCLEAN {verdict.serial}")] }
-    Valves.set_unclean(verdict.serial, false)
-    return [say(0, "CLEAN {verdict.serial}")]
+    if verdict.is_clean { Valves.set_unclean(verdict.serial, false) }
+    if verdict.label is not none { Valves.set_label(verdict.serial, none) }
+    return [say(0, verdict.line())]
   }
 
   reply = test_peers.read_line(edit received) else return []
   if reply != "OK ann" and verdicts.pop_front() is some(verdict) {
     if reply == "OK" and not verdict.is_clean { Valves.set_unclean(verdict.serial, true) }
+    if reply == "OK" and verdict.label is not none {
+      Valves.set_label(verdict.serial, verdict.label)
+    }
   }
 
   next = verdicts.first() else return []
@@ -276,6 +298,43 @@ fn random_fill(name: Str, serial: Str) -> Client {
 test "however cylinders fill, no valve stays open past the limit, the rating or a silence" {
   simulate(() => {
     _ = run_shop([random_fill("left", "A"), random_fill("right", "B")], [])
+  })
+
+  expect Valves.flows.is_empty()
+}
+
+// Keeps trying to fill one cylinder from 50 bar, and sometimes takes it off and puts it back.
+fn persistent_station(name: Str, serial: Str) -> Client {
+  steps = List.filled_by(8, _ => {
+    first = sim.one_of(["PING", "PING", "UNREGISTER {serial}"])
+    fill = "REGISTER {serial} 200 clean 50\nREADING {serial} 50\nOPEN {serial} oxygen"
+    say(sim.one_of([50, 700, 1_100]), "{first}\n{fill}")
+  })
+
+  station(name, steps)
+}
+
+// It may be due already or in the middle of a fill, and may leave little room or none.
+fn random_inspection() -> Verdict {
+  label = Label {
+    rated_bars: sim.one_of([50.0, 50.2, 207.0, 207.0]),
+    due: Clock.now().round_up(1s) + sim.one_of([-1h, 1s, 2s, 3s, 4s, 1h]),
+  }
+
+  Verdict {
+    after_ms: sim.one_of([1, 200, 1_000]),
+    serial: sim.one_of(["A", "B"]),
+    is_clean: Sim.below(4) > 0,
+    label,
+  }
+}
+
+test "whatever is inspected when, no gas flows past a recorded rating or a due time" {
+  simulate(() => {
+    _ = run_shop(
+      [persistent_station("left", "A"), persistent_station("right", "B")],
+      List.filled_by(6, _ => random_inspection()),
+    )
   })
 
   expect Valves.flows.is_empty()
