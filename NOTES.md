@@ -35,6 +35,7 @@
 - `OPEN` checks `already_open`, `no_record`, `overdue` and `not_clean` in that order, and then the pressure.
 - A closing by `INSPECT`, `FORGET` or a due time sends one notice, with the first that applies of `no_record`, `overdue`, `not_clean`, `full` and `near_rated`. The cylinder keeps its base.
 - Due times go by the server's clock alone. If it's set forward, the server notices at the next request from anyone or the next deadline of any valve. If it's set back before a due time, that cylinder isn't overdue any more.
+- A record overrules the rating that a station gives, and not its readings, which are still believed.
 - Forgetting an overdue record lets its cylinder fill like any other without one.
 - A time has a capital `T` and `Z`, and no fraction, offset, leap second or `24:00:00`.
 - The inspector is the rest of a record's line, since a staff member's name may have spaces in it.

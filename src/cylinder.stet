@@ -403,7 +403,6 @@ pub fn Cylinder.expire(
   }
 
   claim (result?.reason == :overdue) == (old @valve is not none and @is_overdue(utc))
-
   claim @allows_for_flow(old self, now)
 
   // No fill is cut short before one of those.

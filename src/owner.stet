@@ -118,7 +118,7 @@ pub fn run(take panel: Panel) {
   Calls.close()
 }
 
-// Closes the valves that are overdue, and those of the sessions that have ended.
+// Closes the valves whose deadline or due time has come, and those of the sessions that have ended.
 fn catch_up(edit panel: Panel, now: MonotonicTime, utc: Moment) {
   claim panel.has_nothing_overdue(now, utc)
   claim valves_followed(old panel, panel)
