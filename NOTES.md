@@ -1,24 +1,32 @@
 # Notes
 
+## Open questions
+- **Should `--gauge-step` stop a fill a step short of the rating?** The ticket only speaks of `too_fast`. But a gauge that drops what's left over reads 205 at a real 209, with 5 bar steps, so going by the reading alone would break rules 5 and 11. For now the rating allows for the step too: with 1 bar steps, a 207 bar cylinder stops when it reads 206.
+
 ## Rules that must always hold
 1. Gas richer than 40% oxygen never flows into a cylinder that isn't marked oxygen-clean.
 2. By the time staff are told that a clean mark is withdrawn, any rich-gas valve onto that cylinder is closed, and a restart won't bring the mark back.
-3. A reading that has risen faster than the limit closes the cylinder's valve.
+3. A reading that has risen faster than the limit, by more than `--gauge-step` can explain, closes the cylinder's valve.
 4. No cylinder is open to two banks at once.
 5. No cylinder is filled past its rated pressure.
 6. No valve stays open for a station that has gone silent or gone away.
-7. No valve opens onto a cylinder that has risen faster than the limit since its base.
+7. No valve opens onto a cylinder that has risen faster than the limit since its base, by more than `--gauge-step` can explain.
 8. A cylinder whose readings keep within the limit never has to wait.
 9. No valve opens on a reading that is as old as `--silence`.
 10. No gas flows into a cylinder whose inspection is overdue.
 11. Nothing that a station says gets a cylinder filled past its recorded rating.
 12. By the time staff get `OK`, every valve that their change forbids is closed, and a restart won't undo the change.
+13. A fill that really keeps within the limit is never stopped or held back as too fast because of its gauge's steps.
+14. With a step of 0, the default, every rule takes a reading to be the real pressure.
 
 ## Other rules
 - A cylinder is on one whip at a time, and only the connection that registered it may use it. After a broken link, it's free once the old connection ends or times out.
 - A station's word makes a cylinder clean, each time it registers it, unless staff have withdrawn the mark. Only staff can undo a withdrawal. So a station can correct its own `unclean` by registering again, and its `unclean` is believed even if staff marked the cylinder clean earlier.
-- Readings carry no timestamps, so each is taken to be as old as it can be. A fill that's slower than the limit may stop short of the rating: by up to two thirds of a bar, with a reading each second and a limit of 20.
-- The rate is measured from one reading to the next, by when they reach the server, with no smoothing. Readings that the network bunches together can close a valve on a fill that's within the limit.
+- Readings carry no timestamps, so each is taken to be as old as it can be. A fill that's slower than the limit may stop short of the rating: by up to two thirds of a bar, with a reading each second and a limit of 20, and by `--gauge-step` more.
+- The rate is measured by when readings reach the server, with no smoothing. Readings that the network bunches together can close a valve on a fill that's within the limit.
+- A step is allowed once over any run of readings, and not once for each. A rise of exactly the limit plus a step is allowed. What a fill has used of that step comes back as it falls behind the limit, and not by closing, reopening or registering again.
+- A valve that opens after a wait, or on any reading that needed the time since its base, starts with a whole step, so that the new fill isn't stopped for the old rise. What it uses of that counts toward the cylinder's next wait.
+- A reading that is under the rating by no more than `--gauge-step` closes the valve as `near_rated`, unless it's too fast, and `OPEN` on it gets `ERR full`.
 - After a valve closes or a reading is unreadable, the cylinder needs a new reading before a valve opens onto it. The reading that closed the valve doesn't count. After `silent`, `near_rated` or any closing by staff or a due time, a cylinder near its rating may need two, since the first may have been on its way already.
 - Once the latest reading arrived `--silence` ago or more, `OPEN` gets `ERR needs_reading`. The pressure in `REGISTER` counts as a reading.
 - The first reading after a valve opens is timed from the opening. A reading with no valve open is just recorded.
