@@ -3,13 +3,17 @@
 // A reading doesn't say when it was taken, and the network may have held it up. All that's known is
 // that the station took it after the reply to its last request about the cylinder.
 //
+// A gauge moves in steps, so two readings can't show the rate by themselves. Allowing a step for
+// each would let a station that reads often enough fill at any rate. So the readings are held under
+// a ceiling, which rises at the limit and is never more than a step above the last of them.
+//
 // Fills are timed by `now`, which never jumps. Only due times go by `utc`, the server's clock.
 must only panic explicitly
 
 import ./inspection { Inspection, Requirement, needs_record }
 import ./refusal { Refusal }
 import ./sessions { Client }
-import ./units { Bank, FillLimit, Pressure }
+import ./units { Bank, FillLimit, GaugeStep, Pressure }
 import ./valves { CloseReason }
 
 const micros_per_minute = 60_000_000
@@ -20,15 +24,20 @@ pub type Rise = Int where 0 <= it <= max_rise
 
 const max_rise = 1_000 * micros_per_minute  // No cylinder has room for more.
 
+// The most that a cylinder can really hold if it has kept within the limit, as a rise from empty.
+pub type Ceiling = Int where 0 <= it <= max_ceiling
+
+const max_ceiling = 1_005 * micros_per_minute  // The highest reading, and the largest step.
+
 pub data Valve {
   bank: Bank,
   since: MonotonicTime,  // When it opened or had its latest reading, whichever is later.
   limit: FillLimit,      // The highest limit that has been in force since then.
 }
 
-// What a rise is measured from: the last reading that left a valve open, or the one on which a
-// valve last opened, timed from that opening.
-pub data Base { pressure: Pressure, since: MonotonicTime }
+// What a rise is measured from: the ceiling at the last reading that left a valve open, or at the
+// last opening. With a step of 0, that's just the reading.
+pub data Base { ceiling: Ceiling, since: MonotonicTime }
 
 // When an open valve has to close unless a reading comes first, and why.
 pub data Deadline { at: MonotonicTime, reason: CloseReason }
@@ -43,6 +52,7 @@ pub type Cylinder {
   pub readonly rated: Pressure,  // The rating that is in force.
   pub readonly is_clean: Bool,
   pub readonly pressure: Pressure,      // The latest gauge reading.
+  pub readonly step: GaugeStep,         // How much a reading may have dropped.
   pub readonly read_at: MonotonicTime,  // When that reading arrived.
   pub readonly valve: Valve? = none,    // The one valve that is open onto it, if any is.
   pub readonly base: Base?,             // It has none until a valve has been open onto it.
@@ -67,13 +77,21 @@ pub type Cylinder {
   }
 
   // The base follows the readings while a valve is open, and never moves while it's closed.
-  claim if @valve is some(open) { @base == Base { pressure: @pressure, since: open.since } }
+  claim if @valve is some(open) {
+    @base is some(base)
+      and base.since == open.since
+      and rise_between(0, @pressure) <= base.ceiling <= @most_behind(@pressure)
+  }
+
   claim every method {
     if @valve is none { @base == old @base }
   }
 
-  // Its station and the rating that it gave never change, and only staff change its record.
-  claim every method { @said_rated == old @said_rated and @station == old @station }
+  // Its station, its step and its station's rating never change, and only staff change its record.
+  claim every method {
+    @said_rated == old @said_rated and @station == old @station and @step == old @step
+  }
+
   claim every method except [inspect, forget] {
     @inspection == old @inspection and @rated == old @rated
   }
@@ -114,8 +132,13 @@ pub spec fn Cylinder.sure_room(self, now: MonotonicTime) -> Int {
 // The latest reading is no further above the base than the limit allows for the time since then.
 pub spec fn Cylinder.is_within_limit(self, limit: FillLimit, now: MonotonicTime) -> Bool {
   if @base is some(base) {
-    rise_between(base.pressure, @pressure) <= rise_at_limit(limit, now - base.since)
+    rise_between(0, @pressure) <= base.ceiling + rise_at_limit(limit, now - base.since)
   }
+}
+
+// The most that the real pressure can be when the gauge shows that reading.
+pub spec fn Cylinder.most_behind(self, reading: Pressure) -> Int {
+  rise_between(0, reading) + rise_between(0, @step)
 }
 
 pub spec fn Cylinder.is_overdue(self, utc: Moment) -> Bool {
@@ -135,11 +158,12 @@ pub fn Cylinder.new(
   inspection: Inspection?,
   is_clean: Bool,
   pressure: Pressure,
+  step: GaugeStep,
   base: Base?,
   now: MonotonicTime,
 ) -> Cylinder {
   rated = lower_rating(said_rated, inspection)
-  Cylinder { station, said_rated, inspection, rated, is_clean, pressure, read_at: now, base }
+  Cylinder { station, said_rated, inspection, rated, is_clean, pressure, step, read_at: now, base }
 }
 
 fn lower_rating(said_rated: Pressure, inspection: Inspection?) -> Pressure {
@@ -193,7 +217,7 @@ pub fn Cylinder.open(
   if @is_too_fast(@pressure, limit, now) { fail Refusal.too_fast }
 
   @valve = Valve { bank, since: now, limit }
-  @base = Base { pressure: @pressure, since: now }
+  @base = @next_base(@pressure, limit, now)
 }
 
 // Closes the valve in answer to its station, which will take its next reading afterward.
@@ -227,8 +251,9 @@ pub fn Cylinder.report(
   // A valve stays open exactly when the reading is under the rating, and rose within the limit.
   claim (@valve is not none)
     == (old @valve is some(valve)
+      and old @base is some(base)
       and pressure < @rated
-      and rise_between(old @pressure, pressure) <= rise_at_limit(limit, now - valve.since))
+      and rise_between(0, pressure) <= base.ceiling + rise_at_limit(limit, now - valve.since))
   claim @pressure == pressure and @read_at == now
   claim if @valve is some(valve) { valve.since == now and valve.limit == limit }
 
@@ -254,7 +279,7 @@ pub fn Cylinder.report(
     seen = max(rise(@pressure, pressure) - @unseen, 0)
     @unseen = (valve.most_flow(now) - seen).clamp(0, rise(pressure, @rated))
     @valve = Valve { ..valve, since: now, limit }
-    @base = Base { pressure, since: now }
+    @base = @next_base(pressure, limit, now)
   } else if not @needs_reading {
     @unseen = 0
   }
@@ -432,7 +457,18 @@ fn Cylinder.broken_rule(
 
 fn Cylinder.is_too_fast(self, pressure: Pressure, limit: FillLimit, now: MonotonicTime) -> Bool {
   base = @base else return false
-  rise(base.pressure, pressure) > i128((now - base.since).micros()) * limit
+  rise(0, pressure) > base.ceiling_at(limit, now)
+}
+
+// The base once a valve has opened or stayed open on that reading.
+fn Cylinder.next_base(self, pressure: Pressure, limit: FillLimit, now: MonotonicTime) -> Base {
+  highest = rise(0, pressure) + rise(0, @step)
+  base = @base else return Base { ceiling: highest, since: now }
+  Base { ceiling: Int(base.ceiling_at(limit, now).clamp(0, highest)), since: now }
+}
+
+fn Base.ceiling_at(self, limit: FillLimit, now: MonotonicTime) -> i128 {
+  i128((now - @since).micros()) * limit + @ceiling
 }
 
 // This is in the units of a Rise, and is negative for a fall.

@@ -1,4 +1,5 @@
 import ./sessions { SessionId }
+import ./units { Bar }
 
 const air = Bank { name: "air", oxygen: 21 }
 const today = Moment.epoch()
@@ -6,14 +7,14 @@ const today = Moment.epoch()
 fn at(time: Duration) -> MonotonicTime { MonotonicTime.distant_past() + time }
 
 // A cylinder that's rated for 200 bar, and isn't clean. It was read at time 0.
-fn cylinder_at(pressure: Pressure) -> Cylinder {
+fn cylinder_at(pressure: Pressure, step: GaugeStep = 0) -> Cylinder {
   station = Client { id: SessionId(1), role: :station, name: "left" }
-  Cylinder(station, 200, none, false, pressure, none, at(0s))
+  Cylinder(station, 200, none, false, pressure, step, none, at(0s))
 }
 
 // The same, with air flowing into it since time 0.
-fn filling_from(pressure: Pressure) -> Cylinder {
-  var cylinder = cylinder_at(pressure)
+fn filling_from(pressure: Pressure, step: GaugeStep = 0) -> Cylinder {
+  var cylinder = cylinder_at(pressure, step)
   cylinder.open(air, none, 20, 10s, at(0s), today)
   cylinder
 }
@@ -151,4 +152,29 @@ test "a valve that is both overdue and past its deadline closes as overdue" {
   var cylinder = filling_from(199)
   expect cylinder.inspect(rated_for(200), false, at(0s), today) is none
   expect cylinder.expire(10s, at(10s), today + 1h)?.reason == :overdue
+}
+
+test "a rise of exactly the limit and a step is allowed, and one that is a microsecond faster isn't" {
+  var on_time = filling_from(50, step: 1), early = filling_from(50, step: 1)
+  expect on_time.report(51, 20, at(0s)) is none
+  expect on_time.report(52, 20, at(3s)) is none
+  expect early.report(52, 20, at(3s - 1us))?.reason == :too_fast
+}
+
+// At 24 bar a minute, it gains a sixth of a bar on the limit with each step.
+test "a fill that is just over the limit is stopped once it's more than a step ahead" {
+  var cylinder = filling_from(50, step: 1)
+  for steps in 1..=6 {
+    expect cylinder.report(Bar.units(5_000 + steps * 100), 20, at(2.5s * steps)) is none
+  }
+
+  expect cylinder.report(57, 20, at(17.5s))?.reason == :too_fast
+}
+
+test "a slow fill earns its step back, and never more than one" {
+  var cylinder = filling_from(50, step: 1)
+  expect cylinder.report(51, 20, at(0s)) is none
+  expect cylinder.report(51, 20, at(9s)) is none
+  expect cylinder.report(52, 20, at(9s)) is none
+  expect cylinder.report(52.01, 20, at(9s))?.reason == :too_fast
 }

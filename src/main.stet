@@ -1,5 +1,5 @@
 // fill-panel --listen HOST:PORT --bank NAME=PERCENT... [--silence 10s] [--data DIR]
-//   [--require-record rich|all]
+//   [--require-record rich|all] [--gauge-step BAR]
 //
 // The interlock server for a dive shop's fill panel. README.md describes its protocol.
 // STATION_TOKENS and STAFF_TOKENS say who may sign in, as name:token pairs with commas between.
@@ -15,7 +15,7 @@ import ./panel { Setup }
 import ./records { database }
 import ./service
 import ./talk
-import ./units { Bank, BankName, OxygenShare, Percent }
+import ./units { Bank, BankName, GaugeStep, OxygenShare, Percent }
 import ./valves
 
 // Only the owner moves a valve, so its claims cover every movement.
@@ -30,9 +30,12 @@ data Options {
   silence: Silence = 10s,  // how long an open valve may go without a reading
   data: cli.File?,  // the folder that holds the records, marks and limit (data by default)
   require_record: Requirement?,  // which gas only goes into a cylinder that has a record
+  gauge_step: GaugeStep = 0,  // the step of the coarsest gauge, in bar
 }
 
-Options is cli.Cli { banks as "--bank", require_record as "--require-record" }
+Options is cli.Cli {
+  banks as "--bank", require_record as "--require-record", gauge_step as "--gauge-step"
+}
 
 fn parse_bank(text: Str) -> Bank? {
   (name, percent) = text.cut('=')
@@ -94,6 +97,7 @@ fn main() {
     banks: parse_banks(options.banks),
     max_silence: options.silence,
     require_record: options.require_record,
+    gauge_step: options.gauge_step,
   }
 
   tokens = read_tokens()

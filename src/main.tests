@@ -957,3 +957,102 @@ test "whatever fails, a record stays forgotten once that is acknowledged" {
       or (record == "OK A 207.00 clean 2999-01-01T00:00:00Z ann" and not replies.contains("OK"))
   })
 }
+
+// ## Gauges that move in steps
+
+test "a gauge's first step isn't too fast, and staff see the reading as it was sent" {
+  (reading, listed) = each(("51", "51.00"), ("50.37", "50.37"))
+  with_flags("--gauge-step 1", () => {
+    expect send("left", "REGISTER A 207 clean 50\nOPEN A air\nREADING A {reading}")
+      == "OK clean\nOK\nOK open"
+    expect send("ann", "VALVES") == "OK 1\nA air left {listed} 207.00"
+  })
+}
+
+test "with a step of 0, or none given, a bar in a moment is too fast" {
+  with_flags(each("--gauge-step 0", ""), () => {
+    expect send("left", "REGISTER A 207 clean 50\nOPEN A air\nREADING A 51")
+      == "OK clean\nOK\nCLOSED A too_fast\nOK closed"
+  })
+}
+
+// Opens air onto a cylinder at 50 bar, and sends a reading after each interval.
+fn expect_to_stay_open(interval: Duration, readings: Str) {
+  expect send("left", "REGISTER B 207 clean 50\nOPEN B air") == "OK clean\nOK"
+  for reading in readings.words() {
+    wait(interval - 100ms)
+    expect send("left", "READING B {reading}") == "OK open"
+  }
+}
+
+test "a fill at 18 bar a minute can be read each half second, with 1 bar steps" {
+  with_flags("--gauge-step 1", () => {
+    expect_to_stay_open(500ms, "50 51 51 51 51 51 51 52 52 52 52 52 52 52 53")
+  })
+}
+
+test "a fill at 10 bar a minute can be read five times a second, with 0.1 bar steps" {
+  with_flags("--gauge-step 0.1", () => {
+    expect_to_stay_open(
+      200ms,
+      "50 50 50.1 50.1 50.1 50.2 50.2 50.2 50.3 50.3 50.3 50.4 50.4 50.4 50.5",
+    )
+  })
+}
+
+test "a jump that a step can't explain closes the valve, and the cylinder has to wait" {
+  with_flags("--gauge-step 1", () => {
+    expect send("left", "REGISTER D 207 clean 50\nOPEN D air\nREADING D 52")
+      == "OK clean\nOK\nCLOSED D too_fast\nOK closed"
+    expect send("left", "READING D 52\nOPEN D air") == "OK closed\nERR too_fast"
+    wait(1.8s)  // That's 2 seconds after the opening.
+    expect send("left", "OPEN D air") == "ERR too_fast"
+    wait(1.9s)
+    expect send("left", "OPEN D air") == "OK"
+  })
+}
+
+test "OPEN allows for a step in the pressure that another station registers, and for no more" {
+  (pressure, reply) = each(("51", "OK"), ("53", "ERR too_fast"))
+  with_flags("--gauge-step 1", () => {
+    expect send("left", "REGISTER E 207 clean 50\nOPEN E air\nUNREGISTER E") == "OK clean\nOK\nOK"
+    expect send("right", "REGISTER E 207 clean {pressure}\nOPEN E air") == "OK clean\n{reply}"
+  })
+}
+
+test "a station doesn't get another step by reading, reopening or registering again" {
+  (lines, replies) = each(
+    ("READING A 52", "CLOSED A too_fast\nOK closed"),
+    ("CLOSE A\nREADING A 52\nOPEN A air", "OK\nOK closed\nERR too_fast"),
+    ("UNREGISTER A\nREGISTER A 200 clean 52\nOPEN A air", "OK\nOK clean\nERR too_fast"),
+    (
+      "CLOSE A\nREADING A 51\nOPEN A air\nREADING A 52",
+      "OK\nOK closed\nOK\nCLOSED A too_fast\nOK closed",
+    ),
+  )
+
+  with_flags("--gauge-step 1", () => {
+    start_fill("left", "A", "air")
+    expect send("left", "READING A 51") == "OK open"
+    expect send("left", lines) == replies
+  })
+}
+
+test "the server won't start unless the step is 0 to 5 bar, with up to two decimals" {
+  command = "{arguments} --gauge-step {each("5.01", "-1", "0.005", "one", "NaN", "")}"
+  settings = command.words().list() + [station_tokens, staff_tokens]
+  scenarios.run(main, autostart: false, settings: settings, () => {
+    since = checkpoint()
+    start([])
+    expect since.exit_codes() == [2]
+    expect not since.output().contains("listening")
+  })
+}
+
+test "the server starts with the largest step or the smallest, and allows for it" {
+  (step, reading) = each(("5", "55"), ("0.01", "50.01"))
+  with_flags("--gauge-step {step}", () => {
+    expect send("left", "REGISTER A 207 clean 50\nOPEN A air\nREADING A {reading}")
+      == "OK clean\nOK\nOK open"
+  })
+}

@@ -6,7 +6,7 @@ import ./departures { Departures }
 import ./inspection { Inspection, Record, Requirement, needs_record }
 import ./refusal { Refusal }
 import ./sessions { Client, SessionId }
-import ./units { Bank, FillLimit, Pressure, Serial }
+import ./units { Bank, FillLimit, GaugeStep, Pressure, Serial }
 import ./valves { CloseReason }
 
 const max_cylinders = 1_000  // Far more whips than any shop has.
@@ -15,6 +15,7 @@ pub data Setup {
   banks: List<Bank>,
   max_silence: Duration,  // How long an open valve may go without a reading.
   require_record: Requirement? = none,
+  gauge_step: GaugeStep = 0,
 }
 
 pub type Panel {
@@ -46,6 +47,9 @@ pub type Panel {
       @inspections.has(serial)
     }
   }
+
+  // One step goes for the whole panel.
+  claim every _, cylinder in @cylinders { cylinder.step == @setup.gauge_step }
 
   // Each open valve's deadline allows for the limit that is in force.
   claim every _, cylinder in @cylinders {
@@ -207,7 +211,8 @@ pub fn Panel.register(
   is_clean = is_said_clean and not @withdrawn.has(serial)
   base = @departures.base_of(serial)
   inspection = @inspections.get(serial)
-  @cylinders[serial] = Cylinder(station, rated, inspection, is_clean, pressure, base, now)
+  step = @setup.gauge_step
+  @cylinders[serial] = Cylinder(station, rated, inspection, is_clean, pressure, step, base, now)
 
   // Every cylinder that leaves has come this way, so this bounds the departures.
   @departures.forget_oldest()
@@ -338,8 +343,9 @@ pub fn Panel.report(
     (@bank_onto(serial) is not none)
       == ((old @cylinders).get(serial) is some(was)
         and was.valve is some(valve)
+        and was.base is some(base)
         and pressure < was.rated
-        and rise_between(was.pressure, pressure) <= rise_at_limit(@limit, now - valve.since))
+        and rise_between(0, pressure) <= base.ceiling + rise_at_limit(@limit, now - valve.since))
   }
 
   Closing.of(

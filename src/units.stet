@@ -5,6 +5,9 @@ pub type Bar = Decimal(2)
 pub type Pressure = Bar where 0 <= it <= 1_000
 pub type FillLimit = Int where 1 <= it <= 1_000  // In bars per minute.
 
+// A gauge drops what's left over, so the real pressure may be up to this much above a reading.
+pub type GaugeStep = Bar where 0 <= it <= 5
+
 // A cylinder's serial number, in capitals, so that one cylinder can't have two spellings.
 pub type Serial = Text where is_name(it) and it.bytes.all(c => c is not 'a'..='z')
 
