@@ -33,6 +33,7 @@ pub data Valve {
   bank: Bank,
   since: MonotonicTime,  // When it opened or had its latest reading, whichever is later.
   limit: FillLimit,      // The highest limit that has been in force since then.
+  ceiling: Ceiling,      // As it was then. It's the base's, unless the valve opened after a wait.
 }
 
 // What a rise is measured from: the ceiling at the last reading that left a valve open, or at the
@@ -80,7 +81,8 @@ pub type Cylinder {
   claim if @valve is some(open) {
     @base is some(base)
       and base.since == open.since
-      and rise_between(0, @pressure) <= base.ceiling <= @most_behind(@pressure)
+      and rise_between(0, @pressure) <= open.ceiling <= @most_behind(@pressure)
+      and base.ceiling <= open.ceiling <= base.ceiling + rise_between(0, @step)
   }
 
   claim every method {
@@ -113,9 +115,14 @@ pub type Cylinder {
       and (@needs_reading or not old @needs_reading)
   }
 
-  // Only an opening or a reading restarts a valve's clock.
+  // Only an opening or a reading restarts a valve's clock, or moves its ceiling or the base.
   claim every method except [open, report] {
-    if @valve is some(valve) { old @valve is some(was) and valve.since == was.since }
+    if @valve is some(valve) {
+      old @valve is some(was)
+        and valve.since == was.since
+        and valve.ceiling == was.ceiling
+        and @base == old @base
+    }
   }
 
   // Only a reading or the valve's closing changes what may have gone unseen.
@@ -197,7 +204,10 @@ pub fn Cylinder.open(
 
   // It's told to wait only if it has risen too fast, and there's no other reason to refuse.
   claim (fails Refusal.too_fast) == (is_ready and not (old self).is_within_limit(limit, now))
-  claim if succeeds { @valve == Valve { bank, since: now, limit } }
+  claim if succeeds {
+    @valve is some(valve) and (valve.bank, valve.since, valve.limit) == (bank, now, limit)
+  }
+
   claim if fails { identical(self, old self) }
 
   if @valve is not none { fail Refusal.already_open }
@@ -214,10 +224,17 @@ pub fn Cylinder.open(
 
   // The reading may be from before the valve closed, and the cylinder full by now.
   if @unseen >= rise(@pressure, @rated) { fail Refusal.needs_reading }
-  if @is_too_fast(@pressure, limit, now) { fail Refusal.too_fast }
+  if @base is some(base) and rise(0, @pressure) > raised(base.ceiling, limit, now - base.since) {
+    fail Refusal.too_fast
+  }
 
-  @valve = Valve { bank, since: now, limit }
-  @base = @next_base(@pressure, limit, now)
+  // A wait only lasts until the ceiling reaches the reading, which leaves no room for the gauge's
+  // next step. So the valve gets a whole one. The base doesn't, or each wait would gain a step.
+  needed_time = @base is some(base) and rise(0, @pressure) > base.ceiling
+  next = @next_base(@pressure, limit, now)
+  ceiling = if needed_time { @highest_real(@pressure) } else { next.ceiling }
+  @valve = Valve { bank, since: now, limit, ceiling }
+  @base = next
 }
 
 // Closes the valve in answer to its station, which will take its next reading afterward.
@@ -251,9 +268,8 @@ pub fn Cylinder.report(
   // A valve stays open exactly when the reading is under the rating, and rose within the limit.
   claim (@valve is not none)
     == (old @valve is some(valve)
-      and old @base is some(base)
       and pressure < @rated
-      and rise_between(0, pressure) <= base.ceiling + rise_at_limit(limit, now - valve.since))
+      and rise_between(0, pressure) <= valve.ceiling + rise_at_limit(limit, now - valve.since))
   claim @pressure == pressure and @read_at == now
   claim if @valve is some(valve) { valve.since == now and valve.limit == limit }
 
@@ -278,7 +294,8 @@ pub fn Cylinder.report(
     // A rise beyond what the last reading may have missed is flow that this one didn't miss.
     seen = max(rise(@pressure, pressure) - @unseen, 0)
     @unseen = (valve.most_flow(now) - seen).clamp(0, rise(pressure, @rated))
-    @valve = Valve { ..valve, since: now, limit }
+    ceiling = @capped(raised(valve.ceiling, limit, now - valve.since), pressure)
+    @valve = Valve { ..valve, since: now, limit, ceiling }
     @base = @next_base(pressure, limit, now)
   } else if not @needs_reading {
     @unseen = 0
@@ -450,25 +467,27 @@ fn Cylinder.broken_rule(
   limit: FillLimit,
   now: MonotonicTime,
 ) -> CloseReason? {
-  if @valve is none { return none }
+  valve = try @valve
   if pressure >= @rated { return :full }
-  if @is_too_fast(pressure, limit, now) { :too_fast } else { none }
-}
-
-fn Cylinder.is_too_fast(self, pressure: Pressure, limit: FillLimit, now: MonotonicTime) -> Bool {
-  base = @base else return false
-  rise(0, pressure) > base.ceiling_at(limit, now)
+  if rise(0, pressure) > raised(valve.ceiling, limit, now - valve.since) { :too_fast } else { none }
 }
 
 // The base once a valve has opened or stayed open on that reading.
 fn Cylinder.next_base(self, pressure: Pressure, limit: FillLimit, now: MonotonicTime) -> Base {
-  highest = rise(0, pressure) + rise(0, @step)
-  base = @base else return Base { ceiling: highest, since: now }
-  Base { ceiling: Int(base.ceiling_at(limit, now).clamp(0, highest)), since: now }
+  base = @base else return Base { ceiling: @highest_real(pressure), since: now }
+  Base { ceiling: @capped(raised(base.ceiling, limit, now - base.since), pressure), since: now }
 }
 
-fn Base.ceiling_at(self, limit: FillLimit, now: MonotonicTime) -> i128 {
-  i128((now - @since).micros()) * limit + @ceiling
+// The most that the cylinder can really hold when its gauge shows that reading.
+fn Cylinder.highest_real(self, reading: Pressure) -> Ceiling { rise(0, reading) + rise(0, @step) }
+
+// A reading brings a ceiling down to that, so a slow fill can't save up for a jump.
+fn Cylinder.capped(self, ceiling: i128, reading: Pressure) -> Ceiling {
+  Int(ceiling.clamp(0, @highest_real(reading)))
+}
+
+fn raised(ceiling: Ceiling, limit: FillLimit, time: Duration) -> i128 {
+  i128(time.micros()) * limit + ceiling
 }
 
 // This is in the units of a Rise, and is negative for a fall.

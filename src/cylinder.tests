@@ -178,3 +178,17 @@ test "a slow fill earns its step back, and never more than one" {
   expect cylinder.report(52, 20, at(9s)) is none
   expect cylinder.report(52.01, 20, at(9s))?.reason == :too_fast
 }
+
+// It may really have held 52.99 bar as the valve opened again.
+test "a fill that starts after a wait gets one step, which counts toward the next wait" {
+  var cylinder = filling_from(50, step: 1)
+  expect cylinder.report(52, 20, at(0s))?.reason == :too_fast
+  expect cylinder.report(52, 20, at(0s)) is none
+  expect cylinder.open(air, none, 20, 10s, at(3s - 1us), today) fails :too_fast
+  cylinder.open(air, none, 20, 10s, at(3s), today)
+  expect cylinder.report(53, 20, at(3s)) is none
+  expect cylinder.report(53.01, 20, at(3s))?.reason == :too_fast
+  expect cylinder.report(53, 20, at(3s)) is none
+  expect cylinder.open(air, none, 20, 10s, at(6s - 1us), today) fails :too_fast
+  cylinder.open(air, none, 20, 10s, at(6s), today)
+}

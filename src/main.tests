@@ -1009,6 +1009,9 @@ test "a jump that a step can't explain closes the valve, and the cylinder has to
     expect send("left", "OPEN D air") == "ERR too_fast"
     wait(1.9s)
     expect send("left", "OPEN D air") == "OK"
+
+    // It may really have held 52.99 bar, so the new fill's first step can come at once.
+    expect send("left", "READING D 53") == "OK open"
   })
 }
 

@@ -1,7 +1,7 @@
 // The state of the whole panel, and the decisions about it. Nothing here waits or reads the clock.
 must only panic explicitly
 
-import ./cylinder { Base, Closed, Cylinder, Valve, rise_at_limit, rise_between }
+import ./cylinder { Base, Closed, Cylinder, rise_at_limit, rise_between }
 import ./departures { Departures }
 import ./inspection { Inspection, Record, Requirement, needs_record }
 import ./refusal { Refusal }
@@ -303,7 +303,8 @@ pub fn Panel.open(
     result.name == bank_name
       and @setup.banks.has(result)
       and (old self).bank_onto(serial) is none
-      and @cylinders.get(serial)?.valve == Valve { bank: result, since: now, limit: @limit }
+      and @cylinders.get(serial)?.valve is some(valve)
+      and (valve.bank, valve.since, valve.limit) == (result, now, @limit)
   }
 
   bank = @setup.banks.first_where(each => each.name == bank_name) else fail Refusal.unknown_bank
@@ -343,9 +344,8 @@ pub fn Panel.report(
     (@bank_onto(serial) is not none)
       == ((old @cylinders).get(serial) is some(was)
         and was.valve is some(valve)
-        and was.base is some(base)
         and pressure < was.rated
-        and rise_between(0, pressure) <= base.ceiling + rise_at_limit(@limit, now - valve.since))
+        and rise_between(0, pressure) <= valve.ceiling + rise_at_limit(@limit, now - valve.since))
   }
 
   Closing.of(
