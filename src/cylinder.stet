@@ -69,12 +69,15 @@ pub type Cylinder {
   // The lower of the record's rating and the station's is in force.
   claim @rated == min(@said_rated, @inspection?.rated else @said_rated)
 
-  // No gas flows into a cylinder that has read its recorded rating, whatever its station said.
-  claim if @valve is not none and @inspection is some(recorded) { @pressure < recorded.rated }
+  // No gas flows into a cylinder that has read its recorded rating, whatever its station said, or
+  // whose gauge's step could hide that.
+  claim if @valve is not none and @inspection is some(recorded) {
+    @pressure + @step < recorded.rated
+  }
 
-  // No gas flows into a cylinder that has read its rated pressure.
+  // The same goes for the rating that is in force.
   claim if @valve is not none {
-    @pressure < @rated and @unseen <= rise_between(@pressure, @rated)
+    @pressure + @step < @rated and @unseen <= rise_between(0, @rated) - @most_behind(@pressure)
   }
 
   // The base follows the readings while a valve is open, and never moves while it's closed.
@@ -133,7 +136,7 @@ pub type Cylinder {
 // The room that the cylinder is sure to have left, if it fills within the limit.
 pub spec fn Cylinder.sure_room(self, now: MonotonicTime) -> Int {
   flow = if @valve is some(valve) { rise_at_limit(valve.limit, now - valve.since) } else { 0 }
-  rise_between(@pressure, @rated) - @unseen - flow
+  rise_between(0, @rated) - @most_behind(@pressure) - @unseen - flow
 }
 
 // The latest reading is no further above the base than the limit allows for the time since then.
@@ -214,7 +217,7 @@ pub fn Cylinder.open(
   if @inspection is none and needs_record(bank, required) { fail Refusal.no_record }
   if @is_due_by(utc) { fail Refusal.overdue }
   if bank.is_rich() and not @is_clean { fail Refusal.not_clean }
-  if @pressure >= @rated { fail Refusal.full }
+  if @room(@pressure, @rated) <= 0 { fail Refusal.full }
 
   // Otherwise a station could fill a cylinder in bursts, and never report a reading.
   if @needs_reading { fail Refusal.needs_reading }
@@ -223,7 +226,7 @@ pub fn Cylinder.open(
   if now - @read_at >= max_silence { fail Refusal.needs_reading }
 
   // The reading may be from before the valve closed, and the cylinder full by now.
-  if @unseen >= rise(@pressure, @rated) { fail Refusal.needs_reading }
+  if @unseen >= @room(@pressure, @rated) { fail Refusal.needs_reading }
   if @base is some(base) and rise(0, @pressure) > raised(base.ceiling, limit, now - base.since) {
     fail Refusal.too_fast
   }
@@ -265,10 +268,11 @@ pub fn Cylinder.report(
   limit: FillLimit,
   now: MonotonicTime,
 ) -> Closed? {
-  // A valve stays open exactly when the reading is under the rating, and rose within the limit.
+  // A valve stays open exactly when the reading is more than a step under the rating, and rose
+  // within the limit.
   claim (@valve is not none)
     == (old @valve is some(valve)
-      and pressure < @rated
+      and pressure + @step < @rated
       and rise_between(0, pressure) <= valve.ceiling + rise_at_limit(limit, now - valve.since))
   claim @pressure == pressure and @read_at == now
   claim if @valve is some(valve) { valve.since == now and valve.limit == limit }
@@ -278,7 +282,7 @@ pub fn Cylinder.report(
 
   // A reading adds to the sure room only what it would show if it were as old as it can be.
   claim if old @valve is some(was) and @valve is not none {
-    shown = rise_between(pressure, @rated)
+    shown = rise_between(0, @rated) - @most_behind(pressure)
     if_earliest = shown - rise_at_limit(was.limit, now - was.since)
     @sure_room(now) == max((old self).sure_room(now), if_earliest).clamp(0, shown)
   }
@@ -293,7 +297,7 @@ pub fn Cylinder.report(
   if @valve is some(valve) {
     // A rise beyond what the last reading may have missed is flow that this one didn't miss.
     seen = max(rise(@pressure, pressure) - @unseen, 0)
-    @unseen = (valve.most_flow(now) - seen).clamp(0, rise(pressure, @rated))
+    @unseen = (valve.most_flow(now) - seen).clamp(0, @room(pressure, @rated))
     ceiling = @capped(raised(valve.ceiling, limit, now - valve.since), pressure)
     @valve = Valve { ..valve, since: now, limit, ceiling }
     @base = @next_base(pressure, limit, now)
@@ -381,7 +385,7 @@ fn Cylinder.reason_to_stop(
   valve = try @valve
   if valve.bank.is_rich() and not is_clean { return :not_clean }
   if @pressure >= rated { return :full }
-  if @unseen + valve.most_flow(now) >= rise(@pressure, rated) { :near_rated } else { none }
+  if @unseen + valve.most_flow(now) >= @room(@pressure, rated) { :near_rated } else { none }
 }
 
 pub fn Cylinder.forget(edit self, required: Requirement?, now: MonotonicTime) -> Closed? {
@@ -425,7 +429,7 @@ pub fn Cylinder.deadline(self, max_silence: Duration) -> Deadline? {
   }
 
   valve = try @valve
-  time_to_fill = (rise(@pressure, @rated) - @unseen) / valve.limit * 1us
+  time_to_fill = (@room(@pressure, @rated) - @unseen) / valve.limit * 1us
   if time_to_fill < max_silence {
     Deadline { at: valve.since + time_to_fill, reason: :near_rated }
   } else {
@@ -469,7 +473,8 @@ fn Cylinder.broken_rule(
 ) -> CloseReason? {
   valve = try @valve
   if pressure >= @rated { return :full }
-  if rise(0, pressure) > raised(valve.ceiling, limit, now - valve.since) { :too_fast } else { none }
+  if rise(0, pressure) > raised(valve.ceiling, limit, now - valve.since) { return :too_fast }
+  if @room(pressure, @rated) <= 0 { :near_rated } else { none }
 }
 
 // The base once a valve has opened or stayed open on that reading.
@@ -481,7 +486,12 @@ fn Cylinder.next_base(self, pressure: Pressure, limit: FillLimit, now: Monotonic
 // The most that the cylinder can really hold when its gauge shows that reading.
 fn Cylinder.highest_real(self, reading: Pressure) -> Ceiling { rise(0, reading) + rise(0, @step) }
 
-// A reading brings a ceiling down to that, so a slow fill can't save up for a jump.
+// The room under that rating that a reading is sure to show.
+fn Cylinder.room(self, reading: Pressure, rated: Pressure) -> Int {
+  rise(0, rated) - @highest_real(reading)
+}
+
+// A reading brings a ceiling down to a step above it, so a slow fill can't save up for a jump.
 fn Cylinder.capped(self, ceiling: i128, reading: Pressure) -> Ceiling {
   Int(ceiling.clamp(0, @highest_real(reading)))
 }

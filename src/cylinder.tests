@@ -192,3 +192,27 @@ test "a fill that starts after a wait gets one step, which counts toward the nex
   expect cylinder.open(air, none, 20, 10s, at(6s - 1us), today) fails :too_fast
   cylinder.open(air, none, 20, 10s, at(6s), today)
 }
+
+test "a valve closes at the moment when a fill from the top of its step would reach the rating" {
+  var cylinder = filling_from(198, step: 1)
+  expect cylinder.expire(10s, at(3s - 1us), today) is none
+  expect cylinder.expire(10s, at(3s), today)?.reason == :near_rated
+}
+
+test "a reading within a step of the rating is near it, unless it's full or too fast" {
+  (reading, reason) = each<(Pressure, CloseReason?)>(
+    (194.99, none),
+    (195, :near_rated),
+    (196.01, :too_fast),
+    (200, :full),
+  )
+
+  var cylinder = filling_from(190, step: 5)
+  expect cylinder.report(reading, 20, at(3s))?.reason == reason
+}
+
+test "a lower rating allows for the gauge's step" {
+  var cylinder = filling_from(100, step: 1)
+  expect cylinder.inspect(rated_for(101.01), false, at(0s), today) is none
+  expect cylinder.inspect(rated_for(101), false, at(0s), today)?.reason == :near_rated
+}

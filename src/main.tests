@@ -1059,3 +1059,13 @@ test "the server starts with the largest step or the smallest, and allows for it
       == "OK clean\nOK\nOK open"
   })
 }
+
+// This gauge would go on reading 205 until the cylinder held 210 bar.
+test "a gauge's step can't hide a fill past the rating" {
+  with_flags("--gauge-step 5", () => {
+    expect send("left", "REGISTER A 207 clean 200\nOPEN A air") == "OK clean\nOK"
+    wait(3s)
+    expect send("left", "READING A 205") == "CLOSED A near_rated\nOK closed"
+    expect send("left", "READING A 205\nOPEN A air") == "OK closed\nERR full"
+  })
+}
