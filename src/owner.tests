@@ -3,6 +3,7 @@ import random
 import sim
 import ./panel { Setup }
 import ./sessions { Roster, SessionId }
+import ./units { GaugeStep }
 import ./valves { CloseReason }
 
 shared type ClosedValves { history: List<Text> = [] }
@@ -78,24 +79,39 @@ test "a request from a session that has ended is ignored" {
   })
 }
 
-// A station's reading, in bars, and the time from which it counts.
-data Sample { bars: Int, at: MonotonicTime }
+// A station's reading, in bars, the time from which it counts, and the limit in force then.
+data Sample { bars: Int, at: MonotonicTime, limit: Int }
 
-fn Sample.is_within(self, bars_per_minute: Int, earlier: Sample) -> Bool {
-  (@bars - earlier.bars) * 1m.micros() <= bars_per_minute * (@at - earlier.at).micros()
+fn Sample.is_within(self, bars_per_minute: Int, step: Int, earlier: Sample) -> Bool {
+  (@bars - earlier.bars - step) * 1m.micros() <= bars_per_minute * (@at - earlier.at).micros()
+}
+
+// Whether the limit and one step explain the rise from every one of the earlier samples. The time
+// between two samples goes by the later one's limit.
+fn Sample.is_explained(self, step: Int, earlier: [Sample]) -> Bool {
+  var allowed = step * 1m.micros(), later = self
+  for sample in reverse earlier {
+    allowed += later.limit * (later.at - sample.at).micros()
+    if (@bars - sample.bars) * 1m.micros() > allowed { return false }
+    later = sample
+  }
+
+  true
 }
 
 // What the stations know of one cylinder, from what they have sent and heard.
 type Logbook {
   latest: Sample? = none,
-  has_flowed: Bool = false,  // A valve has been open since the latest reading was taken.
-  base: Sample? = none,
+  has_flowed: Bool = false,      // A valve has been open since the latest reading was taken.
+  bases: List<Sample> = [],      // Each reading on which a valve has opened or stayed open.
+  this_fill: List<Sample> = [],  // Those since the last opening.
   openings: List<Sample> = [],
 }
 
 // Two stations share two cylinders. Their requests go straight to `decide`, at exact times.
 type Workshop {
   panel: Panel,
+  step: Int,  // In bars.
   now: MonotonicTime = MonotonicTime.distant_past(),
   limit: Int = 60,
   logbooks: Map<Text, Logbook> = Map(),
@@ -120,9 +136,18 @@ fn Workshop.report(edit self, station: Client, serial: Str, line: Str, bars: Int
   if not reply.starts_with("OK") { return }
 
   edit logbook = @logbooks.get_or_insert(serial, Logbook {})
-  logbook.latest = Sample { bars, at: @now }
+  sample = Sample { bars, at: @now, limit: @limit }
+  logbook.latest = sample
   logbook.has_flowed = was_open
-  if reply == "OK open" { logbook.base = logbook.latest }
+  if reply == "OK open" {
+    // A fill gets one step, and the cylinder one more at most, however often it has had to wait.
+    expect sample.is_explained(@step, logbook.this_fill)
+    expect sample.is_explained(2 * @step, logbook.bases)
+    logbook.bases.push(sample)
+    logbook.this_fill.push(sample)
+  } else if was_open {
+    expect not sample.is_explained(@step, logbook.bases)
+  }
 }
 
 fn Workshop.open(edit self, station: Client, serial: Str) {
@@ -135,15 +160,16 @@ fn Workshop.open(edit self, station: Client, serial: Str) {
   expect (reply == "needs_reading") == is_out_of_date
   if is_out_of_date { return }
 
-  opening = Sample { bars: latest.bars, at: @now }
-  must_wait = logbook.base is some(base) and not opening.is_within(@limit, base)
+  opening = Sample { bars: latest.bars, at: @now, limit: @limit }
+  must_wait = not opening.is_explained(@step, logbook.bases)
   expect reply == if must_wait { "too_fast" } else { "OK" }
   if must_wait { return }
 
-  // Whatever the base is, no run of bursts adds up to more than the limit allows.
-  expect logbook.openings.all(earlier => opening.is_within(highest_limit, earlier))
+  // Whatever the base is, no run of bursts adds up to more than the limit and one step allow.
+  expect logbook.openings.all(earlier => opening.is_within(highest_limit, @step, earlier))
   logbook.openings.push(opening)
-  logbook.base = opening
+  logbook.bases.push(opening)
+  logbook.this_fill = [opening]
   logbook.has_flowed = true
 }
 
@@ -173,8 +199,18 @@ test "whatever stations do, a valve opens just when its reading is fresh and wit
   seed: u64,
 ) {
   var rng = random.new(seed)
-  for _ in 0..10 {
-    var workshop = Workshop { panel: Panel(setup, 60, Set(), Map()) }
-    for _ in 0..200 { workshop.take_step(edit rng) }
-  }
+  for _ in 0..10 { run_workshop(0, edit rng) }
+}
+
+test "whatever stations do, a rise is allowed just as far as the limit and a step explain it" (
+  seed: u64,
+) {
+  var rng = random.new(seed)
+  for _ in 0..10 { run_workshop([1, 2, 5][rng.below(3)], edit rng) }
+}
+
+fn run_workshop(step: Int, edit rng: random.Rng) {
+  panel = Panel(Setup { ..setup, gauge_step: GaugeStep.units(step * 100) }, 60, Set(), Map())
+  var workshop = Workshop { panel, step }
+  for _ in 0..200 { workshop.take_step(edit rng) }
 }

@@ -136,6 +136,7 @@ type Fill {
   real: Int,  // In 60,000,000ths of a bar, which a limit of 1 adds each microsecond.
   speed: Int = 0,  // In bars per minute.
   on_its_way: Pressure? = none,  // A reading that the panel hasn't had yet.
+  step: Int? = none,  // Its gauge's, in hundredths of a bar. With none, it never reads low.
 }
 
 const real_per_bar = 60_000_000
@@ -151,6 +152,16 @@ fn Fill.wait(edit self, time: Duration) {
   @now = end
 }
 
+fn Fill.gauge(self) -> Pressure {
+  per_hundredth = real_per_bar / 100
+  hundredths = match @step {
+    some(step) => @real / (step * per_hundredth) * step
+    none => @real.ceil_div(per_hundredth)
+  }
+
+  Pressure.of(Bar.units(hundredths)) else panic("it's under 1,000 bar")
+}
+
 fn Fill.deliver(edit self) {
   gauge = @on_its_way.take() else return
   _ = @panel.report(left.id, "A", gauge, @now)
@@ -162,7 +173,7 @@ fn Fill.make(edit self, move: Move, edit rng: random.Rng) {
   if move is :read_gauge | :open | :close { @deliver() }
   match move {
     :wait => @wait(rng.below(4_000_000) * 1us)
-    :read_gauge => @on_its_way = Pressure.of(Bar.units(@real.ceil_div(real_per_bar / 100)))
+    :read_gauge => @on_its_way = @gauge()
     :deliver => @deliver()
     :open => {
       _ = @panel.open(left.id, "A", "oxygen", @now, today) catch _ { return }
@@ -216,6 +227,66 @@ test "however its record changes, a fill at the limit stops by the recorded rati
       before = fill.real
       fill.make(Move.all[rng.below(Move.all.size)], edit rng)
       expect fill.real == before or fill.real <= bars * real_per_bar
+    }
+  }
+}
+
+// It starts anywhere within a bar of `bars`. Its gauge may be finer than the panel's coarsest.
+fn stepped_fill(bars: Int, rated: Pressure, edit rng: random.Rng) -> Fill {
+  coarsest = [1, 10, 100, 500][rng.below(4)]
+  setup = Setup {
+    banks: [Bank { name: "oxygen", oxygen: 100 }],
+    max_silence: 10s,
+    gauge_step: GaugeStep.units(coarsest),
+  }
+
+  var fill = Fill {
+    panel: Panel(setup, 20, Set(), Map()),
+    real: bars * real_per_bar + rng.below(real_per_bar),
+    step: [coarsest, 1 + rng.below(coarsest)][rng.below(2)],
+  }
+
+  _ = fill.panel.register(left, "A", rated, true, fill.gauge(), start)
+  fill
+}
+
+test "whatever its gauge's steps hide, a fill at the limit stops by the rated pressure" (
+  seed: u64,
+) {
+  var rng = random.new(seed)
+  for _ in 0..20 {
+    var fill = stepped_fill(196, 207, edit rng)
+    for _ in 0..400 {
+      fill.make(Move.all[rng.below(Move.all.size)], edit rng)
+      expect fill.real <= 207 * real_per_bar
+    }
+  }
+}
+
+test "however often a gauge is read, its steps never stop or hold back a fill within the limit" (
+  seed: u64,
+) {
+  var rng = random.new(seed)
+  for _ in 0..20 {
+    var fill = stepped_fill(50, 1_000, edit rng)
+    longest_pause = [1_000, 200_000, 4_000_000][rng.below(3)]
+    for _ in 0..200 {
+      if fill.panel.bank_onto("A") is none {
+        _ = fill.panel.open(left.id, "A", "oxygen", fill.now, today)
+      }
+
+      fill.speed = [20, 20, rng.below(20)][rng.below(3)]
+      fill.wait(rng.below(longest_pause) * 1us)
+      match rng.below(10) {
+        0 => _ = fill.panel.close(left.id, "A")
+        1 => {
+          _ = fill.panel.unregister(left.id, "A")
+          _ = fill.panel.register(left, "A", 1_000, true, fill.gauge(), fill.now)
+        }
+        else => {}
+      }
+
+      expect fill.panel.report(left.id, "A", fill.gauge(), fill.now) is none
     }
   }
 }
