@@ -33,7 +33,7 @@ pub data Valve {
   bank: Bank,
   since: MonotonicTime,  // When it opened or had its latest reading, whichever is later.
   limit: FillLimit,      // The highest limit that has been in force since then.
-  ceiling: Ceiling,      // As it was then. It's the base's, unless the valve opened after a wait.
+  ceiling: Ceiling,      // As it was then. It may be a step above the base's, as after a wait.
 }
 
 // What a rise is measured from: the ceiling at the last reading that left a valve open, or at the
@@ -151,6 +151,35 @@ pub spec fn Cylinder.most_behind(self, reading: Pressure) -> Int {
   rise_between(0, reading) + rise_between(0, @step)
 }
 
+// The gauge could show that reading at that real pressure, which is a rise from empty.
+spec fn Cylinder.may_show(self, reading: Pressure, real: Int) -> Bool {
+  rise_between(0, reading) <= real <= @most_behind(reading)
+}
+
+// A fill within the limit could have got there from a real pressure that was under the base's
+// ceiling. Any pressure could be a cylinder's first.
+spec fn Cylinder.could_reach(self, real: Int, limit: FillLimit, now: MonotonicTime) -> Bool {
+  if @base is some(base) {
+    real <= base.ceiling + rise_at_limit(limit, now - base.since)
+  }
+}
+
+// The base has just moved. Its ceiling has risen at the limit, to at most a step above the reading.
+spec fn Cylinder.has_followed(
+  self,
+  before: Cylinder,
+  limit: FillLimit,
+  now: MonotonicTime,
+) -> Bool {
+  highest = @most_behind(@pressure)
+  @base is some(base)
+    and base.since == now
+    and base.ceiling == match before.base {
+      some(was) => (was.ceiling + rise_at_limit(limit, now - was.since)).clamp(0, highest)
+      none => highest
+    }
+}
+
 pub spec fn Cylinder.is_overdue(self, utc: Moment) -> Bool {
   @inspection is some(recorded) and utc >= recorded.due
 }
@@ -213,6 +242,25 @@ pub fn Cylinder.open(
 
   claim if fails { identical(self, old self) }
 
+  // An opening doesn't renew the base's step, nor the valve's unless the reading needed time.
+  claim if succeeds { @has_followed(old self, limit, now) }
+  claim if succeeds {
+    @valve?.ceiling
+      == if old @base is some(was) and rise_between(0, @pressure) > was.ceiling {
+        @most_behind(@pressure)
+      } else {
+        @base?.ceiling
+      }
+  }
+
+  // Whatever the real pressure is behind the reading, if it has kept within the limit then the
+  // cylinder isn't held back, and it's still under the ceiling for the next time.
+  claim every real: Int {
+    if @may_show(@pressure, real) and (old self).could_reach(real, limit, now) {
+      not (fails Refusal.too_fast) and if succeeds { @could_reach(real, limit, now) }
+    }
+  }
+
   if @valve is not none { fail Refusal.already_open }
   if @inspection is none and needs_record(bank, required) { fail Refusal.no_record }
   if @is_due_by(utc) { fail Refusal.overdue }
@@ -234,8 +282,9 @@ pub fn Cylinder.open(
   // A wait only lasts until the ceiling reaches the reading, which leaves no room for the gauge's
   // next step. So the valve gets a whole one. The base doesn't, or each wait would gain a step.
   needed_time = @base is some(base) and rise(0, @pressure) > base.ceiling
-  next = @next_base(@pressure, limit, now)
-  ceiling = if needed_time { @highest_real(@pressure) } else { next.ceiling }
+  highest = @highest_real(@pressure)
+  next = next_base(@base, highest, limit, now)
+  ceiling = if needed_time { highest } else { next.ceiling }
   @valve = Valve { bank, since: now, limit, ceiling }
   @base = next
 }
@@ -277,6 +326,40 @@ pub fn Cylinder.report(
   claim @pressure == pressure and @read_at == now
   claim if @valve is some(valve) { valve.since == now and valve.limit == limit }
 
+  // It gives the first reason that applies.
+  claim result?.reason == match old @valve {
+    none => none
+    some(_) if @valve is not none => none
+    some(_) if pressure >= @rated => :full
+    some(was) if rise_between(0, pressure) > was.ceiling + rise_at_limit(limit, now - was.since) =>
+      :too_fast
+    some(_) => :near_rated
+  }
+
+  // With a step of 0, the rate goes from one reading to the next.
+  claim if @step == 0 and old @valve is some(was) and pressure < @rated {
+    (@valve is not none)
+      == (rise_between(old @pressure, pressure) <= rise_at_limit(limit, now - was.since))
+  }
+
+  // A reading doesn't renew the step, so reading more often lets no more gas in.
+  claim if old @valve is some(was) and @valve is some(valve) {
+    valve.ceiling
+        == min(was.ceiling + rise_at_limit(limit, now - was.since), @most_behind(pressure))
+      and @has_followed(old self, limit, now)
+  }
+
+  // Whatever the real pressure is behind the reading, if it has kept within the limit then the fill
+  // isn't stopped as too fast, and it's still under the ceiling for the next time.
+  claim every real: Int {
+    if @may_show(pressure, real) and (old self).could_reach(real, limit, now) {
+      result?.reason != :too_fast and if @valve is not none { @could_reach(real, limit, now) }
+    }
+  }
+
+  // After a reading that was too fast, the cylinder has to wait.
+  claim if result?.reason == :too_fast { not @is_within_limit(limit, now) }
+
   // The reading is up to date, unless it closed the valve, since gas flowed on after it was taken.
   claim @needs_reading == (old @valve is not none and @valve is none)
 
@@ -295,12 +378,14 @@ pub fn Cylinder.report(
   reason = @broken_rule(pressure, limit, now)
   closed = if reason is some(broken) { @close(broken) } else { none }
   if @valve is some(valve) {
+    highest = @highest_real(pressure)
+    ceiling = capped(raised(valve.ceiling, limit, now - valve.since), highest)
+
     // A rise beyond what the last reading may have missed is flow that this one didn't miss.
     seen = max(rise(@pressure, pressure) - @unseen, 0)
     @unseen = (valve.most_flow(now) - seen).clamp(0, @room(pressure, @rated))
-    ceiling = @capped(raised(valve.ceiling, limit, now - valve.since), pressure)
     @valve = Valve { ..valve, since: now, limit, ceiling }
-    @base = @next_base(pressure, limit, now)
+    @base = next_base(@base, highest, limit, now)
   } else if not @needs_reading {
     @unseen = 0
   }
@@ -477,10 +562,10 @@ fn Cylinder.broken_rule(
   if @room(pressure, @rated) <= 0 { :near_rated } else { none }
 }
 
-// The base once a valve has opened or stayed open on that reading.
-fn Cylinder.next_base(self, pressure: Pressure, limit: FillLimit, now: MonotonicTime) -> Base {
-  base = @base else return Base { ceiling: @highest_real(pressure), since: now }
-  Base { ceiling: @capped(raised(base.ceiling, limit, now - base.since), pressure), since: now }
+// The base once a valve has opened or stayed open on a reading.
+fn next_base(base: Base?, highest: Ceiling, limit: FillLimit, now: MonotonicTime) -> Base {
+  was = base else return Base { ceiling: highest, since: now }
+  Base { ceiling: capped(raised(was.ceiling, limit, now - was.since), highest), since: now }
 }
 
 // The most that the cylinder can really hold when its gauge shows that reading.
@@ -491,10 +576,8 @@ fn Cylinder.room(self, reading: Pressure, rated: Pressure) -> Int {
   rise(0, rated) - @highest_real(reading)
 }
 
-// A reading brings a ceiling down to a step above it, so a slow fill can't save up for a jump.
-fn Cylinder.capped(self, ceiling: i128, reading: Pressure) -> Ceiling {
-  Int(ceiling.clamp(0, @highest_real(reading)))
-}
+// Each reading brings a ceiling down to a step above it, so a slow fill can't save up for a jump.
+fn capped(ceiling: i128, highest: Ceiling) -> Ceiling { Int(ceiling.clamp(0, highest)) }
 
 fn raised(ceiling: Ceiling, limit: FillLimit, time: Duration) -> i128 {
   i128(time.micros()) * limit + ceiling
