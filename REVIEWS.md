@@ -46,3 +46,40 @@ README.md or NOTES.md names each of these gaps. Each was seen at a limit of 20.
 - **A fill over the limit can pass its rating.** A 207 bar cylinder opened at 200 was still open 9 s later, when it read 215.
 - **A mistyped serial escapes a withdrawn mark and an overdue record.** `AL8017` got oxygen while `AL80-17` was unclean and overdue. `--require-record rich` refused it, but isn't the default.
 - **A restart ends a wait, and `FORGET` puts an overdue cylinder back in service.** Both opened at once.
+
+## 2027-01-07, a second review, at 255ce17
+The code hasn't changed since the review above, so its two bugs stand. This one looked elsewhere, on the built server:
+- **Links.** A link that stalls during a fill, with and without a new connection, which is where the bug is. Half-closed connections, half a line, the idle timeout, and 600 strangers against 256 file descriptors.
+- **Input.** Odd tokens, names and settings, serials that look like HTTP or paths, lines of 256 and 257 bytes, and bytes that aren't text.
+- **Data.** A folder from the build before the records, and going back to that build. A folder reached through a link, and one removed, replaced, overwritten or emptied while in use. Writes that fail and then recover. Each case kept the data, or gave `ERR not_saved` or a refusal to start. Only a change within 20 ms of both a save and a swap of the folder got `OK`, and it was in the folder that had been moved away.
+- **Size.** 1,000 fills, each read five times a second with 0.1 bar steps: all 75,000 readings got `OK open`. With 200,000 records and eight staff asking `DUE` at once, a station waited 27 ms at most.
+- **Stopping.** A real terminal closed or paused with Ctrl-S, two signals at once, and 12 shutdowns during long `DUE`s.
+
+Setting the clock and a slow disk weren't tried.
+
+### Bugs
+**1. A station that reconnects over a stalled link fills a cylinder past its rating, though the fill keeps within the limit.** The settings are the defaults. Gas flows at 18 bar a minute just while the server's log has the valve open. The link holds everything up from just after the first opening until 8 s, and then delivers it in the order in which it was sent.
+
+    Sent  Arrives  Request                          Reply                      Real
+     0 s    0 s    REGISTER A 207 clean 204         OK clean                   204.0
+     0 s    0 s    OPEN A air                       OK                         204.0
+     0 s    8 s    (the station hangs up, connects again and reads its gauge)
+     0 s    8 s    STATION left-0123456789abcdef    OK left
+     0 s    8 s    REGISTER A 207 clean 204         OK clean                   206.4
+     8 s    8 s    OPEN A air                       OK                         206.4
+    11 s   11 s    READING A 207.30                 CLOSED A full, OK closed   207.3
+
+If that last reading doesn't come, the valve stays open until 17 s, when the cylinder holds 209.1.
+
+The cylinder should never pass 207, so the second `OPEN` should get `ERR needs_reading`, or its valve should close in time. SPEC.md and NOTES.md's rule 5 say that no cylinder is filled past its rating. The station read its gauge after the reply to its last request about the cylinder, and README.md says "The server then allows for any delay on the way". NOTES.md says that each reading "is taken to be as old as it can be", and that the pressure in `REGISTER` counts as one. When the same 204 is held up for the same 8 s as a `READING` on the old connection, the fill stops at 206.7.
+
+No claim is false, since README.md says that the proofs take the pressure not to rise between a reading and the opening on it. But here it rose through the server's own valve, and the station did all that README.md asks of it.
+
+### For the owner to decide
+The review above lists none of these. README.md or NOTES.md names each but the first. The limit is 20 unless it's given.
+- **Ctrl-Z leaves valves open, and nobody is told.** With `--silence 2s`, oxygen was open onto a 207 bar cylinder at 206. After 15 s of suspension it still was, and it closed only once the server was resumed. The server isn't dead and no connection is lost, so neither of README.md's safeguards applies.
+- **A stuck gauge keeps a valve open.** A cylinder with a record of 207 read 206 each second, and still got `OK open` after 12 s. At the limit, it would have held 210.
+- **Raising the limit for a moment ends a wait.** After a jump from 50 to 65, which should wait 45 s, `LIMIT 1000` let oxygen open again after 1 s. The fill went on after `LIMIT 20`.
+- **Lowering the limit closes a fill that kept to the old one.** Under `LIMIT 60`, a cylinder rose 1.5 bar in 2 s. After `LIMIT 20`, that reading and the next `OPEN` were both `too_fast`. Stations aren't told of a new limit, and can't ask for it.
+- **A change that got `ERR not_saved` isn't saved when the disk recovers.** `LIMIT 10` got that, and later changes got `OK`. After a restart the limit was 20 again.
+- **A broken link keeps a cylinder from other stations for a minute.** `REGISTER` still got `ERR already_registered` after 45 s of silence, and the old connection ended at 60 s. Staff have no request that frees it.
