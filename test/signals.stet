@@ -9,6 +9,7 @@ const stop_signals: List<(Text, SignalKind)> = [
   ("SIGTERM", :term),
   ("SIGINT", :int),
   ("SIGHUP", :hup),
+  ("SIGTSTP", :tstp),
 ]
 
 fn check(what: Str, holds: Bool) {
@@ -42,6 +43,7 @@ fn stop_during_a_fill(program: Str, port: net.Port, name: Str, signal: SignalKin
     check("the fill starts", station.read_line(256) == reply)
   }
 
+  sent = Clock.monotonic()
   check("{name} is sent", Exec.signal(server, signal, false) is :done)
   check("the station hears of {name}", last_lines(edit station) == ["BYE shutdown"])
   check(
@@ -49,6 +51,7 @@ fn stop_during_a_fill(program: Str, port: net.Port, name: Str, signal: SignalKin
     last_lines(edit log).any(line => line.ends_with("closed oxygen onto G: disconnected")),
   )
   check("the exit code after {name} is 0", Exec.wait(server) is :exited(0))
+  check("all that takes under a second", Clock.monotonic() - sent < 1s)
 }
 
 fn main() {
