@@ -53,3 +53,4 @@
 - While a change is being saved, that connection's next request waits, even if it's an `UNCLEAN`. Other staff don't wait, so one may give a mark back before another hears that it was withdrawn.
 - The panel holds 1,000 cylinders at most, and one station may take them all.
 - After a restart no valve is open, and stations register their cylinders again.
+- A second Ctrl-Z does nothing, while a second Ctrl-C ends the server at once.

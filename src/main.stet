@@ -5,6 +5,7 @@
 // STATION_TOKENS and STAFF_TOKENS say who may sign in, as name:token pairs with commas between.
 import cli
 import net
+import sockets
 import system
 import tasks
 import server/config
@@ -78,13 +79,32 @@ fn read_tokens() -> talk.Tokens {
   talk.Tokens { stations, staff }
 }
 
-// The server has nothing to reload, so SIGHUP means that its terminal has closed.
-data TermOrHangup {}
+// Several tasks wait for a signal to stop, and a queue would only give Ctrl-Z to one of them.
+shared port CtrlZ = Keypress { press, was_pressed }
 
-TermOrHangup is Signal {
+type Keypress { has_come: Bool = false }
+
+const ctrl_z_pressed = tasks.Notify.new()
+
+fn Keypress.press(edit self) {
+  @has_come = true
+  ctrl_z_pressed.wake_all()
+}
+
+fn Keypress.was_pressed(self) -> Bool { @has_come }
+
+// The server has nothing to reload, so SIGHUP means that its terminal has closed. Ctrl-Z stops it
+// too, since a suspended server would hold its valves open.
+data StopSignals {}
+
+StopSignals is Signal {
   fn wait_for_term(self) -> Signal.wait_for_term {
-    (term, hangup) = tasks.race(() => Signal.wait_for_term(), () => Reload.wait(0))
-    if hangup is :again(_) { :stop } else { term }
+    (term, hangup, has_ctrl_z) = tasks.race(
+      () => Signal.wait_for_term(),
+      () => Reload.wait(0),
+      () => ctrl_z_pressed.wait_until(() => CtrlZ.was_pressed()),
+    )
+    if hangup is :again(_) or has_ctrl_z { :stop } else { term }
   }
 }
 
@@ -102,11 +122,23 @@ fn main() {
 
   tokens = read_tokens()
   data: Path = options.data?.path() else "data"
+  with CtrlZ = Keypress {} {
+    sockets.receive_signals(
+      [:tstp],
+      signals => tasks.cancel_when(
+        () => serve(options.listen, data, setup, tokens),
+        () => while signals.next() is not none { CtrlZ.press() },
+      ),
+    )
+  }
+}
+
+fn serve(address: net.Address, data: Path, setup: Setup, tokens: talk.Tokens) {
   with saved_state.Store = database.open_in(data),
       valves.Valves = valves.LoggedValves {},
-      Signal = TermOrHangup {} {
+      Signal = StopSignals {} {
     database.upkeep().run(() => {
-      if not service.run(options.listen, setup, tokens) { tasks.quit(1) }
+      if not service.run(address, setup, tokens) { tasks.quit(1) }
     })
   }
 }
