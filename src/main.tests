@@ -398,6 +398,26 @@ test "a reading that isn't a pressure keeps a closed valve closed until a good o
   })
 }
 
+test "a gauge that drops to zero closes the valve, and the cylinder doesn't wait for it" {
+  with_server(() => {
+    expect send("left", "REGISTER B 207 clean 150\nOPEN B air") == "OK clean\nOK"
+    wait(900ms)
+    expect send("left", "READING B 0") == "CLOSED B bad_reading\nOK closed"
+    expect send("left", "OPEN B air") == "ERR needs_reading"
+    wait(800ms)
+    expect send("left", "READING B 150.5\nOPEN B air") == "OK closed\nOK"
+  })
+}
+
+test "a reading may fall 10 bar while the valve is open, and any amount while it's closed" {
+  with_flags(each("", "--gauge-step 5"), () => {
+    expect send("left", "REGISTER C 207 clean 150\nOPEN C air") == "OK clean\nOK"
+    expect send("left", "READING C 140\nREADING C 130") == "OK open\nOK open"
+    expect send("left", "READING C 119.99") == "CLOSED C bad_reading\nOK closed"
+    expect send("left", "READING C 0\nOPEN C air") == "OK closed\nOK"
+  })
+}
+
 test "a valve with no readings is closed after ten seconds, whatever else its station sends" {
   with_server(() => {
     start_fill("left", "A", "air")
