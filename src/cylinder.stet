@@ -92,6 +92,11 @@ pub type Cylinder {
     if @valve is none { @base == old @base }
   }
 
+  // No gas goes on flowing by a gauge that has dropped more than 10 bar at once.
+  claim every method {
+    if @valve is not none { @pressure >= old @pressure - 10 }
+  }
+
   // Its station, its step and its station's rating never change, and only staff change its record.
   claim every method {
     @said_rated == old @said_rated and @station == old @station and @step == old @step

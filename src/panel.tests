@@ -291,6 +291,31 @@ test "however often a gauge is read, its steps never stop or hold back a fill wi
   }
 }
 
+test "whenever its gauge drops out, a fill stops by its rating and can carry on once it's back" (
+  seed: u64,
+) {
+  var rng = random.new(seed)
+  for _ in 0..20 {
+    var fill = stepped_fill(150, 207, edit rng)
+    _ = fill.panel.open(left.id, "A", "oxygen", fill.now, today)
+    fill.speed = rng.below(21)
+    for _ in 0..rng.below(20) {
+      fill.wait(rng.below(4_000_000) * 1us)
+      expect fill.panel.report(left.id, "A", fill.gauge(), fill.now) is none
+    }
+
+    false_reading = Pressure.units(rng.below(fill.gauge().units - 1_000))
+    for _ in 0..=rng.below(300) {
+      fill.wait(rng.below(4_000_000) * 1us)
+      _ = fill.panel.report(left.id, "A", false_reading, fill.now)
+      expect fill.real <= 207 * real_per_bar
+    }
+
+    expect fill.panel.report(left.id, "A", fill.gauge(), fill.now) is none
+    _ = fill.panel.open(left.id, "A", "oxygen", fill.now, today)
+  }
+}
+
 test "the next due time is the earliest of the cylinders that are filling" {
   var panel = new_panel()
   dues: List<(Serial, Duration)> = [("A", 3s), ("B", 2s), ("C", 1s), ("ELSEWHERE", 1s)]
