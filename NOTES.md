@@ -18,6 +18,7 @@
 12. By the time staff get `OK`, every valve that their change forbids is closed, and a restart won't undo the change.
 13. A fill that really keeps within the limit is never stopped or held back as too fast because of its gauge's steps.
 14. With a step of 0, the default, every rule takes a reading to be the real pressure.
+15. No valve stays open on a reading that is more than 10 bar under the one before it, and that reading never becomes the base.
 
 ## Other rules
 - A cylinder is on one whip at a time, and only the connection that registered it may use it. After a broken link, it's free once the old connection ends or times out.
@@ -34,6 +35,7 @@
 - A base goes by serial. It outlasts `UNREGISTER`, a lost connection and a move to another station, for at least the last 1,000 cylinders with a base to leave their whips. A restart forgets it.
 - Every other refusal of `OPEN` comes before `too_fast`.
 - Only a reading for that cylinder keeps its valve open. Other requests, such as `PING`, don't.
+- The 10 bar that a reading may fall is the same whatever `--gauge-step` is, and however long ago the reading before it came.
 - A reading that is both too fast and at the rating closes the valve as `full`.
 - One limit applies to every gas, including pure oxygen.
 - A new limit applies from each fill's next reading. A higher one also brings `near_rated` forward at once, and a lower one doesn't put it off.

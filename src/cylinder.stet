@@ -18,6 +18,7 @@ import ./valves { CloseReason }
 
 const micros_per_minute = 60_000_000
 const units_per_bar = 100
+const max_fall: Pressure = 10  // From one reading to the next, while gas is flowing in.
 
 // A rise in pressure, in bars times microseconds per minute, so that nothing is rounded.
 pub type Rise = Int where 0 <= it <= max_rise
@@ -323,9 +324,11 @@ pub fn Cylinder.report(
   now: MonotonicTime,
 ) -> Closed? {
   // A valve stays open exactly when the reading is more than a step under the rating, and rose
-  // within the limit.
+  // within the limit or fell by 10 bar at most.
+  spec has_dropped = pressure < old @pressure - 10
   claim (@valve is not none)
     == (old @valve is some(valve)
+      and not has_dropped
       and pressure + @step < @rated
       and rise_between(0, pressure) <= valve.ceiling + rise_at_limit(limit, now - valve.since))
   claim @pressure == pressure and @read_at == now
@@ -335,6 +338,7 @@ pub fn Cylinder.report(
   claim result?.reason == match old @valve {
     none => none
     some(_) if @valve is not none => none
+    some(_) if has_dropped => :bad_reading
     some(_) if pressure >= @rated => :full
     some(was) if rise_between(0, pressure) > was.ceiling + rise_at_limit(limit, now - was.since) =>
       :too_fast
@@ -342,7 +346,7 @@ pub fn Cylinder.report(
   }
 
   // With a step of 0, the rate goes from one reading to the next.
-  claim if @step == 0 and old @valve is some(was) and pressure < @rated {
+  claim if @step == 0 and old @valve is some(was) and pressure < @rated and not has_dropped {
     (@valve is not none)
       == (rise_between(old @pressure, pressure) <= rise_at_limit(limit, now - was.since))
   }
@@ -562,6 +566,7 @@ fn Cylinder.broken_rule(
   now: MonotonicTime,
 ) -> CloseReason? {
   valve = try @valve
+  if @pressure - pressure > max_fall { return :bad_reading }
   if pressure >= @rated { return :full }
   if rise(0, pressure) > raised(valve.ceiling, limit, now - valve.since) { return :too_fast }
   if @room(pressure, @rated) <= 0 { :near_rated } else { none }

@@ -339,12 +339,13 @@ pub fn Panel.report(
   claim if succeeds { @cylinders.get(serial)?.read_at == now }
   claim if succeeds and @cylinders.get(serial)?.valve is some(valve) { valve.since == now }
 
-  // The valve stays open exactly when the reading is more than a step under the rating, and within
-  // the panel's limit.
+  // The valve stays open exactly when the reading is more than a step under the rating, within the
+  // panel's limit, and at most 10 bar under the one before.
   claim if succeeds {
     (@bank_onto(serial) is not none)
       == ((old @cylinders).get(serial) is some(was)
         and was.valve is some(valve)
+        and pressure >= was.pressure - 10
         and pressure + @setup.gauge_step < was.rated
         and rise_between(0, pressure) <= valve.ceiling + rise_at_limit(@limit, now - valve.since))
   }

@@ -8,7 +8,7 @@ pub table CloseReason | has_notice: Bool {
   disconnected        | false  // Its station's connection ended.
   too_fast            | true   // A reading rose faster than the limit.
   full                | true   // The latest reading is at or over the rating.
-  bad_reading         | true   // A reading wasn't a pressure, so the gauge may be broken.
+  bad_reading         | true   // A reading wasn't a pressure, or dropped too far.
   silent              | true   // No reading came in time.
   near_rated          | true   // A fill at the limit could now have reached the rating.
   not_clean           | true   // Staff withdrew the clean mark while rich gas was flowing.
