@@ -316,6 +316,75 @@ test "whenever its gauge drops out, a fill stops by its rating and can carry on 
   }
 }
 
+type Message =
+  | register(Pressure)
+  | reading(Pressure)
+  | garbled
+  | open
+  | close
+  | unregister
+  | hang_up
+
+// A station on a link that holds things up for any time. It waits for the reply to each request,
+// or else gives up and connects again, and what it had sent still arrives.
+type Link { station: Client = left, on_the_way: Deque<(Client, Message)> = Deque() }
+
+fn Link.send(edit self, message: Message) { @on_the_way.push_back((@station, message)) }
+
+fn Link.reconnect(edit self, gauge: Pressure) {
+  @send(:hang_up)
+  @station.id = SessionId(Int(@station.id) + 1)
+  @send(:register(gauge))
+}
+
+fn Fill.take_in(edit self, station: Client, message: Message) {
+  match message {
+    :register(gauge) => _ = @panel.register(station, "A", 207, true, gauge, @now)
+    :reading(gauge) => _ = @panel.report(station.id, "A", gauge, @now)
+    :garbled => _ = @panel.report_gauge_fault(station.id, "A")
+    :open => _ = @panel.open(station.id, "A", "oxygen", @now, today)
+    :close => _ = @panel.close(station.id, "A")
+    :unregister => _ = @panel.unregister(station.id, "A")
+    :hang_up => _ = @panel.remove_station(station.id)
+  }
+}
+
+test "however its link stalls and breaks, a fill within the limit stops by the rated pressure" (
+  seed: u64,
+) {
+  var rng = random.new(seed)
+  for _ in 0..50 {
+    var fill = stepped_fill(198 + rng.below(8), 207, edit rng), link = Link {}
+    for _ in 0..200 {
+      gauge = fill.gauge()
+      requests: List<Message> = [
+        :register(gauge),
+        :reading(gauge),
+        :reading(gauge),
+        :garbled,
+        :open,
+        :open,
+        :open,
+        :close,
+        :unregister,
+      ]
+
+      fill.speed = [20, 20, rng.below(20)][rng.below(3)]
+      match rng.below(10) {
+        0 | 1 => fill.wait(rng.below(4_000_000) * 1us)
+        2 => link.reconnect(gauge)
+        else => if link.on_the_way.pop_front() is some((station, message)) {
+          fill.take_in(station, message) catch _ {}
+        } else {
+          link.send(requests[rng.below(requests.size)])
+        }
+      }
+
+      expect fill.real <= 207 * real_per_bar
+    }
+  }
+}
+
 test "the next due time is the earliest of the cylinders that are filling" {
   var panel = new_panel()
   dues: List<(Serial, Duration)> = [("A", 3s), ("B", 2s), ("C", 1s), ("ELSEWHERE", 1s)]
