@@ -8,7 +8,7 @@
 2. By the time staff are told that a clean mark is withdrawn, any rich-gas valve onto that cylinder is closed, and a restart won't bring the mark back.
 3. A reading that has risen faster than the limit, by more than `--gauge-step` can explain, closes the cylinder's valve.
 4. No cylinder is open to two banks at once.
-5. No cylinder is filled past its rated pressure.
+5. No cylinder is filled past its rated pressure. For a fill within the limit, that holds even across a lost connection.
 6. No valve stays open for a station that has gone silent or gone away.
 7. No valve opens onto a cylinder that has risen faster than the limit since its base, by more than `--gauge-step` can explain.
 8. A cylinder whose readings keep within the limit never has to wait.
@@ -29,6 +29,8 @@
 - A valve that opens after a wait, or on any reading that needed the time since its base, starts with a whole step, so that the new fill isn't stopped for the old rise. What it uses of that counts toward the cylinder's next wait.
 - A reading that is under the rating by no more than `--gauge-step` closes the valve as `near_rated`, unless it's too fast, and `OPEN` on it gets `ERR full`.
 - After a valve closes or a reading is unreadable, the cylinder needs a new reading before a valve opens onto it. The reading that closed the valve doesn't count. After `silent`, `near_rated` or any closing by staff or a due time, a cylinder near its rating may need two, since the first may have been on its way already.
+- After a lost connection, the next `REGISTER` of a cylinder is taken to be late, from any station and however long afterward. The last request may have lost its reply, so that holds even if it was a `READING` or a `CLOSE`. After `UNREGISTER`, it holds only for a new connection of the same station.
+- A late `REGISTER` is a reading for the rate too. So if a valve opens on it, the next true reading can be too fast, as after any readings that were bunched.
 - Once the latest reading arrived `--silence` ago or more, `OPEN` gets `ERR needs_reading`. The pressure in `REGISTER` counts as a reading.
 - The first reading after a valve opens is timed from the opening. A reading with no valve open is just recorded.
 - A cylinder that has never had a valve open has no base, and doesn't wait. A rise of exactly the limit is allowed.

@@ -1,7 +1,9 @@
 // One cylinder on a whip, and the rules for its valve. Other modules can't write its fields.
 //
 // A reading doesn't say when it was taken, and the network may have held it up. All that's known is
-// that the station took it after the reply to its last request about the cylinder.
+// that the station took it after the reply to its last request about the cylinder. A connection
+// that is lost may take that reply with it, so the next one's REGISTER is only known to be no older
+// than the latest reading.
 //
 // A gauge moves in steps, so two readings can't show the rate by themselves. Allowing a step for
 // each would let a station that reads often enough fill at any rate. So the readings are held under
@@ -41,6 +43,13 @@ pub data Valve {
 // last opening. With a step of 0, that's just the reading.
 pub data Base { ceiling: Ceiling, since: MonotonicTime }
 
+// What's kept of a cylinder that has had a valve open, while it's off its whip.
+pub data Departure {
+  base: Base,
+  unreported: Rise,
+  unregistered_by: Client?,  // This is none if its station's connection ended.
+}
+
 // When an open valve has to close unless a reading comes first, and why.
 pub data Deadline { at: MonotonicTime, reason: CloseReason }
 
@@ -62,7 +71,9 @@ pub type Cylinder {
   pub readonly needs_reading: Bool = false,
   // How much gas the latest reading may have missed on its way here. While the cylinder needs a
   // reading, it's how much the next one may miss.
-  pub readonly unseen: Rise = 0,
+  pub readonly unseen: Rise,
+  // How much gas may have flowed since the latest reading was taken, up to an open valve's `since`.
+  pub readonly unreported: Rise,
 }
   // Gas richer than 40% never flows into a cylinder that isn't clean.
   claim if @valve is some(open) { @is_clean or open.bank.oxygen <= 40 }
@@ -139,6 +150,15 @@ pub type Cylinder {
     @unseen == old @unseen or (old @valve is not none and @valve is none)
   }
 
+  // Only a reading accounts for gas that may have flowed.
+  claim every method except [report] { @unreported >= old @unreported }
+
+// The most that a fill within the limit can have added since the latest reading was taken.
+pub spec fn Cylinder.most_unreported(self, now: MonotonicTime) -> Int {
+  flow = if @valve is some(valve) { rise_at_limit(valve.limit, now - valve.since) } else { 0 }
+  min(@unreported + max(flow, 0), rise_between(0, 1_000))
+}
+
 // The room that the cylinder is sure to have left, if it fills within the limit.
 pub spec fn Cylinder.sure_room(self, now: MonotonicTime) -> Int {
   flow = if @valve is some(valve) { rise_at_limit(valve.limit, now - valve.since) } else { 0 }
@@ -194,6 +214,7 @@ pub spec fn Cylinder.is_overdue(self, utc: Moment) -> Bool {
 spec fn Cylinder.allows_for_flow(self, before: Cylinder, now: MonotonicTime) -> Bool {
   if before.valve is some(was) and @valve is none {
     @unseen == rise_at_limit(was.limit, now - was.since).clamp(0, rise_between(0, 1_000))
+      and @unreported == before.most_unreported(now)
   }
 }
 
@@ -204,11 +225,44 @@ pub fn Cylinder.new(
   is_clean: Bool,
   pressure: Pressure,
   step: GaugeStep,
-  base: Base?,
+  departure: Departure?,
   now: MonotonicTime,
 ) -> Cylinder {
-  rated = lower_rating(said_rated, inspection)
-  Cylinder { station, said_rated, inspection, rated, is_clean, pressure, step, read_at: now, base }
+  unseen = departure?.unseen_by(station) else 0
+  Cylinder {
+    station,
+    said_rated,
+    inspection,
+    rated: lower_rating(said_rated, inspection),
+    is_clean,
+    pressure,
+    step,
+    read_at: now,
+    base: departure?.base,
+    unseen,
+    unreported: unseen,
+  }
+}
+
+// How much gas the pressure in that station's REGISTER may miss. After an UNREGISTER, the same
+// connection has had the reply, and another station has the cylinder on a whip of its own.
+fn Departure.unseen_by(self, station: Client) -> Rise {
+  last = @unregistered_by else return @unreported
+  if last.id == station.id or last.name != station.name { 0 } else { @unreported }
+}
+
+pub fn Cylinder.departure(self, unregistered_by: Client?, now: MonotonicTime) -> Departure? {
+  claim result?.base == @base
+  claim if result is some(kept) {
+    kept.unreported == @most_unreported(now) and kept.unregistered_by == unregistered_by
+  }
+
+  Departure { base: try @base, unreported: @unreported_by(now), unregistered_by }
+}
+
+fn Cylinder.unreported_by(self, now: MonotonicTime) -> Rise {
+  flow = @valve?.most_flow(now) else 0
+  min(@unreported + flow, max_rise)
 }
 
 fn lower_rating(said_rated: Pressure, inspection: Inspection?) -> Pressure {
@@ -296,7 +350,10 @@ pub fn Cylinder.open(
 }
 
 // Closes the valve in answer to its station, which will take its next reading afterward.
-pub fn Cylinder.close(edit self, reason: CloseReason) -> Closed? {
+pub fn Cylinder.close(edit self, reason: CloseReason, now: MonotonicTime) -> Closed? {
+  claim @unreported == (old self).most_unreported(now)
+
+  @unreported = @unreported_by(now)
   valve = try @valve.take()
   @needs_reading = true
   @unseen = 0
@@ -306,7 +363,7 @@ pub fn Cylinder.close(edit self, reason: CloseReason) -> Closed? {
 // Closes the valve unasked, so the next reading may be on its way already.
 fn Cylinder.cut_off(edit self, reason: CloseReason, now: MonotonicTime) -> Closed? {
   flow = (try @valve).most_flow(now)
-  closed = @close(reason)
+  closed = @close(reason, now)
   @unseen = flow
   closed
 }
@@ -384,8 +441,16 @@ pub fn Cylinder.report(
     @unseen == if old @needs_reading { old @unseen } else { 0 }
   }
 
+  // It accounts only for gas that flowed before it can have been taken, and for none if it closes
+  // the valve.
+  claim @unreported == match old @valve {
+    none => @unseen
+    some(_) if @valve is none => (old self).most_unreported(now)
+    some(was) => rise_at_limit(was.limit, now - was.since).clamp(0, rise_between(0, 1_000))
+  }
+
   reason = @broken_rule(pressure, limit, now)
-  closed = if reason is some(broken) { @close(broken) } else { none }
+  closed = if reason is some(broken) { @close(broken, now) } else { none }
   if @valve is some(valve) {
     highest = @highest_real(pressure)
     ceiling = capped(raised(valve.ceiling, limit, now - valve.since), highest)
@@ -393,10 +458,12 @@ pub fn Cylinder.report(
     // A rise beyond what the last reading may have missed is flow that this one didn't miss.
     seen = max(rise(@pressure, pressure) - @unseen, 0)
     @unseen = (valve.most_flow(now) - seen).clamp(0, @room(pressure, @rated))
+    @unreported = valve.most_flow(now)
     @valve = Valve { ..valve, since: now, limit, ceiling }
     @base = next_base(@base, highest, limit, now)
-  } else if not @needs_reading {
-    @unseen = 0
+  } else if closed is none {
+    if not @needs_reading { @unseen = 0 }
+    @unreported = @unseen
   }
 
   @pressure = pressure
@@ -406,11 +473,13 @@ pub fn Cylinder.report(
 }
 
 // Records that a reading couldn't be understood.
-pub fn Cylinder.report_gauge_fault(edit self) -> Closed? {
+pub fn Cylinder.report_gauge_fault(edit self, now: MonotonicTime) -> Closed? {
   claim @valve is none and @needs_reading
+  claim @unreported == (old self).most_unreported(now)
 
+  closed = @close(:bad_reading, now)
   @needs_reading = true
-  @close(:bad_reading)
+  closed
 }
 
 pub fn Cylinder.mark_clean(edit self) { @is_clean = true }

@@ -63,7 +63,7 @@ test "a reading that closes a valve isn't enough to open it again, and the next 
 test "the wait ends at the moment when the limit then in force allows for the rise" {
   var cylinder = filling_from(50)
   expect cylinder.report(51, 20, at(3s)) is none
-  _ = cylinder.close(:asked)
+  _ = cylinder.close(:asked, at(3s))
   expect cylinder.report(53, 20, at(4s)) is none
   expect cylinder.open(air, none, 20, 10s, at(9s - 1us), today) fails :too_fast
   expect cylinder.open(air, none, 19, 10s, at(9s), today) fails :too_fast

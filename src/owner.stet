@@ -130,7 +130,7 @@ fn catch_up(edit panel: Panel, now: MonotonicTime, utc: Moment) {
   for client in Sessions.take_ended() {
     invariant valves_followed(old panel, panel)
 
-    carry_out_all(panel.remove_station(client.id))
+    carry_out_all(panel.remove_station(client.id, now))
   }
 }
 
@@ -214,11 +214,11 @@ fn decide(edit panel: Panel, call: Call, now: MonotonicTime, utc: Moment) -> Ans
 
   // A station that asks to close its valve, or whose gauge has failed, is never ignored.
   claim if call.client.role is :station and call.request is :station(:close(serial)) {
-    Panel.close(_, call.client.id, serial) called
+    Panel.close(_, call.client.id, serial, now) called
   }
 
   claim if call.client.role is :station and call.request is :station(:bad_reading(serial)) {
-    Panel.report_gauge_fault(_, call.client.id, serial) called
+    Panel.report_gauge_fault(_, call.client.id, serial, now) called
   }
 
   claim before Panel.open(_, station, serial, bank_name, time, date) {
@@ -307,7 +307,7 @@ fn decide_for_station(
       if is_clean { "OK clean\n" } else { "OK unclean\n" }
     }
     :unregister(serial) => {
-      if panel.unregister(station.id, serial) is some(closing) { carry_out(closing) }
+      if panel.unregister(station.id, serial, now) is some(closing) { carry_out(closing) }
       "OK\n"
     }
     :open(serial, bank_name) => {
@@ -316,7 +316,7 @@ fn decide_for_station(
       "OK\n"
     }
     :close(serial) => {
-      if panel.close(station.id, serial) is some(closing) { carry_out(closing) }
+      if panel.close(station.id, serial, now) is some(closing) { carry_out(closing) }
       "OK\n"
     }
     :reading(serial, pressure) => {
@@ -324,7 +324,7 @@ fn decide_for_station(
       if panel.bank_onto(serial) is none { "OK closed\n" } else { "OK open\n" }
     }
     :bad_reading(serial) => {
-      if panel.report_gauge_fault(station.id, serial) is some(closing) { carry_out(closing) }
+      if panel.report_gauge_fault(station.id, serial, now) is some(closing) { carry_out(closing) }
       fail Refusal.bad_pressure
     }
   }

@@ -185,7 +185,7 @@ fn Workshop.take_step(edit self, edit rng: random.Rng) {
     10..=14 => @open(station, serial)
     15..=16 => _ = @ask(station, "CLOSE {serial}")
     17 => _ = @ask(station, "UNREGISTER {serial}")
-    18 => _ = @panel.remove_station(station.id)
+    18 => _ = @panel.remove_station(station.id, @now)
     else => {
       @limit = [60, highest_limit][rng.below(2)]
       expect @ask(Client { id: SessionId(2), role: :staff, name: "ann" }, "LIMIT {@limit}") == "OK"

@@ -70,7 +70,7 @@ pub type Panel {
 
   // A cylinder that has no base on its whip didn't leave one behind.
   claim every serial, cylinder in @cylinders {
-    if cylinder.base is none { @departures.base_of(serial) is none }
+    if cylinder.base is none { @departures.get(serial) is none }
   }
 
   // A base outlasts the valve's closing, the cylinder's leaving and its station's.
@@ -78,6 +78,11 @@ pub type Panel {
     every serial: Serial {
       if @bank_onto(serial) is none { @base_of(serial) == (old self).base_of(serial) }
     }
+  }
+
+  // What's kept of a cylinder doesn't change until one comes or goes.
+  claim every method except [register, unregister, remove_station] {
+    identical(@departures, old @departures)
   }
 
   // Nothing but a reading makes a cylinder's last one any fresher.
@@ -124,7 +129,16 @@ pub spec fn Panel.obeys(
 }
 
 spec fn Panel.base_of(self, serial: Serial) -> Base? {
-  if @cylinders.get(serial) is some(cylinder) { cylinder.base } else { @departures.base_of(serial) }
+  if @cylinders.get(serial) is some(cylinder) {
+    cylinder.base
+  } else {
+    @departures.get(serial)?.base
+  }
+}
+
+// If that cylinder has had a valve open, all the gas that its reading may not show is remembered.
+spec fn Panel.remembers_flow(self, serial: Serial, was: Cylinder, now: MonotonicTime) -> Bool {
+  was.base is none or @departures.get(serial)?.unreported == was.most_unreported(now)
 }
 
 spec fn Panel.is_on_whip_of(self, station: SessionId, serial: Serial) -> Bool {
@@ -205,31 +219,56 @@ pub fn Panel.register(
   // It brings its base with it, whichever whip it was on.
   claim @base_of(serial) == (old self).base_of(serial)
 
+  // After a lost connection, its pressure is taken to miss all the gas that wasn't reported. So it
+  // is after an UNREGISTER, if that station has connected again since.
+  claim if succeeds {
+    @cylinders.get(serial)?.unseen == match (old @departures).get(serial) {
+      none => 0
+      some(kept)
+        if kept.unregistered_by is some(last)
+          and (last.id == station.id or last.name != station.name) => 0
+      some(kept) => kept.unreported
+    }
+  }
+
   if @cylinders.has(serial) { fail Refusal.already_registered }
   if @cylinders.size >= max_cylinders { fail Refusal.panel_full }
 
   is_clean = is_said_clean and not @withdrawn.has(serial)
-  base = @departures.base_of(serial)
+  kept = @departures.get(serial)
   inspection = @inspections.get(serial)
   step = @setup.gauge_step
-  @cylinders[serial] = Cylinder(station, rated, inspection, is_clean, pressure, step, base, now)
+  @cylinders[serial] = Cylinder(station, rated, inspection, is_clean, pressure, step, kept, now)
 
   // Every cylinder that leaves has come this way, so this bounds the departures.
   @departures.forget_oldest()
   is_clean
 }
 
-pub fn Panel.unregister(edit self, station: SessionId, serial: Serial) -> Closing? {
+pub fn Panel.unregister(
+  edit self,
+  station: SessionId,
+  serial: Serial,
+  now: MonotonicTime,
+) -> Closing? {
   claim succeeds == (old self).is_on_whip_of(station, serial)
   claim @has_closed_just(old self, if succeeds { listed(result) } else { [] })
   claim if succeeds { not @cylinders.has(serial) }
+  claim if succeeds and (old @cylinders).get(serial) is some(was) {
+    @remembers_flow(serial, was, now)
+      and (was.base is none or @departures.get(serial)?.unregistered_by == was.station)
+  }
 
-  closed = own_cylinder(edit @cylinders, station, serial).close(:unregistered)
-  if @cylinders.swap_remove(serial)?.base is some(base) { @departures.record(serial, base) }
+  closed = own_cylinder(edit @cylinders, station, serial).close(:unregistered, now)
+  if @cylinders.swap_remove(serial) is some(gone)
+      and gone.departure(gone.station, now) is some(kept) {
+    @departures.record(serial, kept)
+  }
+
   Closing.of(station, serial, closed)
 }
 
-pub fn Panel.remove_station(edit self, station: SessionId) -> List<Closing> {
+pub fn Panel.remove_station(edit self, station: SessionId, now: MonotonicTime) -> List<Closing> {
   claim every _, cylinder in @cylinders { cylinder.station.id != station }
   claim every serial: Serial {
     was = (old @cylinders).get(serial)
@@ -237,6 +276,11 @@ pub fn Panel.remove_station(edit self, station: SessionId) -> List<Closing> {
   }
 
   claim @has_closed_just(old self, result)
+  claim every serial, was in old @cylinders {
+    if was.station.id == station {
+      @remembers_flow(serial, was, now) and @departures.get(serial)?.unregistered_by is none
+    }
+  }
 
   closings = @cylinders.filter_map((serial, cylinder) => {
     if cylinder.station.id != station { return none }
@@ -249,7 +293,7 @@ pub fn Panel.remove_station(edit self, station: SessionId) -> List<Closing> {
       == if @cylinders.get(serial)?.station.id == station { @count_open(serial, bank) } else { 0 }
   }
 
-  record_departures(edit @departures, @cylinders, station)
+  record_departures(edit @departures, @cylinders, station, now)
   @cylinders.retain((_, cylinder) => cylinder.station.id != station)
   closings
 }
@@ -258,19 +302,20 @@ fn record_departures(
   edit departures: Departures,
   cylinders: Map<Serial, Cylinder>,
   station: SessionId,
+  now: MonotonicTime,
 ) {
   claim every serial: Serial {
-    departures.base_of(serial)
+    departures.get(serial)
       == if cylinders.get(serial) is some(its) and its.station.id == station {
-        its.base else (old departures).base_of(serial)
+        its.departure(none, now) else (old departures).get(serial)
       } else {
-        (old departures).base_of(serial)
+        (old departures).get(serial)
       }
   }
 
   for serial, cylinder in cylinders {
-    if cylinder.station.id == station and cylinder.base is some(base) {
-      departures.record(serial, base)
+    if cylinder.station.id == station and cylinder.departure(none, now) is some(kept) {
+      departures.record(serial, kept)
     }
   }
 }
@@ -314,12 +359,12 @@ pub fn Panel.open(
 }
 
 // A valve that's closed already isn't an error, since the server may have just closed it.
-pub fn Panel.close(edit self, station: SessionId, serial: Serial) -> Closing? {
+pub fn Panel.close(edit self, station: SessionId, serial: Serial, now: MonotonicTime) -> Closing? {
   claim succeeds == (old self).is_on_whip_of(station, serial)
   claim @has_closed_just(old self, if succeeds { listed(result) } else { [] })
   claim if succeeds { @bank_onto(serial) is none }
 
-  Closing.of(station, serial, own_cylinder(edit @cylinders, station, serial).close(:asked))
+  Closing.of(station, serial, own_cylinder(edit @cylinders, station, serial).close(:asked, now))
 }
 
 pub fn Panel.report(
@@ -357,12 +402,21 @@ pub fn Panel.report(
   )
 }
 
-pub fn Panel.report_gauge_fault(edit self, station: SessionId, serial: Serial) -> Closing? {
+pub fn Panel.report_gauge_fault(
+  edit self,
+  station: SessionId,
+  serial: Serial,
+  now: MonotonicTime,
+) -> Closing? {
   claim succeeds == (old self).is_on_whip_of(station, serial)
   claim @has_closed_just(old self, if succeeds { listed(result) } else { [] })
   claim if succeeds { @bank_onto(serial) is none }
 
-  Closing.of(station, serial, own_cylinder(edit @cylinders, station, serial).report_gauge_fault())
+  Closing.of(
+    station,
+    serial,
+    own_cylinder(edit @cylinders, station, serial).report_gauge_fault(now),
+  )
 }
 
 // Returns the bank that is open onto a cylinder, if one is.

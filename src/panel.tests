@@ -14,7 +14,7 @@ test "a full panel takes another cylinder only once one comes off" {
   for number in 0..1_000 { _ = panel.register(left, "{number}", 200, true, 50, start) }
 
   expect panel.register(left, "A", 200, true, 50, start) fails :panel_full
-  _ = panel.unregister(left.id, "7")
+  _ = panel.unregister(left.id, "7", start)
   expect panel.register(left, "A", 200, true, 50, start)
 }
 
@@ -39,7 +39,7 @@ test "the next deadline is the earliest, and every valve that is due closes toge
   expect panel.next_deadline() == start + 3s
   expect panel.expire(start + 3s, today).map(closing => closing.serial) == ["B", "D"]
   expect panel.next_deadline() == start + 6s
-  expect panel.remove_station(left.id).map(closing => closing.serial) == ["A", "C"]
+  expect panel.remove_station(left.id, start + 3s).map(closing => closing.serial) == ["A", "C"]
   expect panel.next_deadline() is none
 }
 
@@ -58,18 +58,18 @@ test "the last 1,000 cylinders with a base to leave still have it, however many 
   for count in [left_before, 1_000] {
     for number in 0..count {
       panel.start_fill("{number}")
-      if not hangs_up { _ = panel.unregister(left.id, "{number}") }
-      if panel.cylinders.size == 1_000 { _ = panel.remove_station(left.id) }
+      if not hangs_up { _ = panel.unregister(left.id, "{number}", start) }
+      if panel.cylinders.size == 1_000 { _ = panel.remove_station(left.id, start) }
     }
 
-    _ = panel.remove_station(left.id)
+    _ = panel.remove_station(left.id, start)
   }
 
   // Neither a cylinder with no base nor one that keeps coming back takes another's place.
   for number in 0..2_000 {
     _ = panel.register(left, "NEW-{number}", 200, true, 50, start)
     panel.start_fill("999")
-    _ = panel.remove_station(left.id)
+    _ = panel.remove_station(left.id, start)
   }
 
   for number in 0..1_000 {
@@ -81,15 +81,15 @@ test "the last 1,000 cylinders with a base to leave still have it, however many 
 test "an old base is forgotten in the end, unless its cylinder is on a whip" {
   var panel = new_panel()
   for serial in ["GONE", "BACK"] { panel.start_fill(serial) }
-  _ = panel.remove_station(left.id)
+  _ = panel.remove_station(left.id, start)
   _ = panel.register(left, "BACK", 200, true, 80, start)
   for number in 0..2_000 {
     panel.start_fill("{number}")
-    _ = panel.unregister(left.id, "{number}")
+    _ = panel.unregister(left.id, "{number}", start)
   }
 
   expect panel.open(left.id, "BACK", "air", start, today) fails :too_fast
-  expect panel.departures.base_of("GONE") is none
+  expect panel.departures.get("GONE") is none
 }
 
 type Pause = Int where 0 <= it <= 12_000  // In milliseconds.
@@ -179,7 +179,7 @@ fn Fill.make(edit self, move: Move, edit rng: random.Rng) {
       _ = @panel.open(left.id, "A", "oxygen", @now, today) catch _ { return }
       @speed = @panel.limit
     }
-    :close => _ = @panel.close(left.id, "A")
+    :close => _ = @panel.close(left.id, "A", @now)
     :withdraw_mark => {
       _ = @panel.withdraw_mark("A", @now)
       @panel.mark_clean("A")
@@ -278,9 +278,9 @@ test "however often a gauge is read, its steps never stop or hold back a fill wi
       fill.speed = [20, 20, rng.below(20)][rng.below(3)]
       fill.wait(rng.below(longest_pause) * 1us)
       match rng.below(10) {
-        0 => _ = fill.panel.close(left.id, "A")
+        0 => _ = fill.panel.close(left.id, "A", fill.now)
         1 => {
-          _ = fill.panel.unregister(left.id, "A")
+          _ = fill.panel.unregister(left.id, "A", fill.now)
           _ = fill.panel.register(left, "A", 1_000, true, fill.gauge(), fill.now)
         }
         else => {}
@@ -341,11 +341,11 @@ fn Fill.take_in(edit self, station: Client, message: Message) {
   match message {
     :register(gauge) => _ = @panel.register(station, "A", 207, true, gauge, @now)
     :reading(gauge) => _ = @panel.report(station.id, "A", gauge, @now)
-    :garbled => _ = @panel.report_gauge_fault(station.id, "A")
+    :garbled => _ = @panel.report_gauge_fault(station.id, "A", @now)
     :open => _ = @panel.open(station.id, "A", "oxygen", @now, today)
-    :close => _ = @panel.close(station.id, "A")
-    :unregister => _ = @panel.unregister(station.id, "A")
-    :hang_up => _ = @panel.remove_station(station.id)
+    :close => _ = @panel.close(station.id, "A", @now)
+    :unregister => _ = @panel.unregister(station.id, "A", @now)
+    :hang_up => _ = @panel.remove_station(station.id, @now)
   }
 }
 
@@ -394,7 +394,7 @@ test "the next due time is the earliest of the cylinders that are filling" {
   }
 
   for serial in ["A", "B", "C", "NO-RECORD"] { panel.start_fill(serial) }
-  _ = panel.close(left.id, "C")
+  _ = panel.close(left.id, "C", start)
   expect panel.next_due() == today + 2s
   expect panel.expire(start + 2s, today + 2s).map(closing => closing.serial) == ["B"]
   expect panel.next_due() == today + 3s
