@@ -1035,6 +1035,42 @@ test "a jump that a step can't explain closes the valve, and the cylinder has to
   })
 }
 
+// Tries OPEN each half second, and returns how long it was refused for.
+fn serve_wait(serial: Str) -> Duration {
+  for tries in 0..20 {
+    reply = send("left", "OPEN {serial} air")
+    if reply == "OK" { return 500ms * tries }
+    expect reply == "ERR too_fast"
+    wait(400ms)
+  }
+
+  panic("the wait didn't end")
+}
+
+test "after a wait, a change of bank doesn't stop a slow fill or hold it back" {
+  with_flags("--gauge-step 1 --bank ean32=32", () => {
+    expect send("left", "REGISTER G 207 clean 50\nOPEN G air\nREADING G 52\nREADING G 52")
+      == "OK clean\nOK\nCLOSED G too_fast\nOK closed\nOK closed"
+    expect 3s <= serve_wait("G") <= 6s
+    expect send("left", "CLOSE G\nREADING G 52\nOPEN G ean32") == "OK\nOK closed\nOK"
+    wait(900ms)
+    expect send("left", "READING G 53") == "OK open"
+    expect send("left", "CLOSE G\nREADING G 53\nOPEN G air") == "OK\nOK closed\nOK"
+  })
+}
+
+test "after a wait that cooling has shortened, a slow fill isn't stopped" {
+  with_flags("--gauge-step 1", () => {
+    expect send("left", "REGISTER H 207 clean 50\nOPEN H air\nREADING H 52")
+      == "OK clean\nOK\nCLOSED H too_fast\nOK closed"
+    wait(900ms)
+    expect send("left", "READING H 51") == "OK closed"
+    expect serve_wait("H") <= 2s
+    wait(900ms)
+    expect send("left", "READING H 52") == "OK open"
+  })
+}
+
 test "OPEN allows for a step in the pressure that another station registers, and for no more" {
   (pressure, reply) = each(("51", "OK"), ("53", "ERR too_fast"))
   with_flags("--gauge-step 1", () => {
