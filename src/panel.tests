@@ -269,25 +269,71 @@ test "however often a gauge is read, its steps never stop or hold back a fill wi
   var rng = random.new(seed)
   for _ in 0..20 {
     var fill = stepped_fill(50, 1_000, edit rng)
-    longest_pause = [1_000, 200_000, 4_000_000][rng.below(3)]
-    for _ in 0..200 {
-      if fill.panel.bank_onto("A") is none {
-        _ = fill.panel.open(left.id, "A", "oxygen", fill.now, today)
-      }
+    fill.carry_on_unhindered(edit rng)
+  }
+}
 
-      fill.speed = [20, 20, rng.below(20)][rng.below(3)]
-      fill.wait(rng.below(longest_pause) * 1us)
-      match rng.below(10) {
-        0 => _ = fill.panel.close(left.id, "A", fill.now)
-        1 => {
-          _ = fill.panel.unregister(left.id, "A", fill.now)
-          _ = fill.panel.register(left, "A", 1_000, true, fill.gauge(), fill.now)
-        }
-        else => {}
-      }
+// Fills within the limit, with changes of bank and of whip, and expects never to be stopped.
+fn Fill.carry_on_unhindered(edit self, edit rng: random.Rng) {
+  longest_pause = [1_000, 200_000, 4_000_000][rng.below(3)]
+  for _ in 0..200 {
+    if @panel.bank_onto("A") is none { _ = @panel.open(left.id, "A", "oxygen", @now, today) }
 
-      expect fill.panel.report(left.id, "A", fill.gauge(), fill.now) is none
+    @speed = [20, 20, rng.below(20)][rng.below(3)]
+    @wait(rng.below(longest_pause) * 1us)
+    match rng.below(10) {
+      0 => _ = @panel.close(left.id, "A", @now)
+      1 => @register_again()
+      else => {}
     }
+
+    expect @panel.report(left.id, "A", @gauge(), @now) is none
+  }
+}
+
+fn Fill.register_again(edit self) {
+  _ = @panel.unregister(left.id, "A", @now)
+  _ = @panel.register(left, "A", 1_000, true, @gauge(), @now)
+}
+
+test "however a wait begins and ends, a fill within the limit isn't stopped for the old rise" (
+  seed: u64,
+) {
+  var rng = random.new(seed)
+  for _ in 0..20 {
+    var fill = stepped_fill(50, 1_000, edit rng)
+    _ = fill.panel.open(left.id, "A", "oxygen", fill.now, today)
+
+    // The rise is more than any step and a limit of 20 can explain.
+    fill.wait(1s)
+    fill.real += 11 * real_per_bar + rng.below(5 * real_per_bar)
+    match rng.below(4) {
+      0 => fill.register_again()
+      1 => for _ in 0..2 { _ = fill.panel.report(left.id, "A", fill.gauge(), fill.now) }
+      else => {
+        fill.panel.set_limit([20, 1_000][rng.below(2)])
+        _ = fill.panel.close(left.id, "A", fill.now)
+        _ = fill.panel.report(left.id, "A", fill.gauge(), fill.now)
+        fill.panel.set_limit(20)
+      }
+    }
+
+    expect fill.panel.open(left.id, "A", "oxygen", fill.now, today) fails :too_fast
+
+    cooling = [1, real_per_bar, 10 * real_per_bar][rng.below(3)]
+    while fill.panel.bank_onto("A") is none {
+      fill.wait(rng.below(4_000_000) * 1us)
+      fill.real -= rng.below(cooling)
+      if rng.below(4) == 0 {
+        fill.register_again()
+      } else {
+        _ = fill.panel.report(left.id, "A", fill.gauge(), fill.now)
+      }
+
+      _ = fill.panel.open(left.id, "A", "oxygen", fill.now, today) catch :too_fast { continue }
+    }
+
+    fill.carry_on_unhindered(edit rng)
   }
 }
 
