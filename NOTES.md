@@ -19,6 +19,8 @@
 13. A fill that really keeps within the limit is never stopped or held back as too fast because of its gauge's steps.
 14. With a step of 0, the default, every rule takes a reading to be the real pressure.
 15. No valve stays open on a reading that is more than 10 bar under the one before it, and that reading never becomes the base.
+16. Once a cylinder has served its wait, a fill that keeps within the limit isn't stopped or held back for the old rise.
+17. However a station closes, reopens and waits, its readings get at most one step ahead of the limit between two openings, and two steps at any reading.
 
 ## Other rules
 - A cylinder is on one whip at a time, and only the connection that registered it may use it. After a broken link, it's free once the old connection ends or times out.
@@ -26,7 +28,8 @@
 - Readings carry no timestamps, so each is taken to be as old as it can be. A fill that's slower than the limit may stop short of the rating: by up to two thirds of a bar, with a reading each second and a limit of 20, and by `--gauge-step` more.
 - The rate is measured by when readings reach the server, with no smoothing. Readings that the network bunches together can close a valve on a fill that's within the limit.
 - A step is allowed once over any run of readings, and not once for each. A rise of exactly the limit plus a step is allowed. What a fill has used of that step comes back as it falls behind the limit, and not by closing, reopening or registering again.
-- A valve that opens after a wait, or on any reading that needed the time since its base, starts with a whole step, so that the new fill isn't stopped for the old rise. What it uses of that counts toward the cylinder's next wait.
+- A wait begins at a reading or a lower limit, whether or not `OPEN` is tried. It lasts until a valve opens, so a low reading in between doesn't save the cylinder from allowing for a whole step.
+- A valve that opens on a reading that needed the time since its base starts with a whole step, even if the cylinder didn't wait. What it uses of that counts toward the cylinder's next wait.
 - A reading that is under the rating by no more than `--gauge-step` closes the valve as `near_rated`, unless it's too fast, and `OPEN` on it gets `ERR full`.
 - After a valve closes or a reading is unreadable, the cylinder needs a new reading before a valve opens onto it. The reading that closed the valve doesn't count. After `silent`, `near_rated` or any closing by staff or a due time, a cylinder near its rating may need two, since the first may have been on its way already.
 - After a lost connection, the next `REGISTER` of a cylinder is taken to be late, from any station and however long afterward. The last request may have lost its reply, so that holds even if it was a `READING` or a `CLOSE`. After `UNREGISTER`, it holds only for a new connection of the same station.
@@ -34,7 +37,7 @@
 - Once the latest reading arrived `--silence` ago or more, `OPEN` gets `ERR needs_reading`. The pressure in `REGISTER` counts as a reading.
 - The first reading after a valve opens is timed from the opening. A reading with no valve open is just recorded.
 - A cylinder that has never had a valve open has no base, and doesn't wait. A rise of exactly the limit is allowed.
-- A base goes by serial. It outlasts `UNREGISTER`, a lost connection and a move to another station, for at least the last 1,000 cylinders with a base to leave their whips. A restart forgets it.
+- A base goes by serial, and so does a wait. It outlasts `UNREGISTER`, a lost connection and a move to another station, for at least the last 1,000 cylinders with a base to leave their whips. A restart forgets it.
 - Every other refusal of `OPEN` comes before `too_fast`.
 - Only a reading for that cylinder keeps its valve open. Other requests, such as `PING`, don't.
 - The 10 bar that a reading may fall is the same whatever `--gauge-step` is, and however long ago the reading before it came.

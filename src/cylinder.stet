@@ -7,7 +7,8 @@
 //
 // A gauge moves in steps, so two readings can't show the rate by themselves. Allowing a step for
 // each would let a station that reads often enough fill at any rate. So the readings are held under
-// a ceiling, which rises at the limit and is never more than a step above the last of them.
+// a ceiling, which rises at the limit and is never more than a step above the last of them. A
+// cylinder that has gone over it waits until the ceiling is above all that a step could hide.
 //
 // Fills are timed by `now`, which never jumps. Only due times go by `utc`, the server's clock.
 must only panic explicitly
@@ -36,7 +37,7 @@ pub data Valve {
   bank: Bank,
   since: MonotonicTime,  // When it opened or had its latest reading, whichever is later.
   limit: FillLimit,      // The highest limit that has been in force since then.
-  ceiling: Ceiling,      // As it was then. It may be a step above the base's, as after a wait.
+  ceiling: Ceiling,      // As it was then. It may be up to a step above the base's.
 }
 
 // What a rise is measured from: the ceiling at the last reading that left a valve open, or at the
@@ -46,6 +47,7 @@ pub data Base { ceiling: Ceiling, since: MonotonicTime }
 // What's kept of a cylinder that has had a valve open, while it's off its whip.
 pub data Departure {
   base: Base,
+  is_waiting: Bool,
   unreported: Rise,
   unregistered_by: Client?,  // This is none if its station's connection ended.
 }
@@ -67,6 +69,7 @@ pub type Cylinder {
   pub readonly read_at: MonotonicTime,  // When that reading arrived.
   pub readonly valve: Valve? = none,    // The one valve that is open onto it, if any is.
   pub readonly base: Base?,             // It has none until a valve has been open onto it.
+  pub readonly is_waiting: Bool,        // It has risen too fast, and no valve has opened since.
   // A valve has closed since the latest reading, or the gauge has failed.
   pub readonly needs_reading: Bool = false,
   // How much gas the latest reading may have missed on its way here. While the cylinder needs a
@@ -102,6 +105,13 @@ pub type Cylinder {
 
   claim every method {
     if @valve is none { @base == old @base }
+  }
+
+  // A wait begins only at a reading or a new limit, and nothing but an opening ends it.
+  claim not (@is_waiting and @valve is not none)
+  claim every method except [open] { @is_waiting or not old @is_waiting }
+  claim every method except [open, report, allow_for_limit, note_rise] {
+    @is_waiting == old @is_waiting
   }
 
   // No gas goes on flowing by a gauge that has dropped more than 10 bar at once.
@@ -172,6 +182,22 @@ pub spec fn Cylinder.is_within_limit(self, limit: FillLimit, now: MonotonicTime)
   }
 }
 
+// The limit allows for the latest reading, and for a step more if the cylinder is waiting.
+pub spec fn Cylinder.needs_no_wait(self, limit: FillLimit, now: MonotonicTime) -> Bool {
+  @is_within_limit(limit, now)
+    and (not @is_waiting or @could_reach(@most_behind(@pressure), limit, now))
+}
+
+// It's waiting if it was before, or if its valve is closed and its reading is ahead of the limit.
+pub spec fn Cylinder.waits_if_ahead(
+  self,
+  was_waiting: Bool,
+  limit: FillLimit,
+  now: MonotonicTime,
+) -> Bool {
+  @is_waiting == (was_waiting or (@valve is none and not @is_within_limit(limit, now)))
+}
+
 // The most that the real pressure can be when the gauge shows that reading.
 pub spec fn Cylinder.most_behind(self, reading: Pressure) -> Int {
   rise_between(0, reading) + rise_between(0, @step)
@@ -226,10 +252,11 @@ pub fn Cylinder.new(
   pressure: Pressure,
   step: GaugeStep,
   departure: Departure?,
+  limit: FillLimit,
   now: MonotonicTime,
 ) -> Cylinder {
   unseen = departure?.unseen_by(station) else 0
-  Cylinder {
+  var cylinder = Cylinder {
     station,
     said_rated,
     inspection,
@@ -239,9 +266,13 @@ pub fn Cylinder.new(
     step,
     read_at: now,
     base: departure?.base,
+    is_waiting: departure?.is_waiting else false,
     unseen,
     unreported: unseen,
   }
+
+  cylinder.note_rise(limit, now)
+  cylinder
 }
 
 // How much gas the pressure in that station's REGISTER may miss. After an UNREGISTER, the same
@@ -254,10 +285,17 @@ fn Departure.unseen_by(self, station: Client) -> Rise {
 pub fn Cylinder.departure(self, unregistered_by: Client?, now: MonotonicTime) -> Departure? {
   claim result?.base == @base
   claim if result is some(kept) {
-    kept.unreported == @most_unreported(now) and kept.unregistered_by == unregistered_by
+    kept.is_waiting == @is_waiting
+      and kept.unreported == @most_unreported(now)
+      and kept.unregistered_by == unregistered_by
   }
 
-  Departure { base: try @base, unreported: @unreported_by(now), unregistered_by }
+  Departure {
+    base: try @base,
+    is_waiting: @is_waiting,
+    unreported: @unreported_by(now),
+    unregistered_by,
+  }
 }
 
 fn Cylinder.unreported_by(self, now: MonotonicTime) -> Rise {
@@ -288,14 +326,14 @@ pub fn Cylinder.open(
   spec is_fit = not (old self).is_overdue(utc) and (old @is_clean or bank.oxygen <= 40)
   spec is_known = old @inspection is not none or not needs_record(bank, required)
   spec is_ready = old @valve is none and is_known and is_fit and has_room
-  claim succeeds == (is_ready and (old self).is_within_limit(limit, now))
+  claim succeeds == (is_ready and (old self).needs_no_wait(limit, now))
 
   // A missing record or an overdue one is refused next, after an open valve.
   claim (fails Refusal.no_record) == (old @valve is none and not is_known)
   claim (fails Refusal.overdue) == (old @valve is none and (old self).is_overdue(utc))
 
   // It's told to wait only if it has risen too fast, and there's no other reason to refuse.
-  claim (fails Refusal.too_fast) == (is_ready and not (old self).is_within_limit(limit, now))
+  claim (fails Refusal.too_fast) == (is_ready and not (old self).needs_no_wait(limit, now))
   claim if succeeds {
     @valve is some(valve) and (valve.bank, valve.since, valve.limit) == (bank, now, limit)
   }
@@ -317,7 +355,15 @@ pub fn Cylinder.open(
   // cylinder isn't held back, and it's still under the ceiling for the next time.
   claim every real: Int {
     if @may_show(@pressure, real) and (old self).could_reach(real, limit, now) {
-      not (fails Refusal.too_fast) and if succeeds { @could_reach(real, limit, now) }
+      (old @is_waiting or not (fails Refusal.too_fast))
+        and if succeeds { @could_reach(real, limit, now) }
+    }
+  }
+
+  // After a wait it's under the ceiling too, however fast it rose, so that rise is over and done.
+  claim every real: Int {
+    if succeeds and old @is_waiting and @may_show(@pressure, real) {
+      @could_reach(real, limit, now) and not @is_waiting
     }
   }
 
@@ -335,18 +381,29 @@ pub fn Cylinder.open(
 
   // The reading may be from before the valve closed, and the cylinder full by now.
   if @unseen >= @room(@pressure, @rated) { fail Refusal.needs_reading }
-  if @base is some(base) and rise(0, @pressure) > raised(base.ceiling, limit, now - base.since) {
+
+  highest = @highest_real(@pressure)
+  if @is_over_ceiling(if @is_waiting { highest } else { rise(0, @pressure) }, limit, now) {
     fail Refusal.too_fast
   }
 
-  // A wait only lasts until the ceiling reaches the reading, which leaves no room for the gauge's
-  // next step. So the valve gets a whole one. The base doesn't, or each wait would gain a step.
+  // The ceiling may have only just reached the reading, which leaves no room for the gauge's next
+  // step. So the valve gets a whole one. The base doesn't, or each pause would gain a step.
   needed_time = @base is some(base) and rise(0, @pressure) > base.ceiling
-  highest = @highest_real(@pressure)
   next = next_base(@base, highest, limit, now)
   ceiling = if needed_time { highest } else { next.ceiling }
   @valve = Valve { bank, since: now, limit, ceiling }
   @base = next
+  @is_waiting = false
+}
+
+fn Cylinder.is_over_ceiling(self, level: Int, limit: FillLimit, now: MonotonicTime) -> Bool {
+  @base is some(base) and level > raised(base.ceiling, limit, now - base.since)
+}
+
+// Starts a wait if the valve is closed and the latest reading is ahead of the limit.
+fn Cylinder.note_rise(edit self, limit: FillLimit, now: MonotonicTime) {
+  if @valve is none and @is_over_ceiling(rise(0, @pressure), limit, now) { @is_waiting = true }
 }
 
 // Closes the valve in answer to its station, which will take its next reading afterward.
@@ -419,12 +476,15 @@ pub fn Cylinder.report(
   // isn't stopped as too fast, and it's still under the ceiling for the next time.
   claim every real: Int {
     if @may_show(pressure, real) and (old self).could_reach(real, limit, now) {
-      result?.reason != :too_fast and if @valve is not none { @could_reach(real, limit, now) }
+      result?.reason != :too_fast
+        and @is_waiting == old @is_waiting
+        and if @valve is not none { @could_reach(real, limit, now) }
     }
   }
 
   // After a reading that was too fast, the cylinder has to wait.
-  claim if result?.reason == :too_fast { not @is_within_limit(limit, now) }
+  claim if result?.reason == :too_fast { @is_waiting and not @is_within_limit(limit, now) }
+  claim @waits_if_ahead(old @is_waiting, limit, now)
 
   // The reading is up to date, unless it closed the valve, since gas flowed on after it was taken.
   claim @needs_reading == (old @valve is not none and @valve is none)
@@ -469,6 +529,7 @@ pub fn Cylinder.report(
   @pressure = pressure
   @read_at = now
   @needs_reading = closed is not none
+  @note_rise(limit, now)
   closed
 }
 
@@ -569,12 +630,15 @@ pub fn Cylinder.forget(edit self, required: Requirement?, now: MonotonicTime) ->
 }
 
 // A lower limit doesn't put off the deadline, since the gas may still be flowing at the old one.
-pub fn Cylinder.allow_for_limit(edit self, limit: FillLimit) {
+pub fn Cylinder.allow_for_limit(edit self, limit: FillLimit, now: MonotonicTime) {
+  claim @waits_if_ahead(old @is_waiting, limit, now)
+  claim @valve?.bank == (old @valve)?.bank
   claim if old @valve is some(was) {
     @valve is some(valve) and valve.since == was.since and valve.limit >= max(was.limit, limit)
   }
 
   if edit @valve is some(valve) { valve.limit = max(valve.limit, limit) }
+  @note_rise(limit, now)
 }
 
 // Gas keeps flowing between readings, so one that shows the rated pressure would come too late.

@@ -9,7 +9,7 @@ fn at(time: Duration) -> MonotonicTime { MonotonicTime.distant_past() + time }
 // A cylinder that's rated for 200 bar, and isn't clean. It was read at time 0.
 fn cylinder_at(pressure: Pressure, step: GaugeStep = 0) -> Cylinder {
   station = Client { id: SessionId(1), role: :station, name: "left" }
-  Cylinder(station, 200, none, false, pressure, step, none, at(0s))
+  Cylinder(station, 200, none, false, pressure, step, none, 20, at(0s))
 }
 
 // The same, with air flowing into it since time 0.
@@ -104,9 +104,9 @@ test "a fill at the limit gets all the way to the rating, and a slower one stops
 
 test "a higher limit brings the deadline forward, and a lower one doesn't put it off" {
   var cylinder = filling_from(199)
-  cylinder.allow_for_limit(60)
+  cylinder.allow_for_limit(60, at(0s))
   expect cylinder.deadline(10s)?.at == at(1s)
-  cylinder.allow_for_limit(1)
+  cylinder.allow_for_limit(1, at(0s))
   expect cylinder.deadline(10s)?.at == at(1s)
 }
 
@@ -180,17 +180,29 @@ test "a slow fill earns its step back, and never more than one" {
 }
 
 // It may really have held 52.99 bar as the valve opened again.
-test "a fill that starts after a wait gets one step, which counts toward the next wait" {
+test "a wait lasts until the limit allows for a step above the reading, and the fill gets just that" {
   var cylinder = filling_from(50, step: 1)
   expect cylinder.report(52, 20, at(0s))?.reason == :too_fast
   expect cylinder.report(52, 20, at(0s)) is none
-  expect cylinder.open(air, none, 20, 10s, at(3s - 1us), today) fails :too_fast
+  expect cylinder.open(air, none, 20, 10s, at(6s - 1us), today) fails :too_fast
+  cylinder.open(air, none, 20, 10s, at(6s), today)
+  expect cylinder.report(53, 20, at(6s)) is none
+  expect cylinder.report(53.01, 20, at(6s))?.reason == :too_fast
+  expect cylinder.report(53, 20, at(6s)) is none
+  expect cylinder.open(air, none, 20, 10s, at(9s - 1us), today) fails :too_fast
+  cylinder.open(air, none, 20, 10s, at(9s), today)
+}
+
+test "a fill on a reading that needed time gets one step, which counts toward the next wait" {
+  var cylinder = filling_from(50, step: 1)
+  _ = cylinder.close(:asked, at(0s))
+  expect cylinder.report(52, 20, at(3s)) is none
   cylinder.open(air, none, 20, 10s, at(3s), today)
   expect cylinder.report(53, 20, at(3s)) is none
   expect cylinder.report(53.01, 20, at(3s))?.reason == :too_fast
   expect cylinder.report(53, 20, at(3s)) is none
-  expect cylinder.open(air, none, 20, 10s, at(6s - 1us), today) fails :too_fast
-  cylinder.open(air, none, 20, 10s, at(6s), today)
+  expect cylinder.open(air, none, 20, 10s, at(9s - 1us), today) fails :too_fast
+  cylinder.open(air, none, 20, 10s, at(9s), today)
 }
 
 test "a valve closes at the moment when a fill from the top of its step would reach the rating" {

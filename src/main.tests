@@ -1027,7 +1027,7 @@ test "a jump that a step can't explain closes the valve, and the cylinder has to
     expect send("left", "READING D 52\nOPEN D air") == "OK closed\nERR too_fast"
     wait(1.8s)  // That's 2 seconds after the opening.
     expect send("left", "OPEN D air") == "ERR too_fast"
-    wait(1.9s)
+    wait(3.9s)
     expect send("left", "OPEN D air") == "OK"
 
     // It may really have held 52.99 bar, so the new fill's first step can come at once.

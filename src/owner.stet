@@ -243,7 +243,9 @@ fn decide(edit panel: Panel, call: Call, now: MonotonicTime, utc: Moment) -> Ans
   }
 
   // Only staff set the limit.
-  claim before Panel.set_limit(_, limit) { is_staff_change(call, :set_limit(limit)) }
+  claim before Panel.set_limit(_, limit, time) {
+    is_staff_change(call, :set_limit(limit)) and time == now
+  }
 
   // Every change by staff goes to the clerk, and the owner doesn't acknowledge it.
   claim every change: Change {
@@ -370,7 +372,7 @@ fn apply(edit panel: Panel, person: Client, change: Change, now: MonotonicTime, 
       Log.line("staff member {person.name} withdrew the clean mark of {serial}")
     }
     :set_limit(limit) => {
-      panel.set_limit(limit)
+      panel.set_limit(limit, now)
       Log.line("staff member {person.name} set the limit to {limit} bar/min")
     }
     :inspect(serial, inspection, is_clean) => {

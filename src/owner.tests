@@ -103,9 +103,18 @@ fn Sample.is_explained(self, step: Int, earlier: [Sample]) -> Bool {
 type Logbook {
   latest: Sample? = none,
   has_flowed: Bool = false,      // A valve has been open since the latest reading was taken.
+  is_waiting: Bool = false,      // It has read too fast since the last opening.
   bases: List<Sample> = [],      // Each reading on which a valve has opened or stayed open.
   this_fill: List<Sample> = [],  // Those since the last opening.
   openings: List<Sample> = [],
+}
+
+// Judges the latest reading of a cylinder whose valve is closed.
+fn Logbook.note_rise(edit self, step: Int, limit: Int, now: MonotonicTime) {
+  latest = @latest else panic("it was registered")
+  if not Sample { bars: latest.bars, at: now, limit }.is_explained(step, @bases) {
+    @is_waiting = true
+  }
 }
 
 // Two stations share two cylinders. Their requests go straight to `decide`, at exact times.
@@ -145,8 +154,9 @@ fn Workshop.report(edit self, station: Client, serial: Str, line: Str, bars: Int
     expect sample.is_explained(2 * @step, logbook.bases)
     logbook.bases.push(sample)
     logbook.this_fill.push(sample)
-  } else if was_open {
-    expect not sample.is_explained(@step, logbook.bases)
+  } else {
+    expect not (was_open and sample.is_explained(@step, logbook.bases))
+    logbook.note_rise(@step, @limit, @now)
   }
 }
 
@@ -161,7 +171,10 @@ fn Workshop.open(edit self, station: Client, serial: Str) {
   if is_out_of_date { return }
 
   opening = Sample { bars: latest.bars, at: @now, limit: @limit }
-  must_wait = not opening.is_explained(@step, logbook.bases)
+
+  // One that has read too fast waits as long again as a step takes.
+  judged = Sample { ..opening, bars: latest.bars + if logbook.is_waiting { @step } else { 0 } }
+  must_wait = not judged.is_explained(@step, logbook.bases)
   expect reply == if must_wait { "too_fast" } else { "OK" }
   if must_wait { return }
 
@@ -171,6 +184,7 @@ fn Workshop.open(edit self, station: Client, serial: Str) {
   logbook.bases.push(opening)
   logbook.this_fill = [opening]
   logbook.has_flowed = true
+  logbook.is_waiting = false
 }
 
 // Rises are whole bars and most pauses are whole seconds, so that many land just on the limit.
@@ -189,6 +203,9 @@ fn Workshop.take_step(edit self, edit rng: random.Rng) {
     else => {
       @limit = [60, highest_limit][rng.below(2)]
       expect @ask(Client { id: SessionId(2), role: :staff, name: "ann" }, "LIMIT {@limit}") == "OK"
+      for name, cylinder in @panel.cylinders {
+        if cylinder.valve is none { @logbooks[name].note_rise(@step, @limit, @now) }
+      }
     }
   }
 

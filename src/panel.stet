@@ -136,9 +136,12 @@ spec fn Panel.base_of(self, serial: Serial) -> Base? {
   }
 }
 
-// If that cylinder has had a valve open, all the gas that its reading may not show is remembered.
-spec fn Panel.remembers_flow(self, serial: Serial, was: Cylinder, now: MonotonicTime) -> Bool {
-  was.base is none or @departures.get(serial)?.unreported == was.most_unreported(now)
+// If that cylinder has had a valve open, its wait and the gas that it hasn't reported are kept.
+spec fn Panel.remembers(self, serial: Serial, was: Cylinder, now: MonotonicTime) -> Bool {
+  was.base is none
+    or (@departures.get(serial) is some(kept)
+      and kept.is_waiting == was.is_waiting
+      and kept.unreported == was.most_unreported(now))
 }
 
 spec fn Panel.is_on_whip_of(self, station: SessionId, serial: Serial) -> Bool {
@@ -216,8 +219,11 @@ pub fn Panel.register(
       and cylinder.valve is none
   }
 
-  // It brings its base with it, whichever whip it was on.
+  // It brings its base and any wait with it, whichever whip it was on.
   claim @base_of(serial) == (old self).base_of(serial)
+  claim if succeeds and @cylinders.get(serial) is some(cylinder) {
+    cylinder.waits_if_ahead((old @departures).get(serial)?.is_waiting else false, @limit, now)
+  }
 
   // After a lost connection, its pressure is taken to miss all the gas that wasn't reported. So it
   // is after an UNREGISTER, if that station has connected again since.
@@ -238,7 +244,8 @@ pub fn Panel.register(
   kept = @departures.get(serial)
   inspection = @inspections.get(serial)
   step = @setup.gauge_step
-  @cylinders[serial] = Cylinder(station, rated, inspection, is_clean, pressure, step, kept, now)
+  @cylinders[serial] =
+    Cylinder(station, rated, inspection, is_clean, pressure, step, kept, @limit, now)
 
   // Every cylinder that leaves has come this way, so this bounds the departures.
   @departures.forget_oldest()
@@ -255,7 +262,7 @@ pub fn Panel.unregister(
   claim @has_closed_just(old self, if succeeds { listed(result) } else { [] })
   claim if succeeds { not @cylinders.has(serial) }
   claim if succeeds and (old @cylinders).get(serial) is some(was) {
-    @remembers_flow(serial, was, now)
+    @remembers(serial, was, now)
       and (was.base is none or @departures.get(serial)?.unregistered_by == was.station)
   }
 
@@ -278,7 +285,7 @@ pub fn Panel.remove_station(edit self, station: SessionId, now: MonotonicTime) -
   claim @has_closed_just(old self, result)
   claim every serial, was in old @cylinders {
     if was.station.id == station {
-      @remembers_flow(serial, was, now) and @departures.get(serial)?.unregistered_by is none
+      @remembers(serial, was, now) and @departures.get(serial)?.unregistered_by is none
     }
   }
 
@@ -341,7 +348,7 @@ pub fn Panel.open(
       and was.sure_room(now) > 0
       and not was.needs_reading
       and now - was.read_at < @setup.max_silence
-      and was.is_within_limit(@limit, now))
+      and was.needs_no_wait(@limit, now))
   claim if fails { identical(self, old self) }
   claim @differs_only_in(old self, serial)
   claim if succeeds {
@@ -532,12 +539,12 @@ pub fn Panel.records_due_by(self, utc: Moment) -> List<Record> {
   })
 }
 
-pub fn Panel.set_limit(edit self, limit: FillLimit) {
+pub fn Panel.set_limit(edit self, limit: FillLimit, now: MonotonicTime) {
   claim @limit == limit
   claim @has_closed_just(old self, [])
 
   @limit = limit
-  for _, edit cylinder in @cylinders { cylinder.allow_for_limit(limit) }
+  for _, edit cylinder in @cylinders { cylinder.allow_for_limit(limit, now) }
 }
 
 // ## Time

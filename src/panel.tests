@@ -119,7 +119,7 @@ test "however the readings are spaced, a fill at the limit stops by the rated pr
         _ = panel.open(left.id, "A", "air", now, today) catch _ {}
         speed = panel.limit
       }
-      :set_limit(limit) => panel.set_limit(limit)
+      :set_limit(limit) => panel.set_limit(limit, now)
     }
 
     _ = panel.expire(now, today)
@@ -185,7 +185,7 @@ fn Fill.make(edit self, move: Move, edit rng: random.Rng) {
       @panel.mark_clean("A")
     }
     :set_limit => {
-      @panel.set_limit(10 + rng.below(30))
+      @panel.set_limit(10 + rng.below(30), @now)
       @speed = max(@speed, @panel.limit)
     }
   }
@@ -311,10 +311,10 @@ test "however a wait begins and ends, a fill within the limit isn't stopped for 
       0 => fill.register_again()
       1 => for _ in 0..2 { _ = fill.panel.report(left.id, "A", fill.gauge(), fill.now) }
       else => {
-        fill.panel.set_limit([20, 1_000][rng.below(2)])
+        fill.panel.set_limit([20, 1_000][rng.below(2)], fill.now)
         _ = fill.panel.close(left.id, "A", fill.now)
         _ = fill.panel.report(left.id, "A", fill.gauge(), fill.now)
-        fill.panel.set_limit(20)
+        fill.panel.set_limit(20, fill.now)
       }
     }
 
