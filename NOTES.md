@@ -1,7 +1,7 @@
 # Notes
 
 ## Open questions
-- **Should `--gauge-step` stop a fill a step short of the rating?** The ticket only speaks of `too_fast`. But a gauge that drops what's left over reads 205 at a real 209, with 5 bar steps, so going by the reading alone would break rules 5 and 11. For now the rating allows for the step too: with 1 bar steps, a 207 bar cylinder stops when it reads 206.
+None.
 
 ## Rules that must always hold
 1. Gas richer than 40% oxygen never flows into a cylinder that isn't marked oxygen-clean.

@@ -1126,6 +1126,14 @@ test "a gauge's step can't hide a fill past the rating" {
   })
 }
 
+test "a cylinder that is a step short of its rating isn't said to be at it" {
+  with_flags("--gauge-step 1", () => {
+    expect send("left", "REGISTER K 207 clean 206") == "OK clean"
+    expect write_bytes("left", "OPEN K air\n", 1s).bytes()
+      == "ERR full that cylinder is at or too near its rated pressure\n"
+  })
+}
+
 // ## Lost connections
 
 // The station left hangs up and signs in again. That takes 100 ms.

@@ -19,7 +19,7 @@ pub table Refusal    | explanation: Str {
   no_record          | "that cylinder has no inspection record"
   overdue            | "that cylinder's inspection is overdue"
   not_clean          | "gas over 40% oxygen needs an oxygen-clean cylinder"
-  full               | "that cylinder is at its rated pressure"
+  full               | "that cylinder is at or too near its rated pressure"
   needs_reading      | "send a reading first, since the last one is out of date"
   too_fast           | "that cylinder has risen faster than the limit, so it has to wait"
   not_saved          | "the change is in force, but a restart may undo it, so send it again"
