@@ -37,7 +37,7 @@ None.
 - Once the latest reading arrived `--silence` ago or more, `OPEN` gets `ERR needs_reading`. The pressure in `REGISTER` counts as a reading.
 - The first reading after a valve opens is timed from the opening. A reading with no valve open is just recorded.
 - A cylinder that has never had a valve open has no base, and doesn't wait. A rise of exactly the limit is allowed.
-- A base goes by serial, and so does a wait. It outlasts `UNREGISTER`, a lost connection and a move to another station, for at least the last 1,000 cylinders with a base to leave their whips. A restart forgets it.
+- A base goes by serial, and so do a wait and the gas that no reading has shown. They outlast `UNREGISTER`, a lost connection and a move to another station, for at least the last 1,000 cylinders with a base to leave their whips. A restart forgets them.
 - Every other refusal of `OPEN` comes before `too_fast`.
 - Only a reading for that cylinder keeps its valve open. Other requests, such as `PING`, don't.
 - The 10 bar that a reading may fall is the same whatever `--gauge-step` is, and however long ago the reading before it came.

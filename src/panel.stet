@@ -80,9 +80,11 @@ pub type Panel {
     }
   }
 
-  // What's kept of a cylinder doesn't change until one comes or goes.
-  claim every method except [register, unregister, remove_station] {
-    identical(@departures, old @departures)
+  // What's kept of a cylinder doesn't change while it's away, unless a newcomer has it forgotten.
+  claim every method except [register] {
+    every serial: Serial {
+      (old @cylinders).has(serial) or @departures.get(serial) == (old @departures).get(serial)
+    }
   }
 
   // Nothing but a reading makes a cylinder's last one any fresher.
@@ -223,6 +225,10 @@ pub fn Panel.register(
   claim @base_of(serial) == (old self).base_of(serial)
   claim if succeeds and @cylinders.get(serial) is some(cylinder) {
     cylinder.waits_if_ahead((old @departures).get(serial)?.is_waiting else false, @limit, now)
+  }
+
+  claim every other: Serial {
+    @departures.get(other) is none or @departures.get(other) == (old @departures).get(other)
   }
 
   // After a lost connection, its pressure is taken to miss all the gas that wasn't reported. So it
