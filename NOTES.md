@@ -5,22 +5,15 @@ None.
 
 ## Rules that must always hold
 1. Gas richer than 40% oxygen never flows into a cylinder that isn't marked oxygen-clean.
-2. By the time staff are told that a clean mark is withdrawn, any rich-gas valve onto that cylinder is closed, and a restart won't bring the mark back.
-3. A reading that has risen faster than the limit, by more than `--gauge-step` can explain, closes the cylinder's valve.
-4. No cylinder is open to two banks at once.
-5. No cylinder is filled past its rated pressure. For a fill within the limit, that holds even across a lost connection.
-6. No valve stays open for a station that has gone silent or gone away.
-7. No valve opens onto a cylinder that has risen faster than the limit since its base, by more than `--gauge-step` can explain.
-8. A cylinder whose readings keep within the limit never has to wait.
-9. No valve opens on a reading that is as old as `--silence`.
-10. No gas flows into a cylinder whose inspection is overdue.
-11. Nothing that a station says gets a cylinder filled past its recorded rating.
-12. By the time staff get `OK`, every valve that their change forbids is closed, and a restart won't undo the change.
-13. A fill that really keeps within the limit is never stopped or held back as too fast because of its gauge's steps.
-14. With a step of 0, the default, every rule takes a reading to be the real pressure.
-15. No valve stays open on a reading that is more than 10 bar under the one before it, and that reading never becomes the base.
-16. Once a cylinder has served its wait, a fill that keeps within the limit isn't stopped or held back for the old rise.
-17. However a station closes, reopens and waits, its readings get at most one step ahead of the limit between two openings, and two steps at any reading.
+2. By the time staff get `OK` to a change, such as withdrawing a clean mark, every valve that it forbids is closed, and a restart won't undo it.
+3. No cylinder is open to two banks at once.
+4. No cylinder is filled past its rated pressure, or past its recorded rating whatever a station says. For a fill within the limit, that holds even across a lost connection.
+5. No gas flows into a cylinder whose inspection is overdue.
+6. No valve stays open for a station that has gone silent or gone away, and none opens on a reading that is as old as `--silence`.
+7. No valve stays open on a reading that is more than 10 bar under the one before it, and no later rise is measured from that reading.
+8. A reading that has risen faster than the limit, by more than `--gauge-step` can explain, closes the cylinder's valve, and no valve opens onto a cylinder that is still that far ahead.
+9. However a station closes, reopens and waits, its readings get at most one step ahead of the limit between two openings, and two steps at any reading.
+10. A cylinder whose readings keep within the limit never has to wait. A fill that really keeps within it is never stopped or held back because of its gauge's steps, or for an old rise whose wait it has served.
 
 ## Other rules
 - A cylinder is on one whip at a time, and only the connection that registered it may use it. After a broken link, it's free once the old connection ends or times out.
