@@ -11,14 +11,37 @@ with scenarios
 
 const station_tokens = "STATION_TOKENS=left:left-0123456789abcdef,right:right-0123456789abcdef"
 const staff_tokens = "STAFF_TOKENS=ann:ann-0123456789abcdef,bob:bob-0123456789abcdef"
-const arguments = "--listen 127.0.0.1:8090 --bank air=21 --bank ean40=40 --bank oxygen=100"
+const address = "127.0.0.1:8090"
+const bank_flags = "--bank air=21 --bank ean40=40 --bank oxygen=100"
+
+// The usual arguments, and then those flags.
+fn usual_with(flags: Str) -> List<Text> {
+  "--listen {address} {bank_flags} {flags}".words().map(word => copy word)
+}
+
+// Tries to start the server, and gives `scenario` a checkpoint from just before. Each setting is an
+// argument or a variable, which may replace the usual tokens.
+fn with_settings(settings: [Text], scenario: fn(Checkpoint)) {
+  scenarios.run(main, autostart: false, settings: [station_tokens, staff_tokens], () => {
+    since = checkpoint()
+    start(settings)
+    scenario(since)
+  })
+}
+
+fn expect_not_to_start(settings: [Text], logged: Str? = none) {
+  with_settings(settings, since => {
+    expect since.exit_codes() == [2]
+    expect not since.output().contains("listening")
+    if logged is some(message) { expect since.was_logged(message) }
+  })
+}
 
 // Runs a scenario in which the stations left and right have signed in, and so have Ann and Bob.
 fn with_server(scenario: fn()) { with_flags("", scenario) }
 
 fn with_flags(flags: Str, scenario: fn()) {
-  command = "{arguments} {flags}"
-  settings = command.words().list() + [station_tokens, staff_tokens]
+  settings = usual_with(flags) + [station_tokens, staff_tokens]
   scenarios.run(main, settings: settings, () => {
     for station in ["left", "right"] { sign_in("STATION", station) }
     for person in ["ann", "bob"] { sign_in("STAFF", person) }
@@ -115,21 +138,12 @@ test "neither a refusal nor the log gives away anything about a token" {
 }
 
 test "the server won't start with a station's token that would also sign in as staff" {
-  settings = arguments.words().list() + [station_tokens]
-  scenarios.run(main, autostart: false, settings: settings, () => {
-    since = checkpoint()
-    start(["STAFF_TOKENS=ann:left-0123456789abcdef"])
-    expect since.exit_codes() == [2]
-  })
+  expect_not_to_start(usual_with("STAFF_TOKENS=ann:left-0123456789abcdef"), "a token is in both")
 }
 
 test "the server won't start with a station whose name is two words" {
-  settings = arguments.words().list() + [staff_tokens]
-  scenarios.run(main, autostart: false, settings: settings, () => {
-    since = checkpoint()
-    start(["STATION_TOKENS=whip 2:left-0123456789abcdef"])
-    expect since.exit_codes() == [2]
-  })
+  settings = usual_with("") + ["STATION_TOKENS=whip 2:left-0123456789abcdef"]
+  expect_not_to_start(settings, "has a space in it")
 }
 
 test "a cylinder is free once its own station unregisters it or disconnects" {
@@ -162,27 +176,13 @@ test "a bank is refused unless it has one name and a percentage" {
   }
 }
 
-// Starts the server with just that bank.
-fn start_with_bank(bank: Str, check: fn(Checkpoint)) {
-  settings = ["--listen", "127.0.0.1:8090", "--bank", bank, station_tokens, staff_tokens]
-  scenarios.run(main, autostart: false, settings: settings, () => {
-    since = checkpoint()
-    start([])
-    check(since)
-  })
-}
-
 test "the server won't start with a share of oxygen that is written as a fraction" {
   bank = each("oxygen=1.0", "oxygen=1", "ean50=0.5", "ean32=0.32", "air=.209")
-  start_with_bank(bank, since => {
-    expect since.exit_codes() == [2]
-    expect since.was_logged("write a percentage")
-    expect not since.output().contains("listening")
-  })
+  expect_not_to_start(["--listen", address, "--bank", bank], "write a percentage")
 }
 
 test "the server starts with a bank that has no oxygen, or just over 1%" {
-  start_with_bank(each("helium=0", "lean=1.1"), since => {
+  with_settings(["--listen", address, "--bank", each("helium=0", "lean=1.1")], since => {
     expect since.output().contains("listening")
     sign_in("STATION", "left")
   })
@@ -431,17 +431,8 @@ test "a valve with no readings is closed after ten seconds, whatever else its st
   })
 }
 
-// Runs a scenario with `--silence 2s`, in which the station left has signed in.
-fn with_short_silence(scenario: fn()) {
-  settings = "{arguments} --silence 2s".words().list() + [station_tokens, staff_tokens]
-  scenarios.run(main, settings: settings, () => {
-    sign_in("STATION", "left")
-    scenario()
-  })
-}
-
 test "--silence sets how long a valve may go without a reading" {
-  with_short_silence(() => {
+  with_flags("--silence 2s", () => {
     start_fill("left", "A", "air")
     expect receive("left", 1.8s) == ""
     expect receive("left", 200ms) == "CLOSED A silent"
@@ -449,7 +440,7 @@ test "--silence sets how long a valve may go without a reading" {
 }
 
 test "a valve doesn't open on an old reading, whatever else its station has sent" {
-  with_short_silence(() => {
+  with_flags("--silence 2s", () => {
     expect send("left", "REGISTER F 200 clean 50") == "OK clean"
     for _ in 0..3 {
       wait(900ms)
@@ -462,7 +453,7 @@ test "a valve doesn't open on an old reading, whatever else its station has sent
 }
 
 test "an old reading is refused after a full or unclean cylinder, and before a fast rise" {
-  with_short_silence(() => {
+  with_flags("--silence 2s", () => {
     expect send("left", "REGISTER A 200 unclean 200") == "OK unclean"
     start_fill("left", "B", "air")
     expect send("left", "CLOSE B\nREADING B 80\nOPEN B air") == "OK\nOK closed\nERR too_fast"
@@ -540,10 +531,7 @@ test "whatever a station is called, staff see its pressures in their columns, or
   if character == ':' { return }  // That ends the name.
 
   name = "whip{character}2"
-  settings = arguments.words().list() + [staff_tokens]
-  scenarios.run(main, autostart: false, settings: settings, () => {
-    since = checkpoint()
-    start(["STATION_TOKENS={name}:left-0123456789abcdef"])
+  with_settings(usual_with("") + ["STATION_TOKENS={name}:left-0123456789abcdef"], since => {
     if since.exit_codes() == [2] {
       expect not name.bytes.all(byte => byte.is_letter() or byte.is_digit())
       return
@@ -870,14 +858,7 @@ test "a missing record is refused after an open valve, and before an unclean or 
 }
 
 test "the server won't start with any other value of --require-record" {
-  command = "{arguments} --require-record {each("some", "none", "RICH", "r", "")}"
-  settings = command.words().list() + [station_tokens, staff_tokens]
-  scenarios.run(main, autostart: false, settings: settings, () => {
-    since = checkpoint()
-    start([])
-    expect since.exit_codes() == [2]
-    expect not since.output().contains("listening")
-  })
+  expect_not_to_start(usual_with("--require-record {each("some", "none", "RICH", "r", "")}"))
 }
 
 test "staff see the records that are due, by due time and then serial" {
@@ -1098,14 +1079,7 @@ test "a station doesn't get another step by reading, reopening or registering ag
 }
 
 test "the server won't start unless the step is 0 to 5 bar, with up to two decimals" {
-  command = "{arguments} --gauge-step {each("5.01", "-1", "0.005", "one", "NaN", "")}"
-  settings = command.words().list() + [station_tokens, staff_tokens]
-  scenarios.run(main, autostart: false, settings: settings, () => {
-    since = checkpoint()
-    start([])
-    expect since.exit_codes() == [2]
-    expect not since.output().contains("listening")
-  })
+  expect_not_to_start(usual_with("--gauge-step {each("5.01", "-1", "0.005", "one", "NaN", "")}"))
 }
 
 test "the server starts with the largest step or the smallest, and allows for it" {
