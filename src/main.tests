@@ -70,6 +70,23 @@ fn without_explanation(line: Str) -> Text {
   if line.words().list() is ["ERR", reason, _, ..] { "ERR {reason}" } else { line }
 }
 
+// Registers a clean cylinder, and opens a bank onto it.
+fn start_fill(station: Str, serial: Str, bank: Str, pressure: Str = "50", rated: Int = 200) {
+  expect send(station, fill_requests(serial, bank, pressure, rated)) == "OK clean\nOK"
+}
+
+// The station left opens air onto a 207 bar cylinder at 50, and sends those lines at the same
+// instant, so that the limit allows for no rise. Returns what comes back after the opening's reply.
+fn start_fill_and_send(serial: Str, lines: Str) -> Text {
+  replies = send("left", "{fill_requests(serial, "air", "50", 207)}\n{lines}")
+  expect replies.starts_with("OK clean\nOK\n")
+  replies.trim_prefix("OK clean\nOK\n")
+}
+
+fn fill_requests(serial: Str, bank: Str, pressure: Str, rated: Int) -> Text {
+  "REGISTER {serial} {rated} clean {pressure}\nOPEN {serial} {bank}"
+}
+
 test "a cylinder is on one whip at most, however its serial is spelled" {
   with_server(() => {
     expect send("left", "REGISTER AL-80 207 clean 50.5") == "OK clean"
@@ -223,7 +240,7 @@ test "a valve closes when its cylinder or its station goes, and at a shutdown" {
   with_server(() => {
     since = checkpoint()
     for (station, serial) in [("left", "A"), ("left", "B"), ("right", "C")] {
-      expect send(station, "REGISTER {serial} 200 clean 50\nOPEN {serial} air") == "OK clean\nOK"
+      start_fill(station, serial, "air")
     }
 
     expect send("left", "UNREGISTER A") == "OK"
@@ -272,12 +289,6 @@ test "a shutdown closes the valves of stations that are mid-line or have stopped
 
     expect since.exit_codes() == [0]
   })
-}
-
-// Registers a cylinder rated for 200 bar, and opens a bank onto it.
-fn start_fill(station: Str, serial: Str, bank: Str, pressure: Str = "50") {
-  expect send(station, "REGISTER {serial} 200 clean {pressure}\nOPEN {serial} {bank}")
-    == "OK clean\nOK"
 }
 
 test "a blend takes oxygen, a reading, and then air" {
@@ -400,7 +411,7 @@ test "a reading that isn't a pressure keeps a closed valve closed until a good o
 
 test "a gauge that drops to zero closes the valve, and the cylinder doesn't wait for it" {
   with_server(() => {
-    expect send("left", "REGISTER B 207 clean 150\nOPEN B air") == "OK clean\nOK"
+    start_fill("left", "B", "air", "150", rated: 207)
     wait(900ms)
     expect send("left", "READING B 0") == "CLOSED B bad_reading\nOK closed"
     expect send("left", "OPEN B air") == "ERR needs_reading"
@@ -411,7 +422,7 @@ test "a gauge that drops to zero closes the valve, and the cylinder doesn't wait
 
 test "a reading may fall 10 bar while the valve is open, and any amount while it's closed" {
   with_flags(each("", "--gauge-step 5"), () => {
-    expect send("left", "REGISTER C 207 clean 150\nOPEN C air") == "OK clean\nOK"
+    start_fill("left", "C", "air", "150", rated: 207)
     expect send("left", "READING C 140\nREADING C 130") == "OK open\nOK open"
     expect send("left", "READING C 119.99") == "CLOSED C bad_reading\nOK closed"
     expect send("left", "READING C 0\nOPEN C air") == "OK closed\nOK"
@@ -702,13 +713,13 @@ test "the lower of the record's rating and the station's is in force, even after
 
 test "a rating that is lowered during a fill closes the valve, or sets where the fill stops" {
   with_server(() => {
-    expect send("left", "REGISTER C 300 clean 220\nOPEN C air") == "OK clean\nOK"
+    start_fill("left", "C", "air", "220", rated: 300)
     expect send("ann", "INSPECT C 232 clean 2999-01-01\nVALVES")
       == "OK\nOK 1\nC air left 220.00 232.00"
     expect send("ann", "INSPECT C 207 clean 2999-01-01\nVALVES") == "OK\nOK 0"
     expect receive("left") == "CLOSED C full"
 
-    expect send("left", "REGISTER D 300 clean 206\nOPEN D air") == "OK clean\nOK"
+    start_fill("left", "D", "air", "206", rated: 300)
     expect send("ann", "INSPECT D 207 clean 2999-01-01") == "OK"
     expect receive("left", 2.7s) == ""
     expect receive("left", 200ms) == "CLOSED D near_rated"
@@ -770,7 +781,7 @@ fn whole_second_in(delay: Duration) -> time.Timestamp {
 test "a valve closes unasked at its due time, and stays closed until an inspection and a reading" {
   with_server(() => {
     expect send("ann", "INSPECT E 207 clean {whole_second_in(3s)}") == "OK"
-    expect send("left", "REGISTER E 207 clean 50\nOPEN E air") == "OK clean\nOK"
+    start_fill("left", "E", "air", rated: 207)
     expect receive("left", 2.7s) == ""
     expect receive("left", 200ms) == "CLOSED E overdue"
     expect send("left", "OPEN E air") == "ERR overdue"
@@ -796,7 +807,7 @@ test "an inspection or a removal during a fill moves the time at which its valve
 
 test "a due time in the past takes a cylinder out of service, with just one notice" {
   with_server(() => {
-    expect send("left", "REGISTER F 207 clean 50\nOPEN F oxygen") == "OK clean\nOK"
+    start_fill("left", "F", "oxygen", rated: 207)
     expect send("ann", "INSPECT F 40 unclean 2000-01-01") == "OK"
     expect receive("left") == "CLOSED F overdue"
     expect send("left", "OPEN F oxygen") == "ERR overdue"
@@ -964,22 +975,20 @@ test "whatever fails, a record stays forgotten once that is acknowledged" {
 test "a gauge's first step isn't too fast, and staff see the reading as it was sent" {
   (reading, listed) = each(("51", "51.00"), ("50.37", "50.37"))
   with_flags("--gauge-step 1", () => {
-    expect send("left", "REGISTER A 207 clean 50\nOPEN A air\nREADING A {reading}")
-      == "OK clean\nOK\nOK open"
+    expect start_fill_and_send("A", "READING A {reading}") == "OK open"
     expect send("ann", "VALVES") == "OK 1\nA air left {listed} 207.00"
   })
 }
 
 test "with a step of 0, or none given, a bar in a moment is too fast" {
   with_flags(each("--gauge-step 0", ""), () => {
-    expect send("left", "REGISTER A 207 clean 50\nOPEN A air\nREADING A 51")
-      == "OK clean\nOK\nCLOSED A too_fast\nOK closed"
+    expect start_fill_and_send("A", "READING A 51") == "CLOSED A too_fast\nOK closed"
   })
 }
 
 // Opens air onto a cylinder at 50 bar, and sends a reading after each interval.
 fn expect_to_stay_open(interval: Duration, readings: Str) {
-  expect send("left", "REGISTER B 207 clean 50\nOPEN B air") == "OK clean\nOK"
+  start_fill("left", "B", "air", rated: 207)
   for reading in readings.words() {
     wait(interval - 100ms)
     expect send("left", "READING B {reading}") == "OK open"
@@ -1003,8 +1012,7 @@ test "a fill at 10 bar a minute can be read five times a second, with 0.1 bar st
 
 test "a jump that a step can't explain closes the valve, and the cylinder has to wait" {
   with_flags("--gauge-step 1", () => {
-    expect send("left", "REGISTER D 207 clean 50\nOPEN D air\nREADING D 52")
-      == "OK clean\nOK\nCLOSED D too_fast\nOK closed"
+    expect start_fill_and_send("D", "READING D 52") == "CLOSED D too_fast\nOK closed"
     expect send("left", "READING D 52\nOPEN D air") == "OK closed\nERR too_fast"
     wait(1.8s)  // That's 2 seconds after the opening.
     expect send("left", "OPEN D air") == "ERR too_fast"
@@ -1030,8 +1038,8 @@ fn serve_wait(serial: Str) -> Duration {
 
 test "after a wait, a change of bank doesn't stop a slow fill or hold it back" {
   with_flags("--gauge-step 1 --bank ean32=32", () => {
-    expect send("left", "REGISTER G 207 clean 50\nOPEN G air\nREADING G 52\nREADING G 52")
-      == "OK clean\nOK\nCLOSED G too_fast\nOK closed\nOK closed"
+    expect start_fill_and_send("G", "READING G 52\nREADING G 52")
+      == "CLOSED G too_fast\nOK closed\nOK closed"
     expect 3s <= serve_wait("G") <= 6s
     expect send("left", "CLOSE G\nREADING G 52\nOPEN G ean32") == "OK\nOK closed\nOK"
     wait(900ms)
@@ -1042,8 +1050,7 @@ test "after a wait, a change of bank doesn't stop a slow fill or hold it back" {
 
 test "after a wait that cooling has shortened, a slow fill isn't stopped" {
   with_flags("--gauge-step 1", () => {
-    expect send("left", "REGISTER H 207 clean 50\nOPEN H air\nREADING H 52")
-      == "OK clean\nOK\nCLOSED H too_fast\nOK closed"
+    expect start_fill_and_send("H", "READING H 52") == "CLOSED H too_fast\nOK closed"
     wait(900ms)
     expect send("left", "READING H 51") == "OK closed"
     expect serve_wait("H") <= 2s
@@ -1055,7 +1062,7 @@ test "after a wait that cooling has shortened, a slow fill isn't stopped" {
 test "OPEN allows for a step in the pressure that another station registers, and for no more" {
   (pressure, reply) = each(("51", "OK"), ("53", "ERR too_fast"))
   with_flags("--gauge-step 1", () => {
-    expect send("left", "REGISTER E 207 clean 50\nOPEN E air\nUNREGISTER E") == "OK clean\nOK\nOK"
+    expect start_fill_and_send("E", "UNREGISTER E") == "OK"
     expect send("right", "REGISTER E 207 clean {pressure}\nOPEN E air") == "OK clean\n{reply}"
   })
 }
@@ -1085,15 +1092,14 @@ test "the server won't start unless the step is 0 to 5 bar, with up to two decim
 test "the server starts with the largest step or the smallest, and allows for it" {
   (step, reading) = each(("5", "55"), ("0.01", "50.01"))
   with_flags("--gauge-step {step}", () => {
-    expect send("left", "REGISTER A 207 clean 50\nOPEN A air\nREADING A {reading}")
-      == "OK clean\nOK\nOK open"
+    expect start_fill_and_send("A", "READING A {reading}") == "OK open"
   })
 }
 
 // This gauge would go on reading 205 until the cylinder held 210 bar.
 test "a gauge's step can't hide a fill past the rating" {
   with_flags("--gauge-step 5", () => {
-    expect send("left", "REGISTER A 207 clean 200\nOPEN A air") == "OK clean\nOK"
+    start_fill("left", "A", "air", "200", rated: 207)
     wait(3s)
     expect send("left", "READING A 205") == "CLOSED A near_rated\nOK closed"
     expect send("left", "READING A 205\nOPEN A air") == "OK closed\nERR full"
@@ -1118,10 +1124,10 @@ fn reconnect() {
 
 test "a station that reconnects doesn't get back the room that its fill may have used" {
   with_server(() => {
-    expect send("left", "REGISTER D 207 clean 206\nOPEN D air") == "OK clean\nOK"
+    start_fill("left", "D", "air", "206", rated: 207)
     wait(1.9s)
     reconnect()
-    expect send("left", "REGISTER D 207 clean 206\nOPEN D air") == "OK clean\nOK"
+    start_fill("left", "D", "air", "206", rated: 207)
     expect receive("left", 800ms) == ""
     expect receive("left", 200ms) == "CLOSED D near_rated"
   })
@@ -1129,14 +1135,14 @@ test "a station that reconnects doesn't get back the room that its fill may have
 
 test "after a reconnection, a cylinder that may be full needs one reading, and others open at once" {
   with_server(() => {
-    expect send("left", "REGISTER E 207 clean 206\nOPEN E air") == "OK clean\nOK"
-    expect send("left", "REGISTER F 207 clean 50\nOPEN F air") == "OK clean\nOK"
+    start_fill("left", "E", "air", "206", rated: 207)
+    start_fill("left", "F", "air", rated: 207)
     expect receive("left", 3s) == "CLOSED E near_rated"
     wait(900ms)
     reconnect()
     expect send("left", "REGISTER E 207 clean 206\nOPEN E air") == "OK clean\nERR needs_reading"
     expect send("left", "READING E 206.6\nOPEN E air") == "OK closed\nOK"
-    expect send("left", "REGISTER F 207 clean 50\nOPEN F air") == "OK clean\nOK"
+    start_fill("left", "F", "air", rated: 207)
   })
 }
 
@@ -1152,7 +1158,7 @@ test "whatever a stalled link held up before it was lost, the next REGISTER may 
   reconnections = each(1, 2)
 
   with_server(() => {
-    expect send("left", "REGISTER A 207 clean 204\nOPEN A air") == "OK clean\nOK"
+    start_fill("left", "A", "air", "204", rated: 207)
     wait(7.9s)
     expect send("left", request) == reply
     for _ in 0..reconnections {
@@ -1174,11 +1180,11 @@ test "a REGISTER is up to date if it's known to be from after the valve closed" 
   )
 
   with_server(() => {
-    expect send("left", "REGISTER A 207 clean 206\nOPEN A air") == "OK clean\nOK"
+    start_fill("left", "A", "air", "206", rated: 207)
     expect receive("left", 3s) == "CLOSED A near_rated"
     expect send("left", request) == reply
     if request.starts_with("READING") { reconnect() }
-    expect send(station, "REGISTER A 207 clean 206\nOPEN A air") == "OK clean\nOK"
+    start_fill(station, "A", "air", "206", rated: 207)
     expect receive(station, 2.8s) == ""
   })
 }
