@@ -1,34 +1,13 @@
 // Has the built server list 20,000 of the longest records, again and again, while a cylinder that
 // is filling falls due.
-import exec
-import net
-import settings
 import tasks
 import time
 import server/listener { Connection }
+import ./harness { as_staff, as_station, ask, check, next_line, start_server, stop_server }
 
 const record_count = 20_000
 const batch_size = 500
 const inspector: Text = "a".repeat(255)
-
-fn check(what: Str, holds: Bool) {
-  if not holds { panic("this isn't so: {what}") }
-}
-
-fn next_line(edit connection: Connection) -> Text { connection.read_line(512).utf8_lossy() }
-
-fn ask(edit connection: Connection, request: Str, expected: Str) {
-  connection.send("{request}\n")
-  reply = next_line(edit connection)
-  check("{request} gets {expected}, and not {reply}", reply == expected)
-}
-
-fn as_staff<E>(port: net.Port, work: fn(edit Connection) fails E) {
-  socket = net.connect("127.0.0.1", port)
-  var staff = listener.wrap_outgoing(socket.id(), 30s)
-  ask(edit staff, "STAFF ann-0123456789abcdef", "OK {inspector}")
-  work(edit staff)
-}
 
 // The record at that place in the list, less its inspector. Each year has 1,000, and later years
 // have lower serials.
@@ -61,10 +40,7 @@ fn list_until(edit staff: Connection, end: Moment) {
 }
 
 // Returns when the station heard that its valve had closed.
-fn fill_until_overdue(port: net.Port) -> Moment {
-  socket = net.connect("127.0.0.1", port)
-  var station = listener.wrap_outgoing(socket.id(), 30s)
-  ask(edit station, "STATION left-0123456789abcdef", "OK left")
+fn fill_until_overdue(edit station: Connection) -> Moment {
   ask(edit station, "REGISTER E 207 clean 50", "OK clean")
   ask(edit station, "OPEN E air", "OK")
   check("the valve closes as overdue", next_line(edit station) == "CLOSED E overdue")
@@ -72,20 +48,11 @@ fn fill_until_overdue(port: net.Port) -> Moment {
 }
 
 fn main() {
-  program = Env.get("PROGRAM") else panic("PROGRAM isn't set")
-  port = settings.port("PORT") else panic("PORT isn't set")
-  command = exec.any_program(program, ["--listen", "127.0.0.1:{port}", "--bank", "air=21"])
-  tokens = [
-    exec.EnvVar { name: "STATION_TOKENS", value: "left:left-0123456789abcdef" },
-    exec.any_env("STAFF_TOKENS", "{inspector}:ann-0123456789abcdef"),
-  ]
-  :started(server) = exec.start(command, exec.Start { output: :pipe, settings: tokens })
-    else panic("the server didn't start")
-  check("the server starts", Exec.stream(server, :output)?.next() is not none)
-  as_staff(port, staff => inspect_all(edit staff))
+  server = start_server(staff_name: inspector)
+  as_staff(inspector, staff => inspect_all(edit staff))
 
   due = Clock.now().round_up(1s) + 3s
-  as_staff(port, staff => {
+  as_staff(inspector, staff => {
     ask(edit staff, "INSPECT E 207 clean {time.Timestamp.of(due)}", "OK")
 
     // This connection never reads its lists.
@@ -93,11 +60,14 @@ fn main() {
     staff.flush()
 
     (closed, _) = tasks.all(
-      () => fill_until_overdue(port),
-      () => tasks.each_index(4, _ => as_staff(port, other => list_until(edit other, due + 1s))),
+      () => as_station(station => fill_until_overdue(edit station)),
+      () => tasks.each_index(
+        4,
+        _ => as_staff(inspector, other => list_until(edit other, due + 1s)),
+      ),
     )
     check("the valve closes on time, and not {closed - due} late", due <= closed < due + 500ms)
   })
 
-  check("the server stops cleanly", exec.stop(server, :term, 10s) is :exited(0))
+  stop_server(server)
 }
