@@ -118,6 +118,14 @@ test "--silence sets how long a valve may go without a reading" {
   })
 }
 
+test "the server starts with a silence of a minute" {
+  with_settings(usual_with("--silence 60s"), _ => sign_in("STATION", "left"))
+}
+
+test "the server won't start with no silence, or more than a minute" {
+  expect_not_to_start(usual_with("--silence {each("0s", "61s")}"))
+}
+
 test "the server won't start with any other value of --require-record" {
   expect_not_to_start(usual_with("--require-record {each("some", "none", "RICH", "r", "")}"))
 }
@@ -130,6 +138,21 @@ test "the server starts with the largest step or the smallest, and allows for it
   (step, reading) = each(("5", "55"), ("0.01", "50.01"))
   with_flags("--gauge-step {step}", () => {
     expect start_fill_and_send("A", "READING A {reading}") == "OK open"
+  })
+}
+
+// ## The data folder and the port
+
+test "the server won't start without its data folder once it's told that there is one" {
+  expect_not_to_start(usual_with("DATA_THERE=1"), "DATA_THERE")
+}
+
+test "a second server can't take the first one's data folder or its port" {
+  (flags, exit_code) = each(("--listen 127.0.0.1:8091", 3), ("--listen {address} --data other", 1))
+  with_server(() => {
+    start_fill("left", "F", "air", rated: 207)
+    expect scenarios.run_command("{flags} {bank_flags}").exit_code == exit_code
+    expect send("left", "READING F 50") == "OK open"
   })
 }
 

@@ -59,6 +59,17 @@ test "a line that isn't a command closes the connection, and the lines after it 
   })
 }
 
+test "a request may end in CR LF or be padded to 256 bytes, but an empty line ends the fill" {
+  with_server(() => {
+    start_fill("left", "E", "oxygen", rated: 207)
+    expect send("left", "PING\r") == "OK"
+    expect send("left", "PING".pad_end(256)) == "OK"
+    reply = write_bytes("left", "\n", 1s)
+    expect reply.bytes().starts_with("ERR unknown_command ") and reply.is_closed()
+    expect send("ann", "VALVES") == "OK 0"
+  })
+}
+
 test "a line that is too long closes the connection" {
   with_server(() => { expect send("left", "A".repeat(257)) == "BYE line_too_long" })
 }

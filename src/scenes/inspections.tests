@@ -173,6 +173,16 @@ test "plain DUE goes by the clock, and lists what is in force before it's saved"
 
 // ## Missing records
 
+test "forgetting an overdue record puts its cylinder back in service, at its station's rating" {
+  with_server(() => {
+    expect send("ann", "INSPECT D 207 clean 2020-01-01") == "OK"
+    expect send("left", "REGISTER D 232 clean 210\nOPEN D air") == "OK clean\nERR overdue"
+    expect send("ann", "FORGET D") == "OK"
+    expect send("left", "OPEN D air") == "OK"
+    expect send("ann", "VALVES") == "OK 1\nD air left 210.00 232.00"
+  })
+}
+
 test "--require-record keeps rich gas, or any gas, out of a cylinder that has no record" {
   (required, lean_reply) = each(("rich", "OK"), ("all", "ERR no_record"))
   with_flags("--require-record {required}", () => {

@@ -1,7 +1,7 @@
 // The limit on the fill rate, what a gauge's step adds to it, and the wait after a fast rise.
 import server/scenarios { close, wait }
 import ../main { with_flags, with_server }
-import ./clients { send, start_fill, start_fill_and_send }
+import ./clients { restart_after_power_loss, send, start_fill, start_fill_and_send }
 
 with scenarios
 
@@ -149,6 +149,24 @@ test "a low enough reading ends the wait, so a gauge's spike doesn't hold up a f
     start_fill("left", "C", "air")
     expect send("left", "READING C 150") == "CLOSED C too_fast\nOK closed"
     expect send("left", "READING C 50\nOPEN C air") == "OK closed\nOK"
+  })
+}
+
+test "a higher limit can end a wait at once" {
+  with_server(() => {
+    expect start_fill_and_send("B", "READING B 65") == "CLOSED B too_fast\nOK closed"
+    wait(1.4s)
+    expect send("left", "READING B 65\nOPEN B air") == "OK closed\nERR too_fast"
+    expect send("ann", "LIMIT 1000") == "OK"
+    expect send("left", "OPEN B air") == "OK"
+  })
+}
+
+test "a restart ends a wait" {
+  with_server(() => {
+    expect start_fill_and_send("C", "READING C 65") == "CLOSED C too_fast\nOK closed"
+    restart_after_power_loss()
+    start_fill("left", "C", "air", "65", rated: 207)
   })
 }
 

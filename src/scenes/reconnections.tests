@@ -35,6 +35,17 @@ test "after a reconnection, a cylinder that may be full needs one reading, and o
   })
 }
 
+test "after a lost connection, another station's REGISTER is taken to be late too" {
+  with_server(() => {
+    start_fill("left", "A", "air", "206", rated: 207)
+    expect receive("left", 3s) == "CLOSED A near_rated"
+    close("left")
+    wait(10ms)
+    expect send("right", "REGISTER A 207 clean 206\nOPEN A air") == "OK clean\nERR needs_reading"
+    expect send("right", "READING A 206.6\nOPEN A air") == "OK closed\nOK"
+  })
+}
+
 // The station sent all of this just after the opening, and gave up before any reply came.
 test "whatever a stalled link held up before it was lost, the next REGISTER may be as old" {
   (request, reply) = each(
