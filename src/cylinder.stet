@@ -1,10 +1,5 @@
 // One cylinder on a whip, and the rules for its valve. Other modules can't write its fields.
 //
-// A reading doesn't say when it was taken, and the network may have held it up. All that's known is
-// that the station took it after the reply to its last request about the cylinder. A connection
-// that is lost may take that reply with it, so the next one's REGISTER is only known to be no older
-// than the latest reading.
-//
 // A gauge moves in steps, so two readings can't show the rate by themselves. Allowing a step for
 // each would let a station that reads often enough fill at any rate. So the readings are held under
 // a ceiling, which rises at the limit and is never more than a step above the last of them. A
@@ -13,20 +8,15 @@
 // Fills are timed by `now`, which never jumps. Only due times go by `utc`, the server's clock.
 must only panic explicitly
 
+import ./hidden_gas { HiddenGas }
 import ./inspection { Inspection, Requirement, needs_record }
 import ./refusal { Refusal }
+import ./rise { Rise, max_rise, micros_per_minute, rise, rise_at_limit, rise_between }
 import ./sessions { Client }
 import ./units { Bank, FillLimit, GaugeStep, Pressure }
 import ./valves { CloseReason }
 
-const micros_per_minute = 60_000_000
-const units_per_bar = 100
 const max_fall: Pressure = 10  // From one reading to the next, while gas is flowing in.
-
-// A rise in pressure, in bars times microseconds per minute, so that nothing is rounded.
-pub type Rise = Int where 0 <= it <= max_rise
-
-const max_rise = 1_000 * micros_per_minute  // No cylinder has room for more.
 
 // The most that a cylinder can really hold if it has kept within the limit, as a rise from empty.
 pub type Ceiling = Int where 0 <= it <= max_ceiling
@@ -48,7 +38,7 @@ pub data Base { ceiling: Ceiling, since: MonotonicTime }
 pub data Departure {
   base: Base,
   is_waiting: Bool,
-  unreported: Rise,
+  register_may_miss: Rise,
   unregistered_by: Client?,  // This is none if its station's connection ended.
 }
 
@@ -70,13 +60,7 @@ pub type Cylinder {
   pub readonly valve: Valve? = none,    // The one valve that is open onto it, if any is.
   pub readonly base: Base?,             // It has none until a valve has been open onto it.
   pub readonly is_waiting: Bool,        // It has risen too fast, and no valve has opened since.
-  // A valve has closed since the latest reading, or the gauge has failed.
-  pub readonly needs_reading: Bool = false,
-  // How much gas the latest reading may have missed on its way here. While the cylinder needs a
-  // reading, it's how much the next one may miss.
-  pub readonly unseen: Rise,
-  // How much gas may have flowed since the latest reading was taken, up to an open valve's `since`.
-  pub readonly unreported: Rise,
+  pub readonly hidden: HiddenGas,
 }
   // Gas richer than 40% never flows into a cylinder that isn't clean.
   claim if @valve is some(open) { @is_clean or open.bank.oxygen <= 40 }
@@ -92,7 +76,9 @@ pub type Cylinder {
 
   // The same goes for the rating that is in force.
   claim if @valve is not none {
-    @pressure + @step < @rated and @unseen <= rise_between(0, @rated) - @most_behind(@pressure)
+    @pressure + @step < @rated
+      and @hidden.reading is :usable(may_miss)
+      and may_miss <= rise_between(0, @rated) - @most_behind(@pressure)
   }
 
   // The base follows the readings while a valve is open, and never moves while it's closed.
@@ -135,14 +121,14 @@ pub type Cylinder {
 
   // However a valve closes, gas may have flowed since the latest reading.
   claim every method {
-    if old @valve is not none and @valve is none { @needs_reading }
+    if old @valve is not none and @valve is none { @needs_reading() }
   }
 
   // Only a reading changes the pressure, or brings it up to date.
   claim every method except [report] {
     @pressure == old @pressure
       and @read_at == old @read_at
-      and (@needs_reading or not old @needs_reading)
+      and (@needs_reading() or not (old self).needs_reading())
   }
 
   // Only an opening or a reading restarts a valve's clock, or moves its ceiling or the base.
@@ -155,24 +141,30 @@ pub type Cylinder {
     }
   }
 
-  // Only a reading or the valve's closing changes what may have gone unseen.
+  // Only a reading or the valve's closing changes what a reading may miss. A gauge's fault passes
+  // that on to the next one.
   claim every method except [report] {
-    @unseen == old @unseen or (old @valve is not none and @valve is none)
+    @hidden.reading == old @hidden.reading
+      or (old @valve is not none and @valve is none)
+      or (old @hidden.reading is :usable(may_miss) and @hidden.reading == :out_of_date(may_miss))
   }
 
   // Only a reading accounts for gas that may have flowed.
-  claim every method except [report] { @unreported >= old @unreported }
+  claim every method except [report] { @hidden.register_may_miss >= old @hidden.register_may_miss }
+
+pub spec fn Cylinder.needs_reading(self) -> Bool { @hidden.reading is :out_of_date(_) }
 
 // The most that a fill within the limit can have added since the latest reading was taken.
-pub spec fn Cylinder.most_unreported(self, now: MonotonicTime) -> Int {
+pub spec fn Cylinder.most_since_reading(self, now: MonotonicTime) -> Int {
   flow = if @valve is some(valve) { rise_at_limit(valve.limit, now - valve.since) } else { 0 }
-  min(@unreported + max(flow, 0), rise_between(0, 1_000))
+  min(@hidden.register_may_miss + max(flow, 0), rise_between(0, 1_000))
 }
 
 // The room that the cylinder is sure to have left, if it fills within the limit.
 pub spec fn Cylinder.sure_room(self, now: MonotonicTime) -> Int {
+  :usable(may_miss) = @hidden.reading else return 0
   flow = if @valve is some(valve) { rise_at_limit(valve.limit, now - valve.since) } else { 0 }
-  rise_between(0, @rated) - @most_behind(@pressure) - @unseen - flow
+  rise_between(0, @rated) - @most_behind(@pressure) - may_miss - flow
 }
 
 // The latest reading is no further above the base than the limit allows for the time since then.
@@ -239,8 +231,10 @@ pub spec fn Cylinder.is_overdue(self, utc: Moment) -> Bool {
 // If the valve has closed since `before`, the next reading may miss all that flowed since the last.
 spec fn Cylinder.allows_for_flow(self, before: Cylinder, now: MonotonicTime) -> Bool {
   if before.valve is some(was) and @valve is none {
-    @unseen == rise_at_limit(was.limit, now - was.since).clamp(0, rise_between(0, 1_000))
-      and @unreported == before.most_unreported(now)
+    @hidden.reading is :out_of_date(next_may_miss)
+      and next_may_miss
+        == rise_at_limit(was.limit, now - was.since).clamp(0, rise_between(0, 1_000))
+      and @hidden.register_may_miss == before.most_since_reading(now)
   }
 }
 
@@ -255,7 +249,6 @@ pub fn Cylinder.new(
   limit: FillLimit,
   now: MonotonicTime,
 ) -> Cylinder {
-  unseen = departure?.unseen_by(station) else 0
   var cylinder = Cylinder {
     station,
     said_rated,
@@ -267,8 +260,7 @@ pub fn Cylinder.new(
     read_at: now,
     base: departure?.base,
     is_waiting: departure?.is_waiting else false,
-    unseen,
-    unreported: unseen,
+    hidden: HiddenGas(departure?.may_be_missed_by(station) else 0),
   }
 
   cylinder.note_rise(limit, now)
@@ -277,30 +269,25 @@ pub fn Cylinder.new(
 
 // How much gas the pressure in that station's REGISTER may miss. After an UNREGISTER, the same
 // connection has had the reply, and another station has the cylinder on a whip of its own.
-fn Departure.unseen_by(self, station: Client) -> Rise {
-  last = @unregistered_by else return @unreported
-  if last.id == station.id or last.name != station.name { 0 } else { @unreported }
+fn Departure.may_be_missed_by(self, station: Client) -> Rise {
+  last = @unregistered_by else return @register_may_miss
+  if last.id == station.id or last.name != station.name { 0 } else { @register_may_miss }
 }
 
 pub fn Cylinder.departure(self, unregistered_by: Client?, now: MonotonicTime) -> Departure? {
   claim result?.base == @base
   claim if result is some(kept) {
     kept.is_waiting == @is_waiting
-      and kept.unreported == @most_unreported(now)
+      and kept.register_may_miss == @most_since_reading(now)
       and kept.unregistered_by == unregistered_by
   }
 
   Departure {
     base: try @base,
     is_waiting: @is_waiting,
-    unreported: @unreported_by(now),
+    register_may_miss: @hidden.register_may_miss_after(@valve?.most_flow(now) else 0),
     unregistered_by,
   }
-}
-
-fn Cylinder.unreported_by(self, now: MonotonicTime) -> Rise {
-  flow = @valve?.most_flow(now) else 0
-  min(@unreported + flow, max_rise)
 }
 
 fn lower_rating(said_rated: Pressure, inspection: Inspection?) -> Pressure {
@@ -321,7 +308,7 @@ pub fn Cylinder.open(
   utc: Moment,
 ) {
   // A valve opens whenever that's safe, and never while another is open onto the cylinder.
-  spec is_fresh = not old @needs_reading and now - old @read_at < max_silence
+  spec is_fresh = not (old self).needs_reading() and now - old @read_at < max_silence
   spec has_room = is_fresh and (old self).sure_room(now) > 0
   spec is_fit = not (old self).is_overdue(utc) and (old @is_clean or bank.oxygen <= 40)
   spec is_known = old @inspection is not none or not needs_record(bank, required)
@@ -371,16 +358,16 @@ pub fn Cylinder.open(
   if @inspection is none and needs_record(bank, required) { fail Refusal.no_record }
   if @is_due_by(utc) { fail Refusal.overdue }
   if bank.is_rich() and not @is_clean { fail Refusal.not_clean }
-  if @room(@pressure, @rated) <= 0 { fail Refusal.full }
+  if @shown_room(@pressure, @rated) <= 0 { fail Refusal.full }
 
   // Otherwise a station could fill a cylinder in bursts, and never report a reading.
-  if @needs_reading { fail Refusal.needs_reading }
+  if @hidden.reading is :out_of_date(_) { fail Refusal.needs_reading }
 
   // It may have been warmed or swapped since.
   if now - @read_at >= max_silence { fail Refusal.needs_reading }
 
   // The reading may be from before the valve closed, and the cylinder full by now.
-  if @unseen >= @room(@pressure, @rated) { fail Refusal.needs_reading }
+  if @room_under(@rated) == 0 { fail Refusal.needs_reading }
 
   highest = @highest_real(@pressure)
   if @is_over_ceiling(if @is_waiting { highest } else { rise(0, @pressure) }, limit, now) {
@@ -406,23 +393,20 @@ fn Cylinder.note_rise(edit self, limit: FillLimit, now: MonotonicTime) {
   if @valve is none and @is_over_ceiling(rise(0, @pressure), limit, now) { @is_waiting = true }
 }
 
-// Closes the valve in answer to its station, which will take its next reading afterward.
+// Closes the valve in answer to its station.
 pub fn Cylinder.close(edit self, reason: CloseReason, now: MonotonicTime) -> Closed? {
-  claim @unreported == (old self).most_unreported(now)
+  claim @hidden.register_may_miss == (old self).most_since_reading(now)
 
-  @unreported = @unreported_by(now)
   valve = try @valve.take()
-  @needs_reading = true
-  @unseen = 0
+  @hidden.note_close(valve.most_flow(now))
   Closed { bank: valve.bank, reason }
 }
 
-// Closes the valve unasked, so the next reading may be on its way already.
+// Closes the valve unasked.
 fn Cylinder.cut_off(edit self, reason: CloseReason, now: MonotonicTime) -> Closed? {
-  flow = (try @valve).most_flow(now)
-  closed = @close(reason, now)
-  @unseen = flow
-  closed
+  valve = try @valve.take()
+  @hidden.note_cut_off(valve.most_flow(now))
+  Closed { bank: valve.bank, reason }
 }
 
 // The most that a fill within the limit can have added since the valve's clock started.
@@ -487,7 +471,7 @@ pub fn Cylinder.report(
   claim @waits_if_ahead(old @is_waiting, limit, now)
 
   // The reading is up to date, unless it closed the valve, since gas flowed on after it was taken.
-  claim @needs_reading == (old @valve is not none and @valve is none)
+  claim @needs_reading() == (old @valve is not none and @valve is none)
 
   // A reading adds to the sure room only what it would show if it were as old as it can be.
   claim if old @valve is some(was) and @valve is not none {
@@ -498,14 +482,17 @@ pub fn Cylinder.report(
 
   // The first reading after a valve closes may have been taken before, but the second wasn't.
   claim if old @valve is none {
-    @unseen == if old @needs_reading { old @unseen } else { 0 }
+    @hidden.reading == match old @hidden.reading {
+      :out_of_date(next_may_miss) => :usable(next_may_miss)
+      :usable(_) => :usable(0)
+    }
   }
 
   // It accounts only for gas that flowed before it can have been taken, and for none if it closes
   // the valve.
-  claim @unreported == match old @valve {
-    none => @unseen
-    some(_) if @valve is none => (old self).most_unreported(now)
+  claim @hidden.register_may_miss == match old @valve {
+    none => if old @hidden.reading is :out_of_date(next_may_miss) { next_may_miss } else { 0 }
+    some(_) if @valve is none => (old self).most_since_reading(now)
     some(was) => rise_at_limit(was.limit, now - was.since).clamp(0, rise_between(0, 1_000))
   }
 
@@ -514,32 +501,27 @@ pub fn Cylinder.report(
   if @valve is some(valve) {
     highest = @highest_real(pressure)
     ceiling = capped(raised(valve.ceiling, limit, now - valve.since), highest)
-
-    // A rise beyond what the last reading may have missed is flow that this one didn't miss.
-    seen = max(rise(@pressure, pressure) - @unseen, 0)
-    @unseen = (valve.most_flow(now) - seen).clamp(0, @room(pressure, @rated))
-    @unreported = valve.most_flow(now)
+    room = @shown_room(pressure, @rated)
+    @hidden.note_open_reading(valve.most_flow(now), rise(@pressure, pressure), room)
     @valve = Valve { ..valve, since: now, limit, ceiling }
     @base = next_base(@base, highest, limit, now)
   } else if closed is none {
-    if not @needs_reading { @unseen = 0 }
-    @unreported = @unseen
+    @hidden.note_closed_reading()
   }
 
   @pressure = pressure
   @read_at = now
-  @needs_reading = closed is not none
   @note_rise(limit, now)
   closed
 }
 
 // Records that a reading couldn't be understood.
 pub fn Cylinder.report_gauge_fault(edit self, now: MonotonicTime) -> Closed? {
-  claim @valve is none and @needs_reading
-  claim @unreported == (old self).most_unreported(now)
+  claim @valve is none and @needs_reading()
+  claim @hidden.register_may_miss == (old self).most_since_reading(now)
 
   closed = @close(:bad_reading, now)
-  @needs_reading = true
+  @hidden.note_gauge_fault()
   closed
 }
 
@@ -609,7 +591,7 @@ fn Cylinder.reason_to_stop(
   valve = try @valve
   if valve.bank.is_rich() and not is_clean { return :not_clean }
   if @pressure >= rated { return :full }
-  if @unseen + valve.most_flow(now) >= @room(@pressure, rated) { :near_rated } else { none }
+  if valve.most_flow(now) >= @room_under(rated) { :near_rated } else { none }
 }
 
 pub fn Cylinder.forget(edit self, required: Requirement?, now: MonotonicTime) -> Closed? {
@@ -656,7 +638,7 @@ pub fn Cylinder.deadline(self, max_silence: Duration) -> Deadline? {
   }
 
   valve = try @valve
-  time_to_fill = (@room(@pressure, @rated) - @unseen) / valve.limit * 1us
+  time_to_fill = @room_under(@rated) / valve.limit * 1us
   if time_to_fill < max_silence {
     Deadline { at: valve.since + time_to_fill, reason: :near_rated }
   } else {
@@ -702,7 +684,7 @@ fn Cylinder.broken_rule(
   if @pressure - pressure > max_fall { return :bad_reading }
   if pressure >= @rated { return :full }
   if rise(0, pressure) > raised(valve.ceiling, limit, now - valve.since) { return :too_fast }
-  if @room(pressure, @rated) <= 0 { :near_rated } else { none }
+  if @shown_room(pressure, @rated) <= 0 { :near_rated } else { none }
 }
 
 // The base once a valve has opened or stayed open on a reading.
@@ -715,8 +697,13 @@ fn next_base(base: Base?, highest: Ceiling, limit: FillLimit, now: MonotonicTime
 fn Cylinder.highest_real(self, reading: Pressure) -> Ceiling { rise(0, reading) + rise(0, @step) }
 
 // The room under that rating that a reading is sure to show.
-fn Cylinder.room(self, reading: Pressure, rated: Pressure) -> Int {
+fn Cylinder.shown_room(self, reading: Pressure, rated: Pressure) -> Int {
   rise(0, rated) - @highest_real(reading)
+}
+
+// The same for the latest reading, less what that may have missed.
+fn Cylinder.room_under(self, rated: Pressure) -> Int {
+  @hidden.less_missed(@shown_room(@pressure, rated))
 }
 
 // Each reading brings a ceiling down to a step above it, so a slow fill can't save up for a jump.
@@ -724,18 +711,4 @@ fn capped(ceiling: i128, highest: Ceiling) -> Ceiling { Int(ceiling.clamp(0, hig
 
 fn raised(ceiling: Ceiling, limit: FillLimit, time: Duration) -> i128 {
   i128(time.micros()) * limit + ceiling
-}
-
-// This is in the units of a Rise, and is negative for a fall.
-fn rise(from: Pressure, to: Pressure) -> Int {
-  (to - from).units * (micros_per_minute / units_per_bar)
-}
-
-// The claims have their own arithmetic, in the same units.
-pub spec fn rise_between(from: Pressure, to: Pressure) -> Int {
-  (to.units - from.units) * (1m.micros() / 100)
-}
-
-pub spec fn rise_at_limit(bars_per_minute: Int, time: Duration) -> Int {
-  bars_per_minute * time.micros()
 }

@@ -1,10 +1,11 @@
 // The state of the whole panel, and the decisions about it. Nothing here waits or reads the clock.
 must only panic explicitly
 
-import ./cylinder { Base, Closed, Cylinder, rise_at_limit, rise_between }
+import ./cylinder { Base, Closed, Cylinder }
 import ./departures { Departures }
 import ./inspection { Inspection, Record, Requirement, needs_record }
 import ./refusal { Refusal }
+import ./rise { rise_at_limit, rise_between }
 import ./sessions { Client, SessionId }
 import ./units { Bank, FillLimit, GaugeStep, Pressure, Serial }
 import ./valves { CloseReason }
@@ -143,7 +144,7 @@ spec fn Panel.remembers(self, serial: Serial, was: Cylinder, now: MonotonicTime)
   was.base is none
     or (@departures.get(serial) is some(kept)
       and kept.is_waiting == was.is_waiting
-      and kept.unreported == was.most_unreported(now))
+      and kept.register_may_miss == was.most_since_reading(now))
 }
 
 spec fn Panel.is_on_whip_of(self, station: SessionId, serial: Serial) -> Bool {
@@ -234,13 +235,14 @@ pub fn Panel.register(
   // After a lost connection, its pressure is taken to miss all the gas that wasn't reported. So it
   // is after an UNREGISTER, if that station has connected again since.
   claim if succeeds {
-    @cylinders.get(serial)?.unseen == match (old @departures).get(serial) {
-      none => 0
-      some(kept)
-        if kept.unregistered_by is some(last)
-          and (last.id == station.id or last.name != station.name) => 0
-      some(kept) => kept.unreported
-    }
+    @cylinders.get(serial)?.hidden.reading is some(:usable(may_miss))
+      and may_miss == match (old @departures).get(serial) {
+        none => 0
+        some(kept)
+          if kept.unregistered_by is some(last)
+            and (last.id == station.id or last.name != station.name) => 0
+        some(kept) => kept.register_may_miss
+      }
   }
 
   if @cylinders.has(serial) { fail Refusal.already_registered }
@@ -352,7 +354,7 @@ pub fn Panel.open(
       and not @is_overdue(serial, utc)
       and (was.is_clean or named.oxygen <= 40)
       and was.sure_room(now) > 0
-      and not was.needs_reading
+      and not was.needs_reading()
       and now - was.read_at < @setup.max_silence
       and was.needs_no_wait(@limit, now))
   claim if fails { identical(self, old self) }
