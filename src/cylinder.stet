@@ -1,43 +1,30 @@
 // One cylinder on a whip, and the rules for its valve. Other modules can't write its fields.
 //
-// A gauge moves in steps, so two readings can't show the rate by themselves. Allowing a step for
-// each would let a station that reads often enough fill at any rate. So the readings are held under
-// a ceiling, which rises at the limit and is never more than a step above the last of them. A
-// cylinder that has gone over it waits until the ceiling is above all that a step could hide.
-//
 // Fills are timed by `now`, which never jumps. Only due times go by `utc`, the server's clock.
 must only panic explicitly
 
+import ./fill_rate { Ceiling, Pace }
 import ./hidden_gas { HiddenGas }
 import ./inspection { Inspection, Requirement, needs_record }
 import ./refusal { Refusal }
-import ./rise { Rise, max_rise, micros_per_minute, rise, rise_at_limit, rise_between }
+import ./rise { Rise, highest_real, max_rise, rise, rise_at_limit, rise_between }
 import ./sessions { Client }
 import ./units { Bank, FillLimit, GaugeStep, Pressure }
 import ./valves { CloseReason }
 
 const max_fall: Pressure = 10  // From one reading to the next, while gas is flowing in.
 
-// The most that a cylinder can really hold if it has kept within the limit, as a rise from empty.
-pub type Ceiling = Int where 0 <= it <= max_ceiling
-
-const max_ceiling = 1_005 * micros_per_minute  // The highest reading, and the largest step.
-
 pub data Valve {
   bank: Bank,
-  since: MonotonicTime,  // When it opened or had its latest reading, whichever is later.
-  limit: FillLimit,      // The highest limit that has been in force since then.
-  ceiling: Ceiling,      // As it was then. It may be up to a step above the base's.
+  // This is set as it opens and at each reading, so its `since` is when the valve's clock started.
+  // It may be up to a step above the cylinder's.
+  ceiling: Ceiling,
+  limit: FillLimit,  // The highest limit that has been in force since then.
 }
-
-// What a rise is measured from: the ceiling at the last reading that left a valve open, or at the
-// last opening. With a step of 0, that's just the reading.
-pub data Base { ceiling: Ceiling, since: MonotonicTime }
 
 // What's kept of a cylinder that has had a valve open, while it's off its whip.
 pub data Departure {
-  base: Base,
-  is_waiting: Bool,
+  pace: Pace,
   register_may_miss: Rise,
   unregistered_by: Client?,  // This is none if its station's connection ended.
 }
@@ -58,8 +45,7 @@ pub type Cylinder {
   pub readonly step: GaugeStep,         // How much a reading may have dropped.
   pub readonly read_at: MonotonicTime,  // When that reading arrived.
   pub readonly valve: Valve? = none,    // The one valve that is open onto it, if any is.
-  pub readonly base: Base?,             // It has none until a valve has been open onto it.
-  pub readonly is_waiting: Bool,        // It has risen too fast, and no valve has opened since.
+  pub readonly pace: Pace?,             // It has none until a valve has been open onto it.
   pub readonly hidden: HiddenGas,
 }
   // Gas richer than 40% never flows into a cylinder that isn't clean.
@@ -81,23 +67,24 @@ pub type Cylinder {
       and may_miss <= rise_between(0, @rated) - @most_behind(@pressure)
   }
 
-  // The base follows the readings while a valve is open, and never moves while it's closed.
+  // The cylinder's ceiling follows the readings while a valve is open, and is never set while it's
+  // closed.
   claim if @valve is some(open) {
-    @base is some(base)
-      and base.since == open.since
-      and rise_between(0, @pressure) <= open.ceiling <= @most_behind(@pressure)
-      and base.ceiling <= open.ceiling <= base.ceiling + rise_between(0, @step)
+    @pace is some(pace)
+      and pace.ceiling.since == open.ceiling.since
+      and rise_between(0, @pressure) <= open.ceiling.level <= @most_behind(@pressure)
+      and pace.ceiling.level <= open.ceiling.level <= pace.ceiling.level + rise_between(0, @step)
   }
 
   claim every method {
-    if @valve is none { @base == old @base }
+    if @valve is none { @ceiling() == (old self).ceiling() }
   }
 
   // A wait begins only at a reading or a new limit, and nothing but an opening ends it.
-  claim not (@is_waiting and @valve is not none)
-  claim every method except [open] { @is_waiting or not old @is_waiting }
-  claim every method except [open, report, allow_for_limit, note_rise] {
-    @is_waiting == old @is_waiting
+  claim if @valve is not none { @pace?.is_waiting != true }
+  claim every method except [open] { @is_waiting() or not (old self).is_waiting() }
+  claim every method except [open, report, allow_for_limit, wait_if_ahead] {
+    @is_waiting() == (old self).is_waiting()
   }
 
   // No gas goes on flowing by a gauge that has dropped more than 10 bar at once.
@@ -131,13 +118,10 @@ pub type Cylinder {
       and (@needs_reading() or not (old self).needs_reading())
   }
 
-  // Only an opening or a reading restarts a valve's clock, or moves its ceiling or the base.
+  // Only an opening or a reading restarts a valve's clock, or sets its ceiling or the cylinder's.
   claim every method except [open, report] {
     if @valve is some(valve) {
-      old @valve is some(was)
-        and valve.since == was.since
-        and valve.ceiling == was.ceiling
-        and @base == old @base
+      (old @valve)?.ceiling == valve.ceiling and @ceiling() == (old self).ceiling()
     }
   }
 
@@ -154,30 +138,37 @@ pub type Cylinder {
 
 pub spec fn Cylinder.needs_reading(self) -> Bool { @hidden.reading is :out_of_date(_) }
 
+pub spec fn Cylinder.ceiling(self) -> Ceiling? { @pace?.ceiling }
+
+spec fn Cylinder.is_waiting(self) -> Bool { @pace is some(pace) and pace.is_waiting }
+
+// What a fill at the limit adds from when the valve's clock started.
+spec fn Valve.flow_at_limit(self, now: MonotonicTime) -> Int {
+  rise_at_limit(@limit, now - @ceiling.since)
+}
+
 // The most that a fill within the limit can have added since the latest reading was taken.
 pub spec fn Cylinder.most_since_reading(self, now: MonotonicTime) -> Int {
-  flow = if @valve is some(valve) { rise_at_limit(valve.limit, now - valve.since) } else { 0 }
+  flow = if @valve is some(valve) { valve.flow_at_limit(now) } else { 0 }
   min(@hidden.register_may_miss + max(flow, 0), rise_between(0, 1_000))
 }
 
 // The room that the cylinder is sure to have left, if it fills within the limit.
 pub spec fn Cylinder.sure_room(self, now: MonotonicTime) -> Int {
   :usable(may_miss) = @hidden.reading else return 0
-  flow = if @valve is some(valve) { rise_at_limit(valve.limit, now - valve.since) } else { 0 }
+  flow = if @valve is some(valve) { valve.flow_at_limit(now) } else { 0 }
   rise_between(0, @rated) - @most_behind(@pressure) - may_miss - flow
 }
 
-// The latest reading is no further above the base than the limit allows for the time since then.
+// The latest reading isn't over the cylinder's ceiling.
 pub spec fn Cylinder.is_within_limit(self, limit: FillLimit, now: MonotonicTime) -> Bool {
-  if @base is some(base) {
-    rise_between(0, @pressure) <= base.ceiling + rise_at_limit(limit, now - base.since)
-  }
+  @could_reach(rise_between(0, @pressure), limit, now)
 }
 
 // The limit allows for the latest reading, and for a step more if the cylinder is waiting.
 pub spec fn Cylinder.needs_no_wait(self, limit: FillLimit, now: MonotonicTime) -> Bool {
   @is_within_limit(limit, now)
-    and (not @is_waiting or @could_reach(@most_behind(@pressure), limit, now))
+    and (not @is_waiting() or @could_reach(@most_behind(@pressure), limit, now))
 }
 
 // It's waiting if it was before, or if its valve is closed and its reading is ahead of the limit.
@@ -187,7 +178,7 @@ pub spec fn Cylinder.waits_if_ahead(
   limit: FillLimit,
   now: MonotonicTime,
 ) -> Bool {
-  @is_waiting == (was_waiting or (@valve is none and not @is_within_limit(limit, now)))
+  @is_waiting() == (was_waiting or (@valve is none and not @is_within_limit(limit, now)))
 }
 
 // The most that the real pressure can be when the gauge shows that reading.
@@ -200,15 +191,14 @@ spec fn Cylinder.may_show(self, reading: Pressure, real: Int) -> Bool {
   rise_between(0, reading) <= real <= @most_behind(reading)
 }
 
-// A fill within the limit could have got there from a real pressure that was under the base's
+// A fill within the limit could have got there from a real pressure that was under the cylinder's
 // ceiling. Any pressure could be a cylinder's first.
 spec fn Cylinder.could_reach(self, real: Int, limit: FillLimit, now: MonotonicTime) -> Bool {
-  if @base is some(base) {
-    real <= base.ceiling + rise_at_limit(limit, now - base.since)
-  }
+  if @ceiling() is some(ceiling) { real <= ceiling.level_at(limit, now) }
 }
 
-// The base has just moved. Its ceiling has risen at the limit, to at most a step above the reading.
+// The cylinder's ceiling has just been set. It has risen at the limit, to at most a step above the
+// reading.
 spec fn Cylinder.has_followed(
   self,
   before: Cylinder,
@@ -216,10 +206,10 @@ spec fn Cylinder.has_followed(
   now: MonotonicTime,
 ) -> Bool {
   highest = @most_behind(@pressure)
-  @base is some(base)
-    and base.since == now
-    and base.ceiling == match before.base {
-      some(was) => (was.ceiling + rise_at_limit(limit, now - was.since)).clamp(0, highest)
+  @ceiling() is some(ceiling)
+    and ceiling.since == now
+    and ceiling.level == match before.ceiling() {
+      some(was) => was.level_at(limit, now).clamp(0, highest)
       none => highest
     }
 }
@@ -232,8 +222,7 @@ pub spec fn Cylinder.is_overdue(self, utc: Moment) -> Bool {
 spec fn Cylinder.allows_for_flow(self, before: Cylinder, now: MonotonicTime) -> Bool {
   if before.valve is some(was) and @valve is none {
     @hidden.reading is :out_of_date(next_may_miss)
-      and next_may_miss
-        == rise_at_limit(was.limit, now - was.since).clamp(0, rise_between(0, 1_000))
+      and next_may_miss == was.flow_at_limit(now).clamp(0, rise_between(0, 1_000))
       and @hidden.register_may_miss == before.most_since_reading(now)
   }
 }
@@ -258,12 +247,11 @@ pub fn Cylinder.new(
     pressure,
     step,
     read_at: now,
-    base: departure?.base,
-    is_waiting: departure?.is_waiting else false,
+    pace: departure?.pace,
     hidden: HiddenGas(departure?.may_be_missed_by(station) else 0),
   }
 
-  cylinder.note_rise(limit, now)
+  cylinder.wait_if_ahead(limit, now)
   cylinder
 }
 
@@ -275,16 +263,13 @@ fn Departure.may_be_missed_by(self, station: Client) -> Rise {
 }
 
 pub fn Cylinder.departure(self, unregistered_by: Client?, now: MonotonicTime) -> Departure? {
-  claim result?.base == @base
+  claim result?.pace == @pace
   claim if result is some(kept) {
-    kept.is_waiting == @is_waiting
-      and kept.register_may_miss == @most_since_reading(now)
-      and kept.unregistered_by == unregistered_by
+    kept.register_may_miss == @most_since_reading(now) and kept.unregistered_by == unregistered_by
   }
 
   Departure {
-    base: try @base,
-    is_waiting: @is_waiting,
+    pace: try @pace,
     register_may_miss: @hidden.register_may_miss_after(@valve?.most_flow(now) else 0),
     unregistered_by,
   }
@@ -322,19 +307,19 @@ pub fn Cylinder.open(
   // It's told to wait only if it has risen too fast, and there's no other reason to refuse.
   claim (fails Refusal.too_fast) == (is_ready and not (old self).needs_no_wait(limit, now))
   claim if succeeds {
-    @valve is some(valve) and (valve.bank, valve.since, valve.limit) == (bank, now, limit)
+    @valve is some(valve) and (valve.bank, valve.ceiling.since, valve.limit) == (bank, now, limit)
   }
 
   claim if fails { identical(self, old self) }
 
-  // An opening doesn't renew the base's step, nor the valve's unless the reading needed time.
+  // An opening doesn't renew the cylinder's step, nor the valve's unless the reading needed time.
   claim if succeeds { @has_followed(old self, limit, now) }
   claim if succeeds {
-    @valve?.ceiling
-      == if old @base is some(was) and rise_between(0, @pressure) > was.ceiling {
+    @valve?.ceiling.level
+      == if (old self).ceiling() is some(was) and rise_between(0, @pressure) > was.level {
         @most_behind(@pressure)
       } else {
-        @base?.ceiling
+        @ceiling()?.level
       }
   }
 
@@ -342,15 +327,15 @@ pub fn Cylinder.open(
   // cylinder isn't held back, and it's still under the ceiling for the next time.
   claim every real: Int {
     if @may_show(@pressure, real) and (old self).could_reach(real, limit, now) {
-      (old @is_waiting or not (fails Refusal.too_fast))
+      ((old self).is_waiting() or not (fails Refusal.too_fast))
         and if succeeds { @could_reach(real, limit, now) }
     }
   }
 
   // After a wait it's under the ceiling too, however fast it rose, so that rise is over and done.
   claim every real: Int {
-    if succeeds and old @is_waiting and @may_show(@pressure, real) {
-      @could_reach(real, limit, now) and not @is_waiting
+    if succeeds and (old self).is_waiting() and @may_show(@pressure, real) {
+      @could_reach(real, limit, now) and not @is_waiting()
     }
   }
 
@@ -369,28 +354,16 @@ pub fn Cylinder.open(
   // The reading may be from before the valve closed, and the cylinder full by now.
   if @room_under(@rated) == 0 { fail Refusal.needs_reading }
 
-  highest = @highest_real(@pressure)
-  if @is_over_ceiling(if @is_waiting { highest } else { rise(0, @pressure) }, limit, now) {
-    fail Refusal.too_fast
-  }
+  var pace = @pace else Pace(@pressure, @step, now)
+  if pace.holds_back(@pressure, @step, limit, now) { fail Refusal.too_fast }
 
-  // The ceiling may have only just reached the reading, which leaves no room for the gauge's next
-  // step. So the valve gets a whole one. The base doesn't, or each pause would gain a step.
-  needed_time = @base is some(base) and rise(0, @pressure) > base.ceiling
-  next = next_base(@base, highest, limit, now)
-  ceiling = if needed_time { highest } else { next.ceiling }
-  @valve = Valve { bank, since: now, limit, ceiling }
-  @base = next
-  @is_waiting = false
+  @valve = Valve { bank, ceiling: pace.start_fill(@pressure, @step, limit, now), limit }
+  @pace = pace
 }
 
-fn Cylinder.is_over_ceiling(self, level: Int, limit: FillLimit, now: MonotonicTime) -> Bool {
-  @base is some(base) and level > raised(base.ceiling, limit, now - base.since)
-}
-
-// Starts a wait if the valve is closed and the latest reading is ahead of the limit.
-fn Cylinder.note_rise(edit self, limit: FillLimit, now: MonotonicTime) {
-  if @valve is none and @is_over_ceiling(rise(0, @pressure), limit, now) { @is_waiting = true }
+// While a valve is open, it's the valve's ceiling that counts.
+fn Cylinder.wait_if_ahead(edit self, limit: FillLimit, now: MonotonicTime) {
+  if @valve is none and edit @pace is some(pace) { pace.wait_if_ahead(@pressure, limit, now) }
 }
 
 // Closes the valve in answer to its station.
@@ -411,7 +384,7 @@ fn Cylinder.cut_off(edit self, reason: CloseReason, now: MonotonicTime) -> Close
 
 // The most that a fill within the limit can have added since the valve's clock started.
 fn Valve.most_flow(self, now: MonotonicTime) -> Rise {
-  Int((i128(@limit) * (now - @since).micros()).clamp(0, max_rise))
+  Int((i128(@limit) * (now - @ceiling.since).micros()).clamp(0, max_rise))
 }
 
 // Records a reading, and closes the valve if the reading breaks a rule.
@@ -428,9 +401,9 @@ pub fn Cylinder.report(
     == (old @valve is some(valve)
       and not has_dropped
       and pressure + @step < @rated
-      and rise_between(0, pressure) <= valve.ceiling + rise_at_limit(limit, now - valve.since))
+      and rise_between(0, pressure) <= valve.ceiling.level_at(limit, now))
   claim @pressure == pressure and @read_at == now
-  claim if @valve is some(valve) { valve.since == now and valve.limit == limit }
+  claim if @valve is some(valve) { valve.ceiling.since == now and valve.limit == limit }
 
   // It gives the first reason that applies.
   claim result?.reason == match old @valve {
@@ -438,21 +411,19 @@ pub fn Cylinder.report(
     some(_) if @valve is not none => none
     some(_) if has_dropped => :bad_reading
     some(_) if pressure >= @rated => :full
-    some(was) if rise_between(0, pressure) > was.ceiling + rise_at_limit(limit, now - was.since) =>
-      :too_fast
+    some(was) if rise_between(0, pressure) > was.ceiling.level_at(limit, now) => :too_fast
     some(_) => :near_rated
   }
 
   // With a step of 0, the rate goes from one reading to the next.
   claim if @step == 0 and old @valve is some(was) and pressure < @rated and not has_dropped {
     (@valve is not none)
-      == (rise_between(old @pressure, pressure) <= rise_at_limit(limit, now - was.since))
+      == (rise_between(old @pressure, pressure) <= rise_at_limit(limit, now - was.ceiling.since))
   }
 
   // A reading doesn't renew the step, so reading more often lets no more gas in.
   claim if old @valve is some(was) and @valve is some(valve) {
-    valve.ceiling
-        == min(was.ceiling + rise_at_limit(limit, now - was.since), @most_behind(pressure))
+    valve.ceiling.level == min(was.ceiling.level_at(limit, now), @most_behind(pressure))
       and @has_followed(old self, limit, now)
   }
 
@@ -461,14 +432,14 @@ pub fn Cylinder.report(
   claim every real: Int {
     if @may_show(pressure, real) and (old self).could_reach(real, limit, now) {
       result?.reason != :too_fast
-        and @is_waiting == old @is_waiting
+        and @is_waiting() == (old self).is_waiting()
         and if @valve is not none { @could_reach(real, limit, now) }
     }
   }
 
   // After a reading that was too fast, the cylinder has to wait.
-  claim if result?.reason == :too_fast { @is_waiting and not @is_within_limit(limit, now) }
-  claim @waits_if_ahead(old @is_waiting, limit, now)
+  claim if result?.reason == :too_fast { @is_waiting() and not @is_within_limit(limit, now) }
+  claim @waits_if_ahead((old self).is_waiting(), limit, now)
 
   // The reading is up to date, unless it closed the valve, since gas flowed on after it was taken.
   claim @needs_reading() == (old @valve is not none and @valve is none)
@@ -476,7 +447,7 @@ pub fn Cylinder.report(
   // A reading adds to the sure room only what it would show if it were as old as it can be.
   claim if old @valve is some(was) and @valve is not none {
     shown = rise_between(0, @rated) - @most_behind(pressure)
-    if_earliest = shown - rise_at_limit(was.limit, now - was.since)
+    if_earliest = shown - was.flow_at_limit(now)
     @sure_room(now) == max((old self).sure_room(now), if_earliest).clamp(0, shown)
   }
 
@@ -493,25 +464,24 @@ pub fn Cylinder.report(
   claim @hidden.register_may_miss == match old @valve {
     none => if old @hidden.reading is :out_of_date(next_may_miss) { next_may_miss } else { 0 }
     some(_) if @valve is none => (old self).most_since_reading(now)
-    some(was) => rise_at_limit(was.limit, now - was.since).clamp(0, rise_between(0, 1_000))
+    some(was) => was.flow_at_limit(now).clamp(0, rise_between(0, 1_000))
   }
 
   reason = @broken_rule(pressure, limit, now)
   closed = if reason is some(broken) { @close(broken, now) } else { none }
-  if @valve is some(valve) {
-    highest = @highest_real(pressure)
-    ceiling = capped(raised(valve.ceiling, limit, now - valve.since), highest)
-    room = @shown_room(pressure, @rated)
+  room = @shown_room(pressure, @rated)
+  if edit @valve is some(valve) and edit @pace is some(pace) {
     @hidden.note_open_reading(valve.most_flow(now), rise(@pressure, pressure), room)
-    @valve = Valve { ..valve, since: now, limit, ceiling }
-    @base = next_base(@base, highest, limit, now)
+    valve.ceiling.follow(pressure, @step, limit, now)
+    valve.limit = limit
+    pace.ceiling.follow(pressure, @step, limit, now)
   } else if closed is none {
     @hidden.note_closed_reading()
   }
 
   @pressure = pressure
   @read_at = now
-  @note_rise(limit, now)
+  @wait_if_ahead(limit, now)
   closed
 }
 
@@ -561,7 +531,7 @@ pub fn Cylinder.inspect(
     some(valve) if not is_clean and valve.bank.oxygen > 40 => :not_clean
     some(_) if @pressure >= @rated => :full
     some(valve)
-      if (old self).sure_room(max(now, valve.since)) <= rise_between(@rated, old @rated) =>
+      if (old self).sure_room(max(now, valve.ceiling.since)) <= rise_between(@rated, old @rated) =>
         :near_rated
     some(_) => none
   }
@@ -613,14 +583,16 @@ pub fn Cylinder.forget(edit self, required: Requirement?, now: MonotonicTime) ->
 
 // A lower limit doesn't put off the deadline, since the gas may still be flowing at the old one.
 pub fn Cylinder.allow_for_limit(edit self, limit: FillLimit, now: MonotonicTime) {
-  claim @waits_if_ahead(old @is_waiting, limit, now)
+  claim @waits_if_ahead((old self).is_waiting(), limit, now)
   claim @valve?.bank == (old @valve)?.bank
   claim if old @valve is some(was) {
-    @valve is some(valve) and valve.since == was.since and valve.limit >= max(was.limit, limit)
+    @valve is some(valve)
+      and valve.ceiling.since == was.ceiling.since
+      and valve.limit >= max(was.limit, limit)
   }
 
   if edit @valve is some(valve) { valve.limit = max(valve.limit, limit) }
-  @note_rise(limit, now)
+  @wait_if_ahead(limit, now)
 }
 
 // Gas keeps flowing between readings, so one that shows the rated pressure would come too late.
@@ -632,7 +604,7 @@ pub fn Cylinder.deadline(self, max_silence: Duration) -> Deadline? {
 
   // It's no later than the time allowed for a reading, and as late as those two rules allow.
   claim if result is some(deadline) and @valve is some(valve) {
-    silent_at = valve.since + max_silence
+    silent_at = valve.ceiling.since + max_silence
     deadline.at <= silent_at
       and (deadline.at == silent_at or @sure_room(deadline.at) < rise_at_limit(valve.limit, 1us))
   }
@@ -640,9 +612,9 @@ pub fn Cylinder.deadline(self, max_silence: Duration) -> Deadline? {
   valve = try @valve
   time_to_fill = @room_under(@rated) / valve.limit * 1us
   if time_to_fill < max_silence {
-    Deadline { at: valve.since + time_to_fill, reason: :near_rated }
+    Deadline { at: valve.ceiling.since + time_to_fill, reason: :near_rated }
   } else {
-    Deadline { at: valve.since + max_silence, reason: :silent }
+    Deadline { at: valve.ceiling.since + max_silence, reason: :silent }
   }
 }
 
@@ -654,7 +626,7 @@ pub fn Cylinder.expire(
   utc: Moment,
 ) -> Closed? {
   claim if @valve is some(valve) {
-    now - valve.since < max_silence and @sure_room(now) > 0 and not @is_overdue(utc)
+    now - valve.ceiling.since < max_silence and @sure_room(now) > 0 and not @is_overdue(utc)
   }
 
   claim (result?.reason == :overdue) == (old @valve is not none and @is_overdue(utc))
@@ -683,32 +655,16 @@ fn Cylinder.broken_rule(
   valve = try @valve
   if @pressure - pressure > max_fall { return :bad_reading }
   if pressure >= @rated { return :full }
-  if rise(0, pressure) > raised(valve.ceiling, limit, now - valve.since) { return :too_fast }
+  if valve.ceiling.is_under(rise(0, pressure), limit, now) { return :too_fast }
   if @shown_room(pressure, @rated) <= 0 { :near_rated } else { none }
 }
 
-// The base once a valve has opened or stayed open on a reading.
-fn next_base(base: Base?, highest: Ceiling, limit: FillLimit, now: MonotonicTime) -> Base {
-  was = base else return Base { ceiling: highest, since: now }
-  Base { ceiling: capped(raised(was.ceiling, limit, now - was.since), highest), since: now }
-}
-
-// The most that the cylinder can really hold when its gauge shows that reading.
-fn Cylinder.highest_real(self, reading: Pressure) -> Ceiling { rise(0, reading) + rise(0, @step) }
-
 // The room under that rating that a reading is sure to show.
 fn Cylinder.shown_room(self, reading: Pressure, rated: Pressure) -> Int {
-  rise(0, rated) - @highest_real(reading)
+  rise(0, rated) - highest_real(reading, @step)
 }
 
 // The same for the latest reading, less what that may have missed.
 fn Cylinder.room_under(self, rated: Pressure) -> Int {
   @hidden.less_missed(@shown_room(@pressure, rated))
-}
-
-// Each reading brings a ceiling down to a step above it, so a slow fill can't save up for a jump.
-fn capped(ceiling: i128, highest: Ceiling) -> Ceiling { Int(ceiling.clamp(0, highest)) }
-
-fn raised(ceiling: Ceiling, limit: FillLimit, time: Duration) -> i128 {
-  i128(time.micros()) * limit + ceiling
 }

@@ -104,7 +104,7 @@ type Logbook {
   latest: Sample? = none,
   has_flowed: Bool = false,      // A valve has been open since the latest reading was taken.
   is_waiting: Bool = false,      // It has read too fast since the last opening.
-  bases: List<Sample> = [],      // Each reading on which a valve has opened or stayed open.
+  accepted: List<Sample> = [],   // Each reading on which a valve has opened or stayed open.
   this_fill: List<Sample> = [],  // Those since the last opening.
   openings: List<Sample> = [],
 }
@@ -112,7 +112,7 @@ type Logbook {
 // Judges the latest reading of a cylinder whose valve is closed.
 fn Logbook.note_rise(edit self, step: Int, limit: Int, now: MonotonicTime) {
   latest = @latest else panic("it was registered")
-  if not Sample { bars: latest.bars, at: now, limit }.is_explained(step, @bases) {
+  if not Sample { bars: latest.bars, at: now, limit }.is_explained(step, @accepted) {
     @is_waiting = true
   }
 }
@@ -151,11 +151,11 @@ fn Workshop.report(edit self, station: Client, serial: Str, line: Str, bars: Int
   if reply == "OK open" {
     // A fill gets one step, and the cylinder one more at most, however often it has had to wait.
     expect sample.is_explained(@step, logbook.this_fill)
-    expect sample.is_explained(2 * @step, logbook.bases)
-    logbook.bases.push(sample)
+    expect sample.is_explained(2 * @step, logbook.accepted)
+    logbook.accepted.push(sample)
     logbook.this_fill.push(sample)
   } else {
-    expect not (was_open and sample.is_explained(@step, logbook.bases))
+    expect not (was_open and sample.is_explained(@step, logbook.accepted))
     logbook.note_rise(@step, @limit, @now)
   }
 }
@@ -174,14 +174,14 @@ fn Workshop.open(edit self, station: Client, serial: Str) {
 
   // One that has read too fast waits as long again as a step takes.
   judged = Sample { ..opening, bars: latest.bars + if logbook.is_waiting { @step } else { 0 } }
-  must_wait = not judged.is_explained(@step, logbook.bases)
+  must_wait = not judged.is_explained(@step, logbook.accepted)
   expect reply == if must_wait { "too_fast" } else { "OK" }
   if must_wait { return }
 
-  // Whatever the base is, no run of bursts adds up to more than the limit and one step allow.
+  // Whatever came between, no run of bursts adds up to more than the limit and one step allow.
   expect logbook.openings.all(earlier => opening.is_within(highest_limit, @step, earlier))
   logbook.openings.push(opening)
-  logbook.bases.push(opening)
+  logbook.accepted.push(opening)
   logbook.this_fill = [opening]
   logbook.has_flowed = true
   logbook.is_waiting = false

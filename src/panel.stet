@@ -1,11 +1,12 @@
 // The state of the whole panel, and the decisions about it. Nothing here waits or reads the clock.
 must only panic explicitly
 
-import ./cylinder { Base, Closed, Cylinder }
+import ./cylinder { Closed, Cylinder }
 import ./departures { Departures }
+import ./fill_rate { Ceiling }
 import ./inspection { Inspection, Record, Requirement, needs_record }
 import ./refusal { Refusal }
-import ./rise { rise_at_limit, rise_between }
+import ./rise { rise_between }
 import ./sessions { Client, SessionId }
 import ./units { Bank, FillLimit, GaugeStep, Pressure, Serial }
 import ./valves { CloseReason }
@@ -69,15 +70,15 @@ pub type Panel {
     }
   }
 
-  // A cylinder that has no base on its whip didn't leave one behind.
+  // A cylinder that has no ceiling on its whip didn't leave one behind.
   claim every serial, cylinder in @cylinders {
-    if cylinder.base is none { @departures.get(serial) is none }
+    if cylinder.pace is none { @departures.get(serial) is none }
   }
 
-  // A base outlasts the valve's closing, the cylinder's leaving and its station's.
+  // A ceiling outlasts the valve's closing, the cylinder's leaving and its station's.
   claim every method except [register] {
     every serial: Serial {
-      if @bank_onto(serial) is none { @base_of(serial) == (old self).base_of(serial) }
+      if @bank_onto(serial) is none { @ceiling_of(serial) == (old self).ceiling_of(serial) }
     }
   }
 
@@ -127,23 +128,23 @@ pub spec fn Panel.obeys(
   if @cylinders.get(serial) is some(cylinder) and cylinder.valve is some(valve) {
     utc < inspection.due
       and cylinder.rated <= inspection.rated
-      and cylinder.sure_room(max(now, valve.since)) > 0
+      and cylinder.sure_room(max(now, valve.ceiling.since)) > 0
   }
 }
 
-spec fn Panel.base_of(self, serial: Serial) -> Base? {
+spec fn Panel.ceiling_of(self, serial: Serial) -> Ceiling? {
   if @cylinders.get(serial) is some(cylinder) {
-    cylinder.base
+    cylinder.ceiling()
   } else {
-    @departures.get(serial)?.base
+    @departures.get(serial)?.pace.ceiling
   }
 }
 
-// If that cylinder has had a valve open, its wait and the gas that it hasn't reported are kept.
+// If that cylinder has had a valve open, its pace and the gas since its latest reading are kept.
 spec fn Panel.remembers(self, serial: Serial, was: Cylinder, now: MonotonicTime) -> Bool {
-  was.base is none
+  was.pace is none
     or (@departures.get(serial) is some(kept)
-      and kept.is_waiting == was.is_waiting
+      and kept.pace == was.pace
       and kept.register_may_miss == was.most_since_reading(now))
 }
 
@@ -222,10 +223,10 @@ pub fn Panel.register(
       and cylinder.valve is none
   }
 
-  // It brings its base and any wait with it, whichever whip it was on.
-  claim @base_of(serial) == (old self).base_of(serial)
+  // It brings its ceiling and any wait with it, whichever whip it was on.
+  claim @ceiling_of(serial) == (old self).ceiling_of(serial)
   claim if succeeds and @cylinders.get(serial) is some(cylinder) {
-    cylinder.waits_if_ahead((old @departures).get(serial)?.is_waiting else false, @limit, now)
+    cylinder.waits_if_ahead((old @departures).get(serial)?.pace.is_waiting else false, @limit, now)
   }
 
   claim every other: Serial {
@@ -271,7 +272,7 @@ pub fn Panel.unregister(
   claim if succeeds { not @cylinders.has(serial) }
   claim if succeeds and (old @cylinders).get(serial) is some(was) {
     @remembers(serial, was, now)
-      and (was.base is none or @departures.get(serial)?.unregistered_by == was.station)
+      and (was.pace is none or @departures.get(serial)?.unregistered_by == was.station)
   }
 
   closed = own_cylinder(edit @cylinders, station, serial).close(:unregistered, now)
@@ -364,7 +365,7 @@ pub fn Panel.open(
       and @setup.banks.has(result)
       and (old self).bank_onto(serial) is none
       and @cylinders.get(serial)?.valve is some(valve)
-      and (valve.bank, valve.since, valve.limit) == (result, now, @limit)
+      and (valve.bank, valve.ceiling.since, valve.limit) == (result, now, @limit)
   }
 
   bank = @setup.banks.first_where(each => each.name == bank_name) else fail Refusal.unknown_bank
@@ -397,7 +398,7 @@ pub fn Panel.report(
   claim if fails { identical(self, old self) }
   claim if succeeds { @cylinders.get(serial)?.pressure == pressure }
   claim if succeeds { @cylinders.get(serial)?.read_at == now }
-  claim if succeeds and @cylinders.get(serial)?.valve is some(valve) { valve.since == now }
+  claim if succeeds and @cylinders.get(serial)?.valve is some(valve) { valve.ceiling.since == now }
 
   // The valve stays open exactly when the reading is more than a step under the rating, within the
   // panel's limit, and at most 10 bar under the one before.
@@ -407,7 +408,7 @@ pub fn Panel.report(
         and was.valve is some(valve)
         and pressure >= was.pressure - 10
         and pressure + @setup.gauge_step < was.rated
-        and rise_between(0, pressure) <= valve.ceiling + rise_at_limit(@limit, now - valve.since))
+        and rise_between(0, pressure) <= valve.ceiling.level_at(@limit, now))
   }
 
   Closing.of(
@@ -598,7 +599,7 @@ pub fn Panel.next_due(self) -> Moment? {
 pub spec fn Panel.has_nothing_overdue(self, now: MonotonicTime, utc: Moment) -> Bool {
   every _, each in @cylinders {
     if each.valve is some(valve) {
-      now - valve.since < @setup.max_silence
+      now - valve.ceiling.since < @setup.max_silence
         and each.sure_room(now) > 0
         and not each.is_overdue(utc)
     }

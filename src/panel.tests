@@ -49,7 +49,7 @@ fn Panel.start_fill(edit self, serial: Serial) {
   _ = @open(left.id, serial, "air", start, today)
 }
 
-test "the last 1,000 cylinders with a base to leave still have it, however many left before" {
+test "the last 1,000 cylinders with a ceiling to leave still have it, however many left before" {
   var panel = new_panel()
   left_before = each(0, 1, 999, 1_000, 1_001, 2_500)
   hangs_up = each(false, true)
@@ -65,7 +65,7 @@ test "the last 1,000 cylinders with a base to leave still have it, however many 
     _ = panel.remove_station(left.id, start)
   }
 
-  // Neither a cylinder with no base nor one that keeps coming back takes another's place.
+  // Neither a cylinder with no ceiling nor one that keeps coming back takes another's place.
   for number in 0..2_000 {
     _ = panel.register(left, "NEW-{number}", 200, true, 50, start)
     panel.start_fill("999")
@@ -78,7 +78,7 @@ test "the last 1,000 cylinders with a base to leave still have it, however many 
   }
 }
 
-test "an old base is forgotten in the end, unless its cylinder is on a whip" {
+test "an old ceiling is forgotten in the end, unless its cylinder is on a whip" {
   var panel = new_panel()
   for serial in ["GONE", "BACK"] { panel.start_fill(serial) }
   _ = panel.remove_station(left.id, start)
