@@ -3,6 +3,9 @@
 // Fills are timed by `now`, which never jumps. Only due times go by `utc`, the server's clock.
 must only panic explicitly
 
+part cylinder_staff
+
+import ./departures { Departure }
 import ./fill_rate { Ceiling, Pace }
 import ./hidden_gas { HiddenGas }
 import ./inspection { Inspection, Requirement, needs_record }
@@ -22,11 +25,14 @@ pub data Valve {
   limit: FillLimit,  // The highest limit that has been in force since then.
 }
 
-// What's kept of a cylinder that has had a valve open, while it's off its whip.
-pub data Departure {
-  pace: Pace,
-  register_may_miss: Rise,
-  unregistered_by: Client?,  // This is none if its station's connection ended.
+// All that's known of a cylinder as it goes on a whip.
+pub data Arrival {
+  station: Client,
+  said_rated: Pressure,
+  pressure: Pressure,
+  is_clean: Bool,
+  inspection: Inspection? = none,
+  departure: Departure? = none,  // What was kept when it last left a whip.
 }
 
 // When an open valve has to close unless a reading comes first, and why.
@@ -41,8 +47,8 @@ pub type Cylinder {
   pub readonly inspection: Inspection?,
   pub readonly rated: Pressure,  // The rating that is in force.
   pub readonly is_clean: Bool,
+  pub readonly step: GaugeStep,         // How much under the real pressure a reading may be.
   pub readonly pressure: Pressure,      // The latest gauge reading.
-  pub readonly step: GaugeStep,         // How much a reading may have dropped.
   pub readonly read_at: MonotonicTime,  // When that reading arrived.
   pub readonly valve: Valve? = none,    // The one valve that is open onto it, if any is.
   pub readonly pace: Pace?,             // It has none until a valve has been open onto it.
@@ -136,6 +142,8 @@ pub type Cylinder {
   // Only a reading accounts for gas that may have flowed.
   claim every method except [report] { @hidden.register_may_miss >= old @hidden.register_may_miss }
 
+// ## Terms for the claims
+
 pub spec fn Cylinder.needs_reading(self) -> Bool { @hidden.reading is :out_of_date(_) }
 
 pub spec fn Cylinder.ceiling(self) -> Ceiling? { @pace?.ceiling }
@@ -214,10 +222,6 @@ spec fn Cylinder.has_followed(
     }
 }
 
-pub spec fn Cylinder.is_overdue(self, utc: Moment) -> Bool {
-  @inspection is some(recorded) and utc >= recorded.due
-}
-
 // If the valve has closed since `before`, the next reading may miss all that flowed since the last.
 spec fn Cylinder.allows_for_flow(self, before: Cylinder, now: MonotonicTime) -> Bool {
   if before.valve is some(was) and @valve is none {
@@ -227,17 +231,15 @@ spec fn Cylinder.allows_for_flow(self, before: Cylinder, now: MonotonicTime) -> 
   }
 }
 
+// ## Coming and going
+
 pub fn Cylinder.new(
-  station: Client,
-  said_rated: Pressure,
-  inspection: Inspection?,
-  is_clean: Bool,
-  pressure: Pressure,
+  take arrival: Arrival,
   step: GaugeStep,
-  departure: Departure?,
   limit: FillLimit,
   now: MonotonicTime,
 ) -> Cylinder {
+  Arrival { station, said_rated, pressure, is_clean, inspection, departure } = take arrival
   var cylinder = Cylinder {
     station,
     said_rated,
@@ -255,13 +257,6 @@ pub fn Cylinder.new(
   cylinder
 }
 
-// How much gas the pressure in that station's REGISTER may miss. After an UNREGISTER, the same
-// connection has had the reply, and another station has the cylinder on a whip of its own.
-fn Departure.may_be_missed_by(self, station: Client) -> Rise {
-  last = @unregistered_by else return @register_may_miss
-  if last.id == station.id or last.name != station.name { 0 } else { @register_may_miss }
-}
-
 pub fn Cylinder.departure(self, unregistered_by: Client?, now: MonotonicTime) -> Departure? {
   claim result?.pace == @pace
   claim if result is some(kept) {
@@ -275,13 +270,7 @@ pub fn Cylinder.departure(self, unregistered_by: Client?, now: MonotonicTime) ->
   }
 }
 
-fn lower_rating(said_rated: Pressure, inspection: Inspection?) -> Pressure {
-  if inspection is some(recorded) and recorded.rated < said_rated {
-    recorded.rated
-  } else {
-    said_rated
-  }
-}
+// ## Opening and closing
 
 pub fn Cylinder.open(
   edit self,
@@ -361,11 +350,6 @@ pub fn Cylinder.open(
   @pace = pace
 }
 
-// While a valve is open, it's the valve's ceiling that counts.
-fn Cylinder.wait_if_ahead(edit self, limit: FillLimit, now: MonotonicTime) {
-  if @valve is none and edit @pace is some(pace) { pace.wait_if_ahead(@pressure, limit, now) }
-}
-
 // Closes the valve in answer to its station.
 pub fn Cylinder.close(edit self, reason: CloseReason, now: MonotonicTime) -> Closed? {
   claim @hidden.register_may_miss == (old self).most_since_reading(now)
@@ -382,10 +366,7 @@ fn Cylinder.cut_off(edit self, reason: CloseReason, now: MonotonicTime) -> Close
   Closed { bank: valve.bank, reason }
 }
 
-// The most that a fill within the limit can have added since the valve's clock started.
-fn Valve.most_flow(self, now: MonotonicTime) -> Rise {
-  Int((i128(@limit) * (now - @ceiling.since).micros()).clamp(0, max_rise))
-}
+// ## Readings
 
 // Records a reading, and closes the valve if the reading breaks a rule.
 pub fn Cylinder.report(
@@ -485,6 +466,24 @@ pub fn Cylinder.report(
   closed
 }
 
+fn Cylinder.broken_rule(
+  self,
+  pressure: Pressure,
+  limit: FillLimit,
+  now: MonotonicTime,
+) -> CloseReason? {
+  valve = try @valve
+  if @pressure - pressure > max_fall { return :bad_reading }
+  if pressure >= @rated { return :full }
+  if valve.ceiling.is_under(rise(0, pressure), limit, now) { return :too_fast }
+  if @shown_room(pressure, @rated) <= 0 { :near_rated } else { none }
+}
+
+// While a valve is open, it's the valve's ceiling that counts.
+fn Cylinder.wait_if_ahead(edit self, limit: FillLimit, now: MonotonicTime) {
+  if @valve is none and edit @pace is some(pace) { pace.wait_if_ahead(@pressure, limit, now) }
+}
+
 // Records that a reading couldn't be understood.
 pub fn Cylinder.report_gauge_fault(edit self, now: MonotonicTime) -> Closed? {
   claim @valve is none and @needs_reading()
@@ -495,91 +494,7 @@ pub fn Cylinder.report_gauge_fault(edit self, now: MonotonicTime) -> Closed? {
   closed
 }
 
-pub fn Cylinder.mark_clean(edit self) { @is_clean = true }
-
-pub fn Cylinder.withdraw_mark(edit self, now: MonotonicTime) -> Closed? {
-  // Rich gas is shut off, and any other fill carries on.
-  claim not @is_clean
-  claim @allows_for_flow(old self, now)
-  claim if old @valve is some(valve) and valve.bank.oxygen > 40 {
-    @valve is none and result?.bank == valve.bank
-  } else {
-    @valve == old @valve and result is none
-  }
-
-  is_rich = @valve is some(valve) and valve.bank.is_rich()
-  closed = if is_rich { @cut_off(:not_clean, now) } else { none }
-  @is_clean = false
-  closed
-}
-
-// Puts an inspection in force, and closes the valve if the inspection forbids the fill.
-pub fn Cylinder.inspect(
-  edit self,
-  inspection: Inspection,
-  is_clean: Bool,
-  now: MonotonicTime,
-  utc: Moment,
-) -> Closed? {
-  claim @inspection == inspection and @is_clean == is_clean
-  claim @allows_for_flow(old self, now)
-
-  // It gives the first reason that applies, and if none does, the fill carries on.
-  claim result?.reason == match old @valve {
-    none => none
-    some(_) if @is_overdue(utc) => :overdue
-    some(valve) if not is_clean and valve.bank.oxygen > 40 => :not_clean
-    some(_) if @pressure >= @rated => :full
-    some(valve)
-      if (old self).sure_room(max(now, valve.ceiling.since)) <= rise_between(@rated, old @rated) =>
-        :near_rated
-    some(_) => none
-  }
-
-  claim if result is some(closed) {
-    @valve is none and (old @valve)?.bank == closed.bank
-  } else {
-    @valve == old @valve
-  }
-
-  rated = lower_rating(@said_rated, inspection)
-  reason = if inspection.is_due_by(utc) { :overdue } else { @reason_to_stop(rated, is_clean, now) }
-  closed = if reason is some(broken) { @cut_off(broken, now) } else { none }
-  @inspection = inspection
-  @rated = rated
-  @is_clean = is_clean
-  closed
-}
-
-// Why the fill couldn't go on with that rating and mark.
-fn Cylinder.reason_to_stop(
-  self,
-  rated: Pressure,
-  is_clean: Bool,
-  now: MonotonicTime,
-) -> CloseReason? {
-  valve = try @valve
-  if valve.bank.is_rich() and not is_clean { return :not_clean }
-  if @pressure >= rated { return :full }
-  if valve.most_flow(now) >= @room_under(rated) { :near_rated } else { none }
-}
-
-pub fn Cylinder.forget(edit self, required: Requirement?, now: MonotonicTime) -> Closed? {
-  // Gas that needs a record is shut off, and any other fill carries on.
-  claim @inspection is none
-  claim @allows_for_flow(old self, now)
-  claim if old @valve is some(valve) and needs_record(valve.bank, required) {
-    @valve is none and result == Closed { bank: valve.bank, reason: :no_record }
-  } else {
-    @valve == old @valve and result is none
-  }
-
-  is_forbidden = @valve is some(valve) and needs_record(valve.bank, required)
-  closed = if is_forbidden { @cut_off(:no_record, now) } else { none }
-  @inspection = none
-  @rated = @said_rated
-  closed
-}
+// ## Deadlines
 
 // A lower limit doesn't put off the deadline, since the gas may still be flowing at the old one.
 pub fn Cylinder.allow_for_limit(edit self, limit: FillLimit, now: MonotonicTime) {
@@ -642,21 +557,11 @@ pub fn Cylinder.expire(
   if now < deadline.at { none } else { @cut_off(deadline.reason, now) }
 }
 
-fn Cylinder.is_due_by(self, utc: Moment) -> Bool {
-  @inspection is some(recorded) and recorded.is_due_by(utc)
-}
+// ## Room
 
-fn Cylinder.broken_rule(
-  self,
-  pressure: Pressure,
-  limit: FillLimit,
-  now: MonotonicTime,
-) -> CloseReason? {
-  valve = try @valve
-  if @pressure - pressure > max_fall { return :bad_reading }
-  if pressure >= @rated { return :full }
-  if valve.ceiling.is_under(rise(0, pressure), limit, now) { return :too_fast }
-  if @shown_room(pressure, @rated) <= 0 { :near_rated } else { none }
+// The most that a fill within the limit can have added since the valve's clock started.
+fn Valve.most_flow(self, now: MonotonicTime) -> Rise {
+  Int((i128(@limit) * (now - @ceiling.since).micros()).clamp(0, max_rise))
 }
 
 // The room under that rating that a reading is sure to show.

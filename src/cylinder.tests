@@ -9,7 +9,7 @@ fn at(time: Duration) -> MonotonicTime { MonotonicTime.distant_past() + time }
 // A cylinder that's rated for 200 bar, and isn't clean. It was read at time 0.
 fn cylinder_at(pressure: Pressure, step: GaugeStep = 0) -> Cylinder {
   station = Client { id: SessionId(1), role: :station, name: "left" }
-  Cylinder(station, 200, none, false, pressure, step, none, 20, at(0s))
+  Cylinder(Arrival { station, said_rated: 200, pressure, is_clean: false }, step, 20, at(0s))
 }
 
 // The same, with air flowing into it since time 0.

@@ -1,7 +1,7 @@
 // The state of the whole panel, and the decisions about it. Nothing here waits or reads the clock.
 must only panic explicitly
 
-import ./cylinder { Closed, Cylinder }
+import ./cylinder { Arrival, Closed, Cylinder }
 import ./departures { Departures }
 import ./fill_rate { Ceiling }
 import ./inspection { Inspection, Record, Requirement, needs_record }
@@ -250,11 +250,16 @@ pub fn Panel.register(
   if @cylinders.size >= max_cylinders { fail Refusal.panel_full }
 
   is_clean = is_said_clean and not @withdrawn.has(serial)
-  kept = @departures.get(serial)
-  inspection = @inspections.get(serial)
-  step = @setup.gauge_step
-  @cylinders[serial] =
-    Cylinder(station, rated, inspection, is_clean, pressure, step, kept, @limit, now)
+  arrival = Arrival {
+    station,
+    said_rated: rated,
+    pressure,
+    is_clean,
+    inspection: @inspections.get(serial),
+    departure: @departures.get(serial),
+  }
+
+  @cylinders[serial] = Cylinder(arrival, @setup.gauge_step, @limit, now)
 
   // Every cylinder that leaves has come this way, so this bounds the departures.
   @departures.forget_oldest()
