@@ -246,6 +246,13 @@ pub fn Panel.register(
       }
   }
 
+  // That gas still isn't accounted for, so the next REGISTER may miss it too, however many
+  // connections are lost in a row.
+  claim if succeeds {
+    @cylinders.get(serial)?.hidden is some(hidden)
+      and hidden.reading == :usable(hidden.register_may_miss)
+  }
+
   if @cylinders.has(serial) { fail Refusal.already_registered }
   if @cylinders.size >= max_cylinders { fail Refusal.panel_full }
 
