@@ -368,7 +368,7 @@ fn Cylinder.cut_off(edit self, reason: CloseReason, now: MonotonicTime) -> Close
 
 // ## Readings
 
-// Records a reading, and closes the valve if the reading breaks a rule.
+// Takes in a reading, and closes the valve if the reading breaks a rule.
 pub fn Cylinder.report(
   edit self,
   pressure: Pressure,
@@ -484,7 +484,7 @@ fn Cylinder.wait_if_ahead(edit self, limit: FillLimit, now: MonotonicTime) {
   if @valve is none and edit @pace is some(pace) { pace.wait_if_ahead(@pressure, limit, now) }
 }
 
-// Records that a reading couldn't be understood.
+// Takes in a reading that couldn't be understood.
 pub fn Cylinder.report_gauge_fault(edit self, now: MonotonicTime) -> Closed? {
   claim @valve is none and @needs_reading()
   claim @hidden.register_may_miss == (old self).most_since_reading(now)
@@ -548,7 +548,9 @@ pub fn Cylinder.expire(
   claim @allows_for_flow(old self, now)
 
   // No fill is cut short before one of those.
-  claim if (old self).deadline(max_silence) is some(due) and now < due.at and not @is_overdue(utc) {
+  claim if (old self).deadline(max_silence) is some(next)
+      and now < next.at
+      and not @is_overdue(utc) {
     self == old self
   }
 

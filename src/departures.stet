@@ -34,7 +34,7 @@ pub fn Departures.get(self, serial: Serial) -> Departure? {
   @recent.get(serial) else @older.get(serial)
 }
 
-pub fn Departures.record(edit self, serial: Serial, departure: Departure) {
+pub fn Departures.keep(edit self, serial: Serial, departure: Departure) {
   @recent[serial] = departure
 }
 

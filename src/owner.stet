@@ -120,7 +120,7 @@ pub fn run(take panel: Panel) {
 
 // Closes the valves whose deadline or due time has come, and those of the sessions that have ended.
 fn catch_up(edit panel: Panel, now: MonotonicTime, utc: Moment) {
-  claim panel.has_nothing_overdue(now, utc)
+  claim panel.has_nothing_to_expire(now, utc)
   claim valves_followed(old panel, panel)
   claim last Sessions.take_ended returned ended and every client in ended {
     every _, cylinder in panel.cylinders { cylinder.station.id != client.id }
@@ -145,8 +145,8 @@ fn receive_until(deadline: MonotonicTime?, due: Moment?) -> (mailbox.Ticket, Cal
 }
 
 fn answer(edit panel: Panel, ticket: mailbox.Ticket, call: Call, now: MonotonicTime, utc: Moment) {
-  // What's overdue comes first, so a late reading can't keep a valve open.
-  proved require panel.has_nothing_overdue(now, utc)
+  // Deadlines and due times come first, so a late reading can't keep a valve open.
+  proved require panel.has_nothing_to_expire(now, utc)
 
   // Whatever the request, no gas is flowing into an overdue cylinder afterward.
   claim panel.fills_nothing_overdue(utc)
@@ -276,7 +276,7 @@ fn decide(edit panel: Panel, call: Call, now: MonotonicTime, utc: Moment) -> Ans
   match call.request {
     :ping => :reply("OK\n")
     :show_record(serial) => {
-      record = panel.record(serial) else fail Refusal.no_record
+      record = panel.record_of(serial) else fail Refusal.no_record
       :reply("OK {record.line()}")
     }
     :station(request) => {

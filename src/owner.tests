@@ -33,7 +33,7 @@ fn ask(client: Client, line: Str) -> Text? {
   text
 }
 
-test "a reading that comes just as its valve falls due is too late" {
+test "a reading that comes just at its valve's deadline is too late" {
   simulate(only: [], () => with_owner(() => {
     sim.set_max_delay(0s)
     left = Sessions.begin(:station, "left")
@@ -55,7 +55,7 @@ StallingClock is Clock {
 
 fn StallingClock.stall(edit self, time: Duration) { @stalled += time }
 
-test "after a stall, overdue valves close before a waiting reading is taken"
+test "after a stall, valves that are past their deadlines close before a waiting reading is taken"
     with Clock = StallingClock {} {
   with_owner(() => {
     left = Sessions.begin(:station, "left")
@@ -188,7 +188,7 @@ fn Workshop.open(edit self, station: Client, serial: Str) {
 }
 
 // Rises are whole bars and most pauses are whole seconds, so that many land just on the limit.
-fn Workshop.take_step(edit self, edit rng: random.Rng) {
+fn Workshop.make_move(edit self, edit rng: random.Rng) {
   station = Client { id: SessionId(rng.below(2)), role: :station, name: "left" }
   serial = ["A", "B"][rng.below(2)]
   bars = max((@logbooks.get(serial)?.latest?.bars else 50) + rng.below(7) - 2, 0)
@@ -229,5 +229,5 @@ test "whatever stations do, a rise is allowed just as far as the limit and a ste
 fn run_workshop(step: Int, edit rng: random.Rng) {
   panel = Panel(Setup { ..setup, gauge_step: GaugeStep.units(step * 100) }, 60, Set(), Map())
   var workshop = Workshop { panel, step }
-  for _ in 0..200 { workshop.take_step(edit rng) }
+  for _ in 0..200 { workshop.make_move(edit rng) }
 }

@@ -290,7 +290,7 @@ pub fn Panel.unregister(
   closed = own_cylinder(edit @cylinders, station, serial).close(:unregistered, now)
   if @cylinders.swap_remove(serial) is some(gone)
       and gone.departure(gone.station, now) is some(kept) {
-    @departures.record(serial, kept)
+    @departures.keep(serial, kept)
   }
 
   Closing.of(station, serial, closed)
@@ -321,12 +321,12 @@ pub fn Panel.remove_station(edit self, station: SessionId, now: MonotonicTime) -
       == if @cylinders.get(serial)?.station.id == station { @count_open(serial, bank) } else { 0 }
   }
 
-  record_departures(edit @departures, @cylinders, station, now)
+  keep_departures(edit @departures, @cylinders, station, now)
   @cylinders.retain((_, cylinder) => cylinder.station.id != station)
   closings
 }
 
-fn record_departures(
+fn keep_departures(
   edit departures: Departures,
   cylinders: Map<Serial, Cylinder>,
   station: SessionId,
@@ -343,7 +343,7 @@ fn record_departures(
 
   for serial, cylinder in cylinders {
     if cylinder.station.id == station and cylinder.departure(none, now) is some(kept) {
-      departures.record(serial, kept)
+      departures.keep(serial, kept)
     }
   }
 }
@@ -405,7 +405,7 @@ pub fn Panel.report(
   claim succeeds == (old self).is_on_whip_of(station, serial)
   claim @has_closed_just(old self, if succeeds { listed(result) } else { [] })
 
-  // A reading is recorded for its own cylinder, and does nothing for any other.
+  // A reading counts for its own cylinder, and does nothing for any other.
   claim @differs_only_in(old self, serial)
   claim if fails { identical(self, old self) }
   claim if succeeds { @cylinders.get(serial)?.pressure == pressure }
@@ -541,7 +541,7 @@ pub fn Panel.forget(edit self, serial: Serial, now: MonotonicTime) -> Closing? {
   Closing.of(cylinder.station.id, serial, closed)
 }
 
-pub fn Panel.record(self, serial: Serial) -> Record? {
+pub fn Panel.record_of(self, serial: Serial) -> Record? {
   Record { serial, inspection: try @inspections.get(serial), is_clean: not @withdrawn.has(serial) }
 }
 
@@ -552,7 +552,7 @@ pub fn Panel.records_due_by(self, utc: Moment) -> List<Record> {
     result.count(record => record.serial == serial) == if @is_overdue(serial, utc) { 1 } else { 0 }
   }
 
-  claim every record in result { @record(record.serial) == record }
+  claim every record in result { @record_of(record.serial) == record }
 
   @inspections.filter_map((serial, inspection) => {
     if not inspection.is_due_by(utc) { return none }
@@ -572,9 +572,11 @@ pub fn Panel.set_limit(edit self, limit: FillLimit, now: MonotonicTime) {
 
 // Returns the next time at which `expire` will have a valve to close for want of a reading.
 pub fn Panel.next_deadline(self) -> MonotonicTime? {
-  // No valve is due sooner, and one is due then.
+  // No valve's deadline is sooner, and one's is then.
   claim every _, each in @cylinders {
-    if each.deadline(@setup.max_silence) is some(due) { result is some(next) and next <= due.at }
+    if each.deadline(@setup.max_silence) is some(deadline) {
+      result is some(next) and next <= deadline.at
+    }
   }
 
   claim if result is some(next) {
@@ -608,7 +610,7 @@ pub fn Panel.next_due(self) -> Moment? {
 
 // Every open valve has had a reading in time, and its cylinder can't have reached the rating, and
 // isn't overdue for inspection.
-pub spec fn Panel.has_nothing_overdue(self, now: MonotonicTime, utc: Moment) -> Bool {
+pub spec fn Panel.has_nothing_to_expire(self, now: MonotonicTime, utc: Moment) -> Bool {
   every _, each in @cylinders {
     if each.valve is some(valve) {
       now - valve.ceiling.since < @setup.max_silence
@@ -619,12 +621,12 @@ pub spec fn Panel.has_nothing_overdue(self, now: MonotonicTime, utc: Moment) -> 
 }
 
 pub fn Panel.expire(edit self, now: MonotonicTime, utc: Moment) -> List<Closing> {
-  claim @has_nothing_overdue(now, utc)
+  claim @has_nothing_to_expire(now, utc)
   claim @has_closed_just(old self, result)
 
   // It leaves the other cylinders alone.
   claim every serial, was in old @cylinders {
-    (was.deadline(@setup.max_silence) is some(due) and due.at <= now)
+    (was.deadline(@setup.max_silence) is some(deadline) and deadline.at <= now)
       or (was.valve is not none and was.is_overdue(utc))
       or @cylinders.get(serial) == was
   }

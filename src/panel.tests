@@ -28,7 +28,7 @@ test "a cylinder that its station calls unclean is unclean, whatever its pressur
   expect not panel.cylinders["A"].is_clean
 }
 
-test "the next deadline is the earliest, and every valve that is due closes together" {
+test "the next deadline is the earliest, and every valve that has reached it closes together" {
   var panel = new_panel()
   fills: List<(Serial, Pressure)> = [("A", 50), ("B", 199), ("C", 198), ("D", 199)]
   for (serial, pressure) in fills {
