@@ -4,7 +4,7 @@ import queue
 import server/mailbox
 import ./owner { Calls }
 import ./protocol { Change }
-import ./records
+import ./staff_data
 
 // A change that is already in force, and the call that is waiting to hear that it's saved.
 data Unsaved { change: Change, ticket: mailbox.Ticket }
@@ -38,9 +38,9 @@ pub fn run() {
 }
 
 fn save(change: Change) -> Text {
-  claim (result == "OK\n") == (records.save(change) returned _)
+  claim (result == "OK\n") == (staff_data.save(change) returned _)
 
-  records.save(change) catch e {
+  staff_data.save(change) catch e {
     Log.line("can't save a change: {e}")
     return protocol.refusal_line(:not_saved)
   }

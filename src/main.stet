@@ -13,8 +13,8 @@ import server/saved_state
 import ./inspection { Requirement }
 import ./owner
 import ./panel { Setup }
-import ./records { database }
 import ./service
+import ./staff_data { database }
 import ./talk
 import ./units { Bank, BankName, GaugeStep, OxygenShare, Percent }
 import ./valves

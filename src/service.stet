@@ -7,8 +7,8 @@ import server/saved_state
 import ./clerk
 import ./owner
 import ./panel { Panel, Setup }
-import ./records { Records, database }
 import ./sessions
+import ./staff_data { StaffData, database }
 import ./talk
 
 // Serves until it's told to stop. Returns false if it couldn't listen.
@@ -31,7 +31,7 @@ pub fn run(address: net.Address, setup: Setup, tokens: talk.Tokens) -> Bool {
 // Every valve starts closed, and the stations register their cylinders again.
 fn restore_panel(setup: Setup) -> Panel {
   // The limit, the withdrawn marks and the inspections are just those that were saved.
-  claim last saved_state.Database<Records>.state returned saved
+  claim last saved_state.Database<StaffData>.state returned saved
     and result.limit == saved.limit
     and result.withdrawn == saved.withdrawn()
     and result.inspections == saved.inspected()

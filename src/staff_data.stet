@@ -12,33 +12,33 @@ const default_limit = 20
 // This row's key says it all: staff have withdrawn that cylinder's clean mark.
 data Withdrawal {}
 
-pub type Records {
+pub type StaffData {
   pub readonly limit: FillLimit = default_limit,
   withdrawals: store.Table<Serial, Withdrawal> = store.Table(),
   inspections: store.Table<Serial, Inspection> = store.Table(),
 }
 
-pub Records is store.Tables
+pub StaffData is store.Tables
 
-pub Records is saved_state.Stored {
-  fn rules(_before: Records, _after: Records, edit _tx: saved_state.Tx) {}
+pub StaffData is saved_state.Stored {
+  fn rules(_before: StaffData, _after: StaffData, edit _tx: saved_state.Tx) {}
 }
 
-pub const database = saved_state.Database<Records>.new()
+pub const database = saved_state.Database<StaffData>.new()
 
-pub fn Records.withdrawn(self) -> Set<Serial> {
+pub fn StaffData.withdrawn(self) -> Set<Serial> {
   claim every serial: Serial { result.has(serial) == @withdrawals.has(serial) }
 
   Set.of(@withdrawals.all().to_map().keys())
 }
 
-pub fn Records.inspected(self) -> Map<Serial, Inspection> {
+pub fn StaffData.inspected(self) -> Map<Serial, Inspection> {
   claim every serial: Serial { result.get(serial) == @inspections.get(serial) }
 
   @inspections.all().to_map()
 }
 
-fn Records.apply(edit self, change: Change) {
+fn StaffData.apply(edit self, change: Change) {
   claim every serial: Serial {
     @withdrawals.has(serial)
       == (change.withdraws(serial)
@@ -71,12 +71,12 @@ fn Records.apply(edit self, change: Change) {
 pub fn save(change: Change) {
   // A withdrawal or an inspection has to be saved even when the disk is nearly full or memory is
   // short.
-  claim before Records.apply(_, applied) {
+  claim before StaffData.apply(_, applied) {
     applied == change and saved_state.Tx.allow_when_full called
   }
 
-  database.change(rules.no_caller(), (records, tx) => {
+  database.change(rules.no_caller(), (saved, tx) => {
     tx.allow_when_full()
-    records.apply(change)
+    saved.apply(change)
   })
 }
