@@ -5,7 +5,6 @@
 // STATION_TOKENS and STAFF_TOKENS say who may sign in, as name:token pairs with commas between.
 import cli
 import net
-import sockets
 import system
 import tasks
 import server/config
@@ -15,6 +14,7 @@ import ./owner
 import ./panel { Setup }
 import ./service
 import ./staff_data { database }
+import ./stopping
 import ./talk
 import ./units { Bank, BankName, GaugeStep, OxygenShare, Percent }
 import ./valves
@@ -79,35 +79,6 @@ fn read_tokens() -> talk.Tokens {
   talk.Tokens { stations, staff }
 }
 
-// Several tasks wait for a signal to stop, and a queue would only give Ctrl-Z to one of them.
-shared port CtrlZ = Keypress { press, was_pressed }
-
-type Keypress { has_come: Bool = false }
-
-const ctrl_z_pressed = tasks.Notify.new()
-
-fn Keypress.press(edit self) {
-  @has_come = true
-  ctrl_z_pressed.wake_all()
-}
-
-fn Keypress.was_pressed(self) -> Bool { @has_come }
-
-// The server has nothing to reload, so SIGHUP means that its terminal has closed. Ctrl-Z stops it
-// too, since a suspended server would hold its valves open.
-data StopSignals {}
-
-StopSignals is Signal {
-  fn wait_for_term(self) -> Signal.wait_for_term {
-    (term, hangup, has_ctrl_z) = tasks.race(
-      () => Signal.wait_for_term(),
-      () => Reload.wait(0),
-      () => ctrl_z_pressed.wait_until(() => CtrlZ.was_pressed()),
-    )
-    if hangup is :again(_) or has_ctrl_z { :stop } else { term }
-  }
-}
-
 // The exit code is 2 for a bad setting, 3 if the data is in use, 4 if it's damaged, and 1 for any
 // other failure.
 fn main() {
@@ -122,23 +93,14 @@ fn main() {
 
   tokens = read_tokens()
   data: Path = options.data?.path() else "data"
-  with CtrlZ = Keypress {} {
-    sockets.receive_signals(
-      [:tstp],
-      signals => tasks.cancel_when(
-        () => serve(options.listen, data, setup, tokens),
-        () => while signals.next() is not none { CtrlZ.press() },
-      ),
-    )
-  }
-}
 
-fn serve(address: net.Address, data: Path, setup: Setup, tokens: talk.Tokens) {
-  with saved_state.Store = database.open_in(data),
-      valves.Valves = valves.LoggedValves {},
-      Signal = StopSignals {} {
-    database.upkeep().run(() => {
-      if not service.run(address, setup, tokens) { tasks.quit(1) }
-    })
-  }
+  stopping.catch_ctrl_z(() => {
+    with saved_state.Store = database.open_in(data),
+        valves.Valves = valves.LoggedValves {},
+        Signal = stopping.StopSignals {} {
+      database.upkeep().run(() => {
+        if not service.run(options.listen, setup, tokens) { tasks.quit(1) }
+      })
+    }
+  })
 }
