@@ -10,7 +10,7 @@ import ./fill_rate { Ceiling, Pace }
 import ./hidden_gas { HiddenGas }
 import ./inspection { Inspection, Requirement, needs_record }
 import ./refusal { Refusal }
-import ./rise { Rise, highest_real, max_rise, rise, rise_at_limit, rise_between }
+import ./rise { Rise, max_rise, rise, rise_at_limit, rise_between }
 import ./sessions { Client }
 import ./units { Bank, FillLimit, GaugeStep, Pressure }
 import ./valves { CloseReason }
@@ -341,7 +341,7 @@ pub fn Cylinder.open(
   if now - @read_at >= max_silence { fail Refusal.needs_reading }
 
   // The reading may be from before the valve closed, and the cylinder full by now.
-  if @room_under(@rated) == 0 { fail Refusal.needs_reading }
+  if @room_under(@rated) <= 0 { fail Refusal.needs_reading }
 
   var pace = @pace else Pace(@pressure, @step, now)
   if pace.holds_back(@pressure, @step, limit, now) { fail Refusal.too_fast }
@@ -525,9 +525,11 @@ pub fn Cylinder.deadline(self, max_silence: Duration) -> Deadline? {
   }
 
   valve = try @valve
-  time_to_fill = @room_under(@rated) / valve.limit * 1us
-  if time_to_fill < max_silence {
-    Deadline { at: valve.ceiling.since + time_to_fill, reason: :near_rated }
+  room = @room_under(@rated)
+
+  // This runs for every valve at every request, so it divides only when the rating is near.
+  if room < i128(valve.limit) * max_silence.micros() {
+    Deadline { at: valve.ceiling.since + room / valve.limit * 1us, reason: :near_rated }
   } else {
     Deadline { at: valve.ceiling.since + max_silence, reason: :silent }
   }
@@ -568,7 +570,7 @@ fn Valve.most_flow(self, now: MonotonicTime) -> Rise {
 
 // The room under that rating that a reading is sure to show.
 fn Cylinder.shown_room(self, reading: Pressure, rated: Pressure) -> Int {
-  rise(0, rated) - highest_real(reading, @step)
+  rise(reading, rated) - rise(0, @step)
 }
 
 // The same for the latest reading, less what that may have missed.

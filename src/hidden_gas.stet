@@ -9,7 +9,7 @@
 //   isn't used until the cylinder is registered again.
 must only panic explicitly
 
-import ./rise { Rise, max_rise }
+import ./rise { Difference, Rise, max_rise }
 
 pub type LatestReading =
   | usable(may_miss: Rise)
@@ -29,9 +29,9 @@ pub fn HiddenGas.new(may_miss: Rise) -> HiddenGas {
 
 // What's left of an amount after all that the latest reading may have missed. One that is out of
 // date could have missed anything.
-pub fn HiddenGas.less_missed(self, amount: Int) -> Int {
+pub fn HiddenGas.less_missed(self, amount: Difference) -> Int {
   match @reading {
-    :usable(may_miss) => if may_miss < amount { amount - may_miss } else { 0 }
+    :usable(may_miss) => amount - may_miss
     :out_of_date(_) => 0
   }
 }
@@ -42,9 +42,9 @@ pub fn HiddenGas.register_may_miss_after(self, flow: Rise) -> Rise {
 }
 
 // A reading that is `gain` above the last one, and shows that much room, has left the valve open.
-pub fn HiddenGas.note_open_reading(edit self, flow: Rise, gain: Int, room: Rise) {
+pub fn HiddenGas.note_open_reading(edit self, flow: Rise, gain: Difference, room: Rise) {
   // A gain beyond what the last reading may have missed is flow that this one didn't miss.
-  shown = @less_missed(gain)
+  shown = max(@less_missed(gain), 0)
   @reading = :usable((flow - shown).clamp(0, room))
   @register_may_miss = flow
 }

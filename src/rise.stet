@@ -15,8 +15,11 @@ pub type Level = Int where 0 <= it <= max_level
 
 const max_level = 1_005 * micros_per_minute  // The highest reading, and the largest step.
 
+// Between two levels.
+pub type Difference = Int where -max_level <= it <= max_level
+
 // This is negative for a fall.
-pub fn rise(from: Pressure, to: Pressure) -> Int {
+pub fn rise(from: Pressure, to: Pressure) -> Difference {
   (to - from).units * (micros_per_minute / units_per_bar)
 }
 
