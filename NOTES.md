@@ -19,7 +19,7 @@ None.
 ### Whips and valves
 - A cylinder is on one whip at a time, and only the connection that registered it may use it. After a broken link, it's free once the old connection ends or times out, and staff have no request that frees it sooner.
 - The panel holds 1,000 cylinders at most, and one station may take them all.
-- `OPEN` checks `already_open`, `no_record`, `overdue`, `not_clean`, `full`, `needs_reading` and `too_fast`, in that order.
+- `OPEN` checks `unknown_bank`, `not_registered`, `already_open`, `no_record`, `overdue`, `not_clean`, `full`, `needs_reading` and `too_fast`, in that order.
 - A reading closes a valve with the first that applies of `bad_reading`, `full`, `too_fast` and `near_rated`.
 - A closing by `INSPECT`, `FORGET` or a due time sends one notice, with the first that applies of `no_record`, `overdue`, `not_clean`, `full` and `near_rated`.
 
